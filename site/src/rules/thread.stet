@@ -1,0 +1,75 @@
+// Points and straight threads. The rules measure in whole numbers, with y running down.
+
+pub data Point { x: Int, y: Int }
+
+pub fn Point.distance_squared(self, other: Point) -> Int {
+  (@x - other.x) * (@x - other.x) + (@y - other.y) * (@y - other.y)
+}
+
+pub fn Point.is_within(self, distance: Int, other: Point) -> Bool {
+  @distance_squared(other) <= distance * distance
+}
+
+// A thread runs from one knot to the next. If it's level, its left end counts as its top.
+pub type Thread { pub readonly top: Point, pub readonly bottom: Point, pub readonly length: Int }
+  claim @top.y <= @bottom.y and @length >= 1
+
+pub fn Thread.between(a: Point, b: Point) -> Thread? {
+  claim (result is none) == (a == b)
+  claim if result is some(thread) { thread.ends_at(a) and thread.ends_at(b) }
+
+  if a == b { return none }
+  (top, bottom) = if (a.y, a.x) < (b.y, b.x) { (a, b) } else { (b, a) }
+  Thread { top, bottom, length: a.distance_squared(b).isqrt() }
+}
+
+pub fn Thread.ends_at(self, point: Point) -> Bool { @top == point or @bottom == point }
+
+// How far it goes down, and how far to either side.
+pub fn Thread.fall(self) -> Int { @bottom.y - @top.y }
+pub fn Thread.run(self) -> Int { (@bottom.x - @top.x).abs() }
+
+// This compares fall over run exactly, with no division.
+pub fn Thread.is_steeper_than(self, other: Thread) -> Bool {
+  @fall() * other.run() > other.fall() * @run()
+}
+
+// `along` is a distance from the top.
+pub fn Thread.point_at(self, along: Int) -> Point {
+  claim if along == 0 { result == @top }
+  claim if along == @length { result == @bottom }
+
+  Point {
+    x: @top.x + (@bottom.x - @top.x) * along / @length,
+    y: @top.y + @fall() * along / @length,
+  }
+}
+
+// How far from the top the thread comes nearest to this point.
+pub fn Thread.nearest_along(self, point: Point) -> Int {
+  claim 0 <= result <= @length
+
+  dot = (point.x - @top.x) * (@bottom.x - @top.x) + (point.y - @top.y) * @fall()
+  (dot / @length).clamp(0, @length)
+}
+
+pub fn Thread.nearest_point(self, point: Point) -> Point { @point_at(@nearest_along(point)) }
+
+// This is zero on the thread's line, and its sign says which side of that the point is on.
+fn Thread.side_of(self, point: Point) -> Int {
+  (@bottom.x - @top.x) * (point.y - @top.y) - @fall() * (point.x - @top.x)
+}
+
+fn Thread.separates_ends_of(self, other: Thread) -> Bool {
+  @side_of(other.top).sign() * @side_of(other.bottom).sign() < 0
+}
+
+// Where two threads pass over each other. Those that only touch don't cross.
+pub fn Thread.crossing(self, other: Thread) -> Point? {
+  if not (@separates_ends_of(other) and other.separates_ends_of(self)) { return none }
+  (before, after) = (other.side_of(@top).abs(), other.side_of(@bottom).abs())
+  Point {
+    x: @top.x + (@bottom.x - @top.x) * before / (before + after),
+    y: @top.y + @fall() * before / (before + after),
+  }
+}
