@@ -1,0 +1,132 @@
+// All the drops that hang on the net. They move one at a time, and merge whenever they meet.
+import ./drop { Drop, Slide, drip_size, grip }
+import ./thread { Thread }
+
+pub spec fn total_size(drops: [Drop]) -> Int { drops.sum(drop => drop.size) }
+
+pub type Beads { pub readonly drops: List<Drop> }
+  // No two drops ever touch, whether they're on the same thread or not.
+  claim every i, a in @drops {
+    every j, b in @drops { i == j or not a.touches(b) }
+  }
+  claim every drop in @drops { not drop.is_too_heavy() }
+
+pub fn Beads.new() -> Beads { Beads { drops: [] } }
+
+pub spec fn Beads.water(self) -> Int { total_size(@drops) }
+
+// Hangs a drop on the net. Whenever it touches another, the heavier one draws in the lighter. Here
+// and below, whatever falls off is added to `fallen`.
+pub fn Beads.attach(edit self, drop: Drop, edit fallen: List<Drop>) {
+  claim @water() + total_size(fallen) == old (@water() + total_size(fallen)) + drop.size
+
+  var merged = drop
+  while @drops.find_where(other => other.touches(merged)) is some(index) {
+    invariant @water() + merged.size == old @water() + drop.size
+
+    other = @lift(index)
+    merged = if other.size >= merged.size {
+      other.plus(merged.size)
+    } else {
+      merged.plus(other.size)
+    }
+  }
+
+  @hang(merged, edit fallen)
+}
+
+// Moves one drop, and returns what it has become.
+fn Beads.slide(edit self, index: Int, slide: Slide, edit fallen: List<Drop>) -> Drop {
+  require 0 <= index < @drops.size
+  claim result.thread == slide.thread and result.along == slide.to
+  claim @drops.has(result) == not result.is_too_heavy()
+
+  // Every other drop is where it was, and none is left on the stretch that was covered.
+  claim every other in @drops {
+    other == result or ((old @drops).has(other) and not slide.passes(other))
+  }
+
+  // All that has gone from the others is in this drop.
+  claim total_size(fallen)
+    == old total_size(fallen) + (if result.is_too_heavy() { result.size } else { 0 })
+  claim @water() + total_size(fallen) == old (@water() + total_size(fallen))
+
+  var runner = Drop(slide.thread, slide.to, @lift(index).size, speed: slide.speed)
+  while @drops.find_where(other => other.touches(runner) or slide.passes(other)) is some(met) {
+    invariant @water() + runner.size == old @water()
+    invariant runner.thread == slide.thread and runner.along == slide.to
+    invariant every other in @drops { (old @drops).has(other) }
+
+    runner = runner.plus(@lift(met).size)
+  }
+
+  @hang(runner, edit fallen)
+  runner
+}
+
+// A drop that has just slid, and the stretch that it covered.
+pub data Run { drop: Drop, slide: Slide }
+
+// Gives each drop a turn to slide or to drip.
+pub fn Beads.step(edit self, threads: [Thread], edit fallen: List<Drop>) -> List<Run> {
+  claim @water() + total_size(fallen) == old (@water() + total_size(fallen))
+
+  var runs = List<Run>()
+  for drop in @drops.filter(drop => drop.size >= grip) {
+    invariant @water() + total_size(fallen) == old (@water() + total_size(fallen))
+
+    if @take_turn(drop, threads, edit fallen) is some(run) { runs.push(run) }
+  }
+
+  runs
+}
+
+fn Beads.take_turn(edit self, drop: Drop, threads: [Thread], edit fallen: List<Drop>) -> Run? {
+  claim if (old @drops).has(drop) { result?.slide == drop.next_slide(threads) }
+  claim if result is some(run) {
+    run.drop.thread == run.slide.thread and run.drop.along == run.slide.to
+  }
+
+  claim if result is some(run) {
+    every other in @drops { other == run.drop or not run.slide.passes(other) }
+  }
+
+  claim @water() + total_size(fallen) == old (@water() + total_size(fallen))
+
+  next = drop.next_slide(threads)
+  if next is none and drop.speed == 0 and drop.size < drip_size { return none }
+
+  // Another drop may have swallowed this one earlier in the step.
+  index = try @drops.find(drop)
+  if next is some(slide) {
+    return Run { drop: @slide(index, slide, edit fallen), slide }
+  }
+
+  @halt(index, edit fallen)
+  none
+}
+
+// A drop that can go no farther comes to rest, or drips if it's large.
+fn Beads.halt(edit self, index: Int, edit fallen: List<Drop>) {
+  require 0 <= index < @drops.size
+  claim @water() + total_size(fallen) == old (@water() + total_size(fallen))
+
+  drop = @lift(index)
+  still = Drop(drop.thread, drop.along, drop.size)
+  if still.size >= drip_size { fallen.push(still) } else { @attach(still, edit fallen) }
+}
+
+// Takes a drop off the net.
+pub fn Beads.lift(edit self, index: Int) -> Drop {
+  require 0 <= index < @drops.size
+  claim result == old @drops[index] and @water() + result.size == old @water()
+  claim every other in @drops { (old @drops).has(other) }
+
+  @drops.swap_remove(index)
+}
+
+fn Beads.hang(edit self, drop: Drop, edit fallen: List<Drop>) {
+  proved require every other in @drops { not other.touches(drop) }
+
+  if drop.is_too_heavy() { fallen.push(drop) } else { @drops.push(drop) }
+}

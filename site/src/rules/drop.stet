@@ -1,0 +1,123 @@
+// One drop on a thread: when it slides, which way, and when it lets go. Its size is a number of
+// droplets.
+import ./knots { is_steepest_way, leads_down_from, way_down }
+import ./thread { Point, Thread }
+
+// A drop this size just slides down an upright thread. It needs `slope_grip` more for each step
+// that its thread goes sideways while going one down.
+pub const grip = 10
+const slope_grip = 7
+
+// A drop that can't slide drips off at this size.
+pub const drip_size = 56
+
+// No thread holds more than this in one drop, even while it's sliding.
+pub const heaviest = 130
+
+pub type Droplets = Int where it >= 1
+
+pub fn radius_of(size: Droplets) -> Int {
+  claim result >= 1
+
+  (size * 24_000).isqrt()
+}
+
+// `along` is its distance from the top of its thread, and `speed` is in units a step.
+pub type Drop {
+  pub readonly center: Point,
+  pub readonly radius: Int,
+  pub readonly size: Droplets,
+  pub readonly thread: Thread,
+  pub readonly along: Int,
+  pub readonly speed: Int,
+}
+  claim 0 <= @along <= @thread.length and @center == @thread.point_at(@along)
+  claim @radius >= 1 and @radius == radius_of(@size)
+
+pub fn Drop.new(thread: Thread, along: Int, size: Droplets, speed: Int = 0) -> Drop {
+  require 0 <= along <= thread.length
+
+  Drop { center: thread.point_at(along), radius: radius_of(size), size, thread, along, speed }
+}
+
+pub fn Drop.plus(self, droplets: Droplets) -> Drop {
+  Drop(@thread, @along, @size + droplets, speed: @speed)
+}
+
+pub fn Drop.touches(self, other: Drop) -> Bool {
+  @center.is_within(@radius + other.radius, other.center)
+}
+
+pub fn Drop.is_too_heavy(self) -> Bool { @size > heaviest }
+
+pub fn Drop.is_at_knot(self) -> Bool { @along == 0 or @along == @thread.length }
+
+spec fn slides_on(size: Int, thread: Thread) -> Bool {
+  thread.bottom.y > thread.top.y
+    and (size - grip) * (thread.bottom.y - thread.top.y)
+      >= slope_grip * (thread.bottom.x - thread.top.x).abs()
+}
+
+// Weight that's enough for one slope is enough for any that's at least as steep.
+proof fn steeper_is_easier(weight: Int, fall: Int, run: Int, steep_fall: Int, steep_run: Int) {
+  require fall > 0 and steep_fall > 0 and fall * steep_run <= steep_fall * run
+  require weight * fall >= slope_grip * run
+  claim weight * steep_fall >= slope_grip * steep_run
+}
+
+// The stretch of one thread that a drop covers in one step. It never goes past a knot.
+pub data Slide { thread: Thread, from: Int, to: Int, speed: Int }
+  where 0 <= from < to <= thread.length
+
+pub fn Slide.passes(self, drop: Drop) -> Bool {
+  drop.thread == @thread and @from <= drop.along <= @to
+}
+
+// Where the drop goes in the next step, or none if it stays.
+pub fn Drop.next_slide(self, threads: [Thread]) -> Slide? {
+  // At a knot, it moves as soon as it's heavy enough for some way down, and takes the steepest.
+  claim if @is_at_knot() {
+    (result is not none)
+      == any way in threads { leads_down_from(way, @center) and slides_on(@size, way) }
+  }
+
+  claim if @is_at_knot() and result is some(slide) {
+    is_steepest_way(threads, @center, slide.thread) and slide.from == 0
+  }
+
+  // Between knots, it keeps to its thread.
+  claim if not @is_at_knot() { (result is not none) == slides_on(@size, @thread) }
+  claim if not @is_at_knot() and result is some(slide) {
+    slide.thread == @thread and slide.from == @along
+  }
+
+  // It starts from where it is, and never goes far enough to leap over anything.
+  claim if result is some(slide) {
+    slide.thread.point_at(slide.from) == @center and slide.to - slide.from <= @radius
+  }
+
+  if not @is_at_knot() { return @slide_down(@thread, @along) }
+  way = try way_down(threads, @center, @size)
+  prove every other in threads {
+    if leads_down_from(other, @center) and slides_on(@size, other) { slides_on(@size, way) }
+  } by {
+    if leads_down_from(other, @center) and slides_on(@size, other) {
+      (fall, run) = (other.bottom.y - @center.y, (other.bottom.x - @center.x).abs())
+      (steep_fall, steep_run) = (way.bottom.y - @center.y, (way.bottom.x - @center.x).abs())
+      steeper_is_easier(@size - grip, fall, run, steep_fall, steep_run)
+    }
+  }
+
+  @slide_down(way, 0)
+}
+
+// A drop gathers speed gradually. Large drops and steep threads are the quickest.
+fn Drop.slide_down(self, thread: Thread, from: Int) -> Slide? {
+  if thread.fall() == 0 or (@size - grip) * thread.fall() < slope_grip * thread.run() {
+    return none
+  }
+
+  top_speed = @radius * (thread.length + 4 * thread.fall()) / (14 * thread.length)
+  speed = (@speed + (top_speed - @speed) / 20).clamp(1, @radius)
+  Slide { thread, from, to: min(from + speed, thread.length), speed }
+}
