@@ -1,0 +1,109 @@
+// The net with its water and its jars. Every droplet that's caught is accounted for here.
+import ./beads { Beads, Run, total_size }
+import ./drop { Drop }
+import ./jars { Falling, Jar }
+import ./net { Net }
+
+pub type Collector {
+  pub readonly net: Net,
+  pub readonly beads: Beads,
+  pub readonly falling: List<Falling>,
+  pub readonly jars: List<Jar>,
+  pub readonly spilled: Int,
+  pub readonly caught: Int,
+}
+  claim @caught == @beads.water() + in_air(@falling) + in_jars(@jars) + @spilled
+  claim @spilled >= 0
+
+spec fn in_air(falling: [Falling]) -> Int { falling.sum(drop => drop.size) }
+spec fn in_jars(row: [Jar]) -> Int { row.sum(jar => jar.water) }
+
+pub fn Collector.new(take net: Net) -> Collector {
+  Collector {
+    net,
+    beads: Beads(),
+    falling: [],
+    jars: List.filled(jars.count, Jar()),
+    spilled: 0,
+    caught: 0,
+  }
+}
+
+// The figures that the page shows.
+pub data Ledger {
+  caught: Int = 0,
+  on_threads: Int = 0,
+  falling: Int = 0,
+  in_jars: Int = 0,
+  spilled: Int = 0,
+}
+
+pub fn Collector.ledger(self) -> Ledger {
+  claim result.caught == result.on_threads + result.falling + result.in_jars + result.spilled
+
+  Ledger {
+    caught: @caught,
+    on_threads: @beads.drops.sum(drop => drop.size),
+    falling: @falling.sum(drop => drop.size),
+    in_jars: @jars.sum(jar => jar.water),
+    spilled: @spilled,
+  }
+}
+
+// One droplet of fog lands on the net's thread with this index.
+pub fn Collector.catch_droplet(edit self, index: Int, along: Int) {
+  require 0 <= index < @net.threads.size and 0 <= along <= @net.threads[index].length
+  claim @caught == old @caught + 1
+
+  var fallen = List<Drop>()
+  @beads.attach(Drop(@net.threads[index], along, 1), edit fallen)
+  let_fall(edit @falling, fallen)
+  @caught += 1
+}
+
+fn let_fall(edit falling: List<Falling>, fallen: [Drop]) {
+  claim in_air(falling) == old in_air(falling) + total_size(fallen)
+
+  for drop in fallen { falling.push(Falling.from(drop)) }
+}
+
+// A drop that has come down in a jar, or else on the ground.
+pub data Splash { x: Int, size: Int, jar: Int? }
+
+// What there was to see in a step.
+pub data Events { runs: List<Run>, splashes: List<Splash> }
+
+// Moves the water on by a sixtieth of a second.
+pub fn Collector.step(edit self) -> Events {
+  claim @caught == old @caught and @spilled >= old @spilled
+
+  var fallen = List<Drop>(), splashes = List<Splash>()
+  runs = @beads.step(@net.threads, edit fallen)
+  let_fall(edit @falling, fallen)
+
+  // Going backward means that removing a drop moves only those that have had their turn.
+  for index in reverse 0..@falling.size {
+    if @fall(index) is some(splash) { splashes.push(splash) }
+  }
+
+  Events { runs, splashes }
+}
+
+fn Collector.fall(edit self, index: Int) -> Splash? {
+  claim @caught == old @caught and @spilled >= old @spilled
+
+  before = @falling.swap_remove(index)
+  drop = before.moved()
+  if jars.entered(before.at, drop.at) is some(jar) {
+    @spilled += @jars[jar].fill(drop.size)
+    return Splash { x: drop.at.x, size: drop.size, jar }
+  }
+
+  if drop.at.y >= jars.ground_y {
+    @spilled += drop.size
+    return Splash { x: drop.at.x, size: drop.size, jar: none }
+  }
+
+  @falling.push(drop)
+  none
+}
