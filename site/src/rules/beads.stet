@@ -1,6 +1,11 @@
 // All the drops that hang on the net. They move one at a time, and merge whenever they meet.
 import ./drop { Drop, Slide, drip_size, grip }
+import ./net { Net }
 import ./thread { Thread }
+
+// Tying a knot bends a thread a little, so a drop may be this far from the piece that it belongs
+// on.
+const slack = 300
 
 pub spec fn total_size(drops: [Drop]) -> Int { drops.sum(drop => drop.size) }
 
@@ -116,8 +121,39 @@ fn Beads.halt(edit self, index: Int, edit fallen: List<Drop>) {
   if still.size >= drip_size { fallen.push(still) } else { @attach(still, edit fallen) }
 }
 
-// Takes a drop off the net.
-pub fn Beads.lift(edit self, index: Int) -> Drop {
+// Each drop whose thread isn't in this net moves to one that's in the same place, or else falls.
+pub fn Beads.move_to(edit self, net: Net, edit fallen: List<Drop>) {
+  claim @water() + total_size(fallen) == old (@water() + total_size(fallen))
+
+  threads = Set.of(net.threads)
+  loose = @release(drop => not threads.has(drop.thread))
+  for index, drop in loose {
+    invariant @water() + total_size(fallen) + total_size(loose[index..])
+      == old (@water() + total_size(fallen))
+
+    match net.nearest_thread(drop.center, slack) {
+      some(thread) =>
+        @attach(Drop(thread, thread.nearest_along(drop.center), drop.size), edit fallen)
+      none => fallen.push(drop)
+    }
+  }
+}
+
+// Takes some of the drops off the net, and returns them.
+pub fn Beads.release(edit self, is_released: pure fn(Drop) -> Bool) -> List<Drop> {
+  claim @water() + total_size(result) == old @water()
+
+  var released = List<Drop>()
+  for index in reverse 0..@drops.size {
+    invariant @water() + total_size(released) == old @water()
+
+    if is_released(@drops[index]) { released.push(@lift(index)) }
+  }
+
+  released
+}
+
+fn Beads.lift(edit self, index: Int) -> Drop {
   require 0 <= index < @drops.size
   claim result == old @drops[index] and @water() + result.size == old @water()
   claim every other in @drops { (old @drops).has(other) }

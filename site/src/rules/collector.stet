@@ -3,6 +3,7 @@ import ./beads { Beads, Run, total_size }
 import ./drop { Drop }
 import ./jars { Falling, Jar }
 import ./net { Net }
+import ./thread { Point }
 
 pub type Collector {
   pub readonly net: Net,
@@ -59,6 +60,22 @@ pub fn Collector.catch_droplet(edit self, index: Int, along: Int) {
   @beads.attach(Drop(@net.threads[index], along, 1), edit fallen)
   let_fall(edit @falling, fallen)
   @caught += 1
+}
+
+// Puts another net in place of this one. Drops stay wherever there's still a thread to hold them.
+pub fn Collector.restring(edit self, take net: Net) {
+  claim @caught == old @caught and @spilled == old @spilled
+
+  var fallen = List<Drop>()
+  @beads.move_to(net, edit fallen)
+  let_fall(edit @falling, fallen)
+  @net = net
+}
+
+pub fn Collector.shake(edit self, center: Point, reach: Int) {
+  claim @caught == old @caught and @spilled == old @spilled
+
+  let_fall(edit @falling, @beads.release(drop => drop.center.is_within(reach, center)))
 }
 
 fn let_fall(edit falling: List<Falling>, fallen: [Drop]) {

@@ -1,4 +1,4 @@
-import ./helpers { line, net_of }
+import ./helpers { Spot, line, net_of, point }
 
 fn Collector.soak(edit self, thread: Int, along: Int, droplets: Int) {
   for _ in 0..droplets { @catch_droplet(thread, along) }
@@ -26,4 +26,66 @@ test "a thread that ends between two jars spills its water" {
   collector.run(600)
   expect collector.ledger() == Ledger { caught: 130, in_jars: 70, spilled: 60 }
   expect collector.jars[3].water == 70
+}
+
+test "a drop stays put when its thread is knotted, and falls when it's cut" {
+  var collector = Collector(net_of([line(36, 0, 36, 40)]))
+  collector.soak(0, 10_000, 3)
+  collector.soak(0, 30_000, 5)
+  collector.restring(net_of([line(36, 0, 36, 40), line(30, 20, 50, 20)]))
+  expect Set.of(collector.beads.drops.map(drop => drop.center))
+    == Set.of([point(36, 10), point(36, 30)])
+
+  collector.restring(net_of([line(36, 0, 36, 20)]))
+  expect collector.ledger() == Ledger { caught: 8, on_threads: 3, falling: 5 }
+}
+
+test "a running drop takes a steeper thread that was strung after it set off" {
+  var collector = Collector(net_of([line(0, 0, 60, 60)]))
+  collector.soak(0, 2000, 60)
+  collector.run(30)
+  collector.restring(net_of([line(0, 0, 60, 60), line(36, 20, 36, 60)]))
+  collector.run(900)
+  expect collector.jars.map(jar => jar.water) == [0, 60, 0, 0, 0]
+}
+
+test "a shake frees only the drops within reach" {
+  var collector = Collector(net_of([line(0, 10, 100, 10)]))
+  collector.soak(0, 10_000, 3)
+  collector.soak(0, 30_000, 5)
+  collector.shake(point(12, 12), 5000)
+  expect collector.ledger() == Ledger { caught: 8, on_threads: 5, falling: 3 }
+}
+
+type Action = string(Spot, Spot) | cut(Spot, Spot) | soak(Spot, u8) | shake(Spot) | wait(u8)
+type Visit = List<Action> where it.size <= 12
+
+fn Collector.perform(edit self, action: Action) {
+  var woven = copy @net
+  match action {
+    :string(from, to) => _ = woven.string(from.point(), to.point())
+    :cut(from, to) => woven.cut(from.point(), to.point(), 500)
+    :soak(spot, droplets) => for index, thread in woven.threads {
+      @soak(index, thread.nearest_along(spot.point()), droplets)
+    }
+    :shake(spot) => @shake(spot.point(), 9000)
+    :wait(steps) => @run(steps)
+  }
+
+  @restring(woven)
+}
+
+test "whatever a visitor does, drops hang on real threads and all come to rest" (actions: Visit) {
+  set_time_limit(2m)
+  var collector = Collector(net_of([line(0, 0, 60, 60), line(120, 0, 40, 40)]))
+  for action in actions {
+    collector.perform(action)
+    expect collector.beads.drops.all(drop => collector.net.threads.has(drop.thread))
+  }
+
+  // Nothing slides uphill, so with no more fog this has to end.
+  while not (collector.step().runs.is_empty() and collector.falling.is_empty()) {}
+  expect collector.beads.drops.all(
+    drop => collector.net.threads.has(drop.thread) and drop.size < 56
+  )
 }
