@@ -1,0 +1,17 @@
+test "each pattern leaves plenty of the spool for the visitor" {
+  pattern = each(Pattern.all)
+  woven = pattern.weave()
+  expect woven.threads.is_empty() == (pattern == :bare)
+  expect woven.length() <= net.spool * 6 / 10
+}
+
+test "every thread of the mesh is as steep as every other" {
+  threads = Pattern.mesh.weave().threads
+  expect threads.all(a => threads.all(b => not a.is_steeper_than(b)))
+}
+
+test "the feathers, the harp and the river drain only over jars" {
+  threads = each(Pattern.feathers, Pattern.harp, Pattern.river).weave().threads
+  outlets = threads.filter(upper => not threads.any(lower => lower.top == upper.bottom))
+  expect outlets.all(outlet => outlet.bottom.y == 62_000 and outlet.bottom.x % 24_000 == 12_000)
+}

@@ -1,0 +1,18 @@
+// Where things are. Outside the rules, places are measured in spans, of 1,000 units each.
+import shading { Vec2, vec2 }
+import ./rules/jars
+import ./rules/net
+import ./rules/thread { Point }
+
+pub fn spans(units: Int) -> F32 { F32(units) / 1000 }
+
+pub fn units(length: F32) -> Int {
+  (length * 1000).round().to_int_clamped(-10_000_000, 10_000_000)
+}
+
+pub fn to_place(point: Point) -> Vec2 { vec2(spans(point.x), spans(point.y)) }
+pub fn to_point(place: Vec2) -> Point { Point { x: units(place.x), y: units(place.y) } }
+
+pub const frame_size = vec2(spans(net.width), spans(net.height))
+
+pub fn jar_x(index: Int) -> F32 { spans(jars.center_x(index)) }
