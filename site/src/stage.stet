@@ -1,5 +1,5 @@
 // Where things are. Outside the rules, places are measured in spans, of 1,000 units each.
-import shading { Vec2, vec2 }
+import shading { Camera2d, Vec2, vec2 }
 import ./rules/jars
 import ./rules/net
 import ./rules/thread { Point }
@@ -16,3 +16,13 @@ pub fn to_point(place: Vec2) -> Point { Point { x: units(place.x), y: units(plac
 pub const frame_size = vec2(spans(net.width), spans(net.height))
 
 pub fn jar_x(index: Int) -> F32 { spans(jars.center_x(index)) }
+
+// Every window shows at least this, which leaves room for the controls above and below the net.
+const least_size = vec2(132, 116)
+const middle = vec2(60, 44)
+
+// `window` is its width and height, in any unit.
+pub fn camera_for(window: Vec2) -> Camera2d {
+  size = window * max(least_size.x / window.x, least_size.y / window.y)
+  Camera2d { top_left: middle - size / 2, size }
+}

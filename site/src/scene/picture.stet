@@ -1,0 +1,53 @@
+// Draws a world, from far to near.
+import browser
+import graphics { Frame, RenderPass, Texture }
+import shading { Rgb, Vec2, black, exp, random, transparent, vec2 }
+import ../stage
+import ../world { World }
+import ./backdrop
+import ./sky { Sky }
+
+pub fn draw(canvas: HTMLCanvasElement, world: World) {
+  var frame = Frame.new(canvas)
+  (width, height) = (frame.width, frame.height)
+  view = stage.camera_for(vec2(F32(width), F32(height)))
+  sky = Sky(world.time(), world.thickness, view, view.size.y / F32(height))
+
+  // The distance is drawn at half size, which is quicker, and leaves it a little out of focus.
+  distance = frame.render_to_texture(
+    width.ceil_div(2),
+    height.ceil_div(2),
+    transparent,
+    (edit pass) => {
+      pass.camera = view
+      pass.fill(pixel => backdrop.color_at(pixel.position_2d(), sky))
+    },
+  )
+
+  scene = frame.render_to_texture(
+    width,
+    height,
+    transparent,
+    (edit pass) => draw_scene(edit pass, sky, distance),
+  )
+
+  frame.render_to_screen(black, (edit pass) => pass.fill(pixel => {
+    develop(
+      pixel.sample(scene, pixel.uv).rgb(),
+      pixel.uv,
+      random(pixel.column() +% pixel.row() *% 8191),
+    )
+  }))
+}
+
+fn draw_scene(edit pass: RenderPass, sky: Sky, distance: Texture) {
+  pass.camera = sky.view
+  pass.fill(pixel => pixel.sample(distance, pixel.uv).rgb())
+}
+
+// Darkens the corners and the shadows, and lets bright colors fade gently to white. A little grain
+// hides the bands that smooth fog would show.
+fn develop(light: Rgb, uv: Vec2, grain: F32) -> Rgb {
+  exposure = 1.7 - (uv - 0.5).length_squared() * 1.1 + (grain - 0.5) * 0.04
+  light.map(amount => max(1 - exp(-amount * exposure), 0).pow(1.3))
+}
