@@ -1,4 +1,6 @@
 import test_tabs { BrowserTab, TestColor, css, open_blank_tab, open_tab, wait }
+import ./patterns { Pattern }
+import ./world { World }
 
 with test_tabs
 
@@ -39,6 +41,28 @@ test "the sun rises over dark mountains" {
   set_time_limit(3m)
   tab = open()
   expect brightness(tab, 25.5, 11.5) > 240
-  expect color(tab, 60, 20).r > color(tab, 60, 20).b + 30
+  expect color(tab, 113, 19).r > color(tab, 113, 19).b + 30
   expect 20 < brightness(tab, 80, 60) < 90
+}
+
+// The world always begins in the same way, so a test can find out where things ought to be.
+fn opening_world() -> World {
+  var world = World(Pattern.web.weave())
+  world.run_for(head_start)
+  for _ in 0..15 { world.step() }
+  world
+}
+
+test "drops are drawn where the rules have them" {
+  set_time_limit(3m)
+  (tab, world) = (open(), opening_world())
+  drops = world.collector.beads.drops.filter(
+    drop => drop.speed == 0 and drop.size > 25 and drop.center.y > 42_000
+  )
+  expect drops.size >= 3
+  for drop in drops {
+    // This is off the thread, in the lower half of the drop, where it gathers the light.
+    at = world.breeze().sway(drop.center).to_f64()
+    expect brightness(tab, at.x, at.y + 0.45) > 130
+  }
 }

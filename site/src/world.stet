@@ -1,5 +1,6 @@
 // The collector on its ridge, with the fog that wets it. None of this needs a GPU.
 import random
+import ./breeze { Breeze }
 import ./fog
 import ./rules/collector { Collector }
 import ./rules/net { Net }
@@ -8,7 +9,7 @@ import ./stage { to_place }
 pub const steps_a_second = 60
 
 // In each step, a droplet drifts up to the net about once in this much thread.
-const droplet_spacing = 130_000
+const droplet_spacing = 85_000
 
 // `thickness` scales the fog, and is 1 on an ordinary day.
 pub type World {
@@ -21,6 +22,8 @@ pub type World {
 pub fn World.new(take net: Net) -> World { World { collector: Collector(net), rng: random.new(1) } }
 
 pub fn World.time(self) -> F32 { F32(@steps) / steps_a_second }
+
+pub fn World.breeze(self) -> Breeze { Breeze { time: @time() } }
 
 pub fn World.step(edit self) {
   @steps += 1

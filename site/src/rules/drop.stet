@@ -117,7 +117,7 @@ fn Drop.slide_down(self, thread: Thread, from: Int) -> Slide? {
     return none
   }
 
-  top_speed = @radius * (thread.length + 4 * thread.fall()) / (14 * thread.length)
+  top_speed = @radius * (thread.length + 4 * thread.fall()) / (17 * thread.length)
   speed = (@speed + (top_speed - @speed) / 20).clamp(1, @radius)
   Slide { thread, from, to: min(from + speed, thread.length), speed }
 }

@@ -5,7 +5,9 @@ import shading { Rgb, Vec2, black, exp, random, transparent, vec2 }
 import ../stage
 import ../world { World }
 import ./backdrop
+import ./drops
 import ./sky { Sky }
+import ./threads
 
 pub fn draw(canvas: HTMLCanvasElement, world: World) {
   var frame = Frame.new(canvas)
@@ -28,21 +30,47 @@ pub fn draw(canvas: HTMLCanvasElement, world: World) {
     width,
     height,
     transparent,
-    (edit pass) => draw_scene(edit pass, sky, distance),
+    (edit pass) => draw_scene(edit pass, world, sky, distance),
   )
 
+  glow = glow_of(edit frame, scene, sky)
   frame.render_to_screen(black, (edit pass) => pass.fill(pixel => {
     develop(
-      pixel.sample(scene, pixel.uv).rgb(),
+      (pixel.sample(scene, pixel.uv) + pixel.sample(glow, pixel.uv)).rgb(),
       pixel.uv,
       random(pixel.column() +% pixel.row() *% 8191),
     )
   }))
 }
 
-fn draw_scene(edit pass: RenderPass, sky: Sky, distance: Texture) {
+fn draw_scene(edit pass: RenderPass, world: World, sky: Sky, distance: Texture) {
   pass.camera = sky.view
   pass.fill(pixel => pixel.sample(distance, pixel.uv).rgb())
+  threads.draw(edit pass, sky, world.collector.net, world.breeze())
+  drops.draw(edit pass, sky, distance, world.collector, world.breeze())
+}
+
+// The halo around whatever is very bright. It's blurred across, and then down.
+fn glow_of(edit frame: Frame, scene: Texture, sky: Sky) -> Texture {
+  across = blur(edit frame, scene, vec2(0.22, 0) / sky.view.size, 0.75)
+  blur(edit frame, across, vec2(0, 0.22) / sky.view.size, 0)
+}
+
+fn blur(edit frame: Frame, source: Texture, stride: Vec2, threshold: F32) -> Texture {
+  frame.render_to_texture(
+    frame.width.ceil_div(2),
+    frame.height.ceil_div(2),
+    transparent,
+    (edit pass) => pass.fill(pixel => {
+      var sum = black
+      for k in -8..=8 {
+        excess = (pixel.sample(source, pixel.uv + stride * F32(k)).rgb() - threshold).max(black)
+        sum += excess * exp(F32(k * k) / -26)
+      }
+
+      sum * 0.1
+    }),
+  )
 }
 
 // Darkens the corners and the shadows, and lets bright colors fade gently to white. A little grain
