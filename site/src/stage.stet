@@ -14,8 +14,10 @@ pub fn to_place(point: Point) -> Vec2 { vec2(spans(point.x), spans(point.y)) }
 pub fn to_point(place: Vec2) -> Point { Point { x: units(place.x), y: units(place.y) } }
 
 pub const frame_size = vec2(spans(net.width), spans(net.height))
+pub const ground_y = spans(jars.ground_y)
 
 pub fn jar_x(index: Int) -> F32 { spans(jars.center_x(index)) }
+pub fn jar_center(index: Int) -> Vec2 { vec2(jar_x(index), spans(jars.mouth_y + jars.base_y) / 2) }
 
 // Every window shows at least this, which leaves room for the controls above and below the net.
 const least_size = vec2(132, 116)

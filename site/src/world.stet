@@ -5,6 +5,7 @@ import ./fog
 import ./rules/collector { Collector }
 import ./rules/net { Net }
 import ./stage { to_place }
+import ./traces { Traces }
 
 pub const steps_a_second = 60
 
@@ -14,12 +15,15 @@ const droplet_spacing = 85_000
 // `thickness` scales the fog, and is 1 on an ordinary day.
 pub type World {
   pub readonly collector: Collector,
+  pub readonly traces: Traces,
   pub thickness: F32 = 1,
   steps: Int = 0,
   rng: random.Rng,
 }
 
-pub fn World.new(take net: Net) -> World { World { collector: Collector(net), rng: random.new(1) } }
+pub fn World.new(take net: Net) -> World {
+  World { traces: Traces(net), collector: Collector(net), rng: random.new(1) }
+}
 
 pub fn World.time(self) -> F32 { F32(@steps) / steps_a_second }
 
@@ -28,7 +32,8 @@ pub fn World.breeze(self) -> Breeze { Breeze { time: @time() } }
 pub fn World.step(edit self) {
   @steps += 1
   @catch_fog()
-  _ = @collector.step()
+  events = @collector.step()
+  for run in events.runs { @traces.record(run, @time()) }
 }
 
 pub fn World.run_for(edit self, seconds: Int) {

@@ -5,7 +5,7 @@ import ./thread { Thread }
 
 // Tying a knot bends a thread a little, so a drop may be this far from the piece that it belongs
 // on.
-const slack = 300
+pub const slack = 300
 
 pub spec fn total_size(drops: [Drop]) -> Int { drops.sum(drop => drop.size) }
 

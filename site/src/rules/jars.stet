@@ -3,7 +3,7 @@ import ./drop { Drop, Droplets }
 import ./thread { Point }
 
 pub const count = 5
-pub const capacity = 4000
+pub const capacity = 6000
 pub const mouth_radius = 6000
 pub const mouth_y = 68_000
 pub const base_y = 83_000
@@ -24,11 +24,14 @@ pub fn Falling.moved(self) -> Falling {
   Falling { ..self, at: Point { x: @at.x, y: @at.y + speed }, speed }
 }
 
+pub fn under(x: Int) -> Int? {
+  nearest = x.floor_div(spacing).clamp(0, count - 1)
+  if (x - center_x(nearest)).abs() <= mouth_radius { nearest } else { none }
+}
+
 // The jar whose mouth a drop goes through, on its way from one point down to another.
 pub fn entered(from: Point, to: Point) -> Int? {
-  if not (from.y < mouth_y <= to.y) { return none }
-  nearest = to.x.floor_div(spacing).clamp(0, count - 1)
-  if (to.x - center_x(nearest)).abs() <= mouth_radius { nearest } else { none }
+  if from.y < mouth_y <= to.y { under(to.x) } else { none }
 }
 
 pub type Jar { pub readonly water: Int }

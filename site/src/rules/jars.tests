@@ -1,8 +1,8 @@
 test "a jar keeps what fits, and no more" {
   var jar = Jar()
-  expect jar.fill(3990) == 0
+  expect jar.fill(5990) == 0
   expect jar.fill(25) == 15
-  expect jar.water == 4000
+  expect jar.water == 6000
 }
 
 test "a drop enters a jar only through its mouth" {

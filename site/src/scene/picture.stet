@@ -6,8 +6,11 @@ import ../stage
 import ../world { World }
 import ./backdrop
 import ./drops
+import ./glass
+import ./ridge
 import ./sky { Sky }
 import ./threads
+import ./timber
 
 pub fn draw(canvas: HTMLCanvasElement, world: World) {
   var frame = Frame.new(canvas)
@@ -46,8 +49,11 @@ pub fn draw(canvas: HTMLCanvasElement, world: World) {
 fn draw_scene(edit pass: RenderPass, world: World, sky: Sky, distance: Texture) {
   pass.camera = sky.view
   pass.fill(pixel => pixel.sample(distance, pixel.uv).rgb())
-  threads.draw(edit pass, sky, world.collector.net, world.breeze())
+  timber.draw(edit pass, sky)
+  threads.draw(edit pass, sky, world.traces, world.breeze())
   drops.draw(edit pass, sky, distance, world.collector, world.breeze())
+  glass.draw(edit pass, sky, world.collector.jars)
+  ridge.draw(edit pass, sky)
 }
 
 // The halo around whatever is very bright. It's blurred across, and then down.

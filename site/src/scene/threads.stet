@@ -1,24 +1,29 @@
-// The threads of the net.
+// The threads of the net, which shine where water has run.
 import gpu
 import graphics { RenderPass }
-import shading { Quad, Rgba, Vec2, saturate }
+import shading { Quad, Rgb, Rgba, Vec2, noise, saturate, smoothstep, vec2 }
 import ../breeze { Breeze }
-import ../rules/net { Net }
+import ../traces { Traces }
 import ./sky { Sky }
 
-// A thread is drawn in stretches of about this length, so that it can bend in the breeze.
-const stretch_length = 2000
+// A thread is drawn a patch at a time, which also lets it bend in the breeze.
+data Stretch { from: Vec2, to: Vec2, tint: Rgb, wetness: F32, freshness: F32 }
 
-data Stretch { from: Vec2, to: Vec2 }
-
-pub fn draw(edit pass: RenderPass, sky: Sky, net: Net, breeze: Breeze) {
+pub fn draw(edit pass: RenderPass, sky: Sky, traces: Traces, breeze: Breeze) {
   var stretches = List<Stretch>()
-  for thread in net.threads {
-    count = thread.length.ceil_div(stretch_length)
-    for k in 0..count {
-      from = breeze.sway(thread.point_at(thread.length * k / count))
-      to = breeze.sway(thread.point_at(thread.length * (k + 1) / count))
-      stretches.push(Stretch { from, to })
+  for thread, trace in traces.by_thread {
+    var from = breeze.sway(thread.top)
+    for k, patch in trace.patches {
+      to = breeze.sway(thread.point_at(thread.length * (k + 1) / trace.patches.size))
+      stretches.push(Stretch {
+        from,
+        to,
+        tint: trace.tint,
+        wetness: patch.wetness(sky.time),
+        freshness: patch.freshness(sky.time),
+      })
+
+      from = to
     }
   }
 
@@ -41,5 +46,12 @@ fn Stretch.color_at(self, at: Vec2, sky: Sky) -> Rgba {
 
   // A thread that's finer than a pixel is drawn a pixel wide, but fainter.
   fiber = sky.cover(aside - max(0.06, sky.pixel * 0.5)) * saturate(0.16 / sky.pixel)
-  (sky.ambient() * 0.7 + sky.haze(at) * 0.9).opaque() * (fiber * 0.6)
+  dry = (sky.ambient() * 0.7 + sky.haze(at) * 0.9).opaque() * (fiber * 0.6)
+
+  sparkle = noise(at * 1.6 - vec2(0, sky.time * 2.5)).powi(6)
+  sheen = @tint * (0.8 + @wetness * 2.4 + @freshness) + sparkle * @wetness * 4 + @freshness * 0.3
+  film = sky.cover(aside - 0.05 - @wetness * 0.17 - @freshness * 0.06)
+    * saturate(@wetness * 5 + @freshness)
+  halo = @tint * (smoothstep(1, 0, aside).powi(2) * (@wetness * 0.45 + @freshness * 0.12))
+  dry.mix(sheen.opaque(), film) + halo.with_alpha(0)
 }

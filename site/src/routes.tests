@@ -1,0 +1,12 @@
+import ./rules/helpers { line, net_of }
+
+test "a thread takes the color of the jar that its steepest route ends over" {
+  found = tints(net_of([line(0, 0, 50, 50), line(30, 30, 36, 60)]))
+  expect found.get(line(0, 0, 30, 30)) == jar_tints[1]
+  expect found.get(line(30, 30, 50, 50)) == spill_tint
+}
+
+test "an even fork mixes its jars' colors" {
+  found = tints(net_of([line(24, 0, 24, 20), line(24, 20, 12, 40), line(24, 20, 36, 40)]))
+  expect found.get(line(24, 0, 24, 20)) is some(tint) and (tint.b - 0.7).abs() < 0.001
+}
