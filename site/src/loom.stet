@@ -1,0 +1,85 @@
+// The visitor's design, and what their hand is doing to it.
+import extra/undo { History }
+import ./rules/net { Net }
+import ./rules/thread { Point }
+
+pub type Tool = string | cut
+
+// `reach` is how near the hand has to come to a thing, which depends on the size of the window.
+pub data Hand { at: Point, reach: Int }
+
+// A whole drag is one step of the history, so it keeps the net that it began with.
+type Drag { start: Point, before: Net }
+
+pub type Loom {
+  pub readonly net: Net,
+  pub readonly tool: Tool = :string,
+  pub readonly hand: Hand? = none,
+  pub readonly history: History<Net>,
+  drag: Drag? = none,
+}
+
+pub fn Loom.new(take net: Net) -> Loom { Loom { net, history: History<Net>.new(max_steps: 200) } }
+
+pub fn Loom.is_pressed(self) -> Bool { @drag is not none }
+
+// The ends of the thread that's being drawn out, once it's too long to be a slip of the hand.
+pub fn Loom.draft(self) -> (Point, Point)? {
+  if @tool != :string { return none }
+  (start, hand) = (try @drag?.start, try @hand)
+  if hand.at.is_within(hand.reach, start) { return none }
+  (@net.snap(start, hand.reach), @net.snap(hand.at, hand.reach))
+}
+
+pub fn Loom.press(edit self, hand: Hand) {
+  @let_go()
+  @drag = Drag { start: hand.at, before: @net }
+  @hand = hand
+  @move(hand)
+}
+
+pub fn Loom.move(edit self, hand: Hand) {
+  if @tool == :cut and @is_pressed() and @hand is some(last) {
+    @net.cut(last.at, hand.at, hand.reach / 2)
+  }
+
+  @hand = hand
+}
+
+// Returns false if there was a thread to string, and the net had no room for it.
+pub fn Loom.release(edit self) -> Bool {
+  fits = if @draft() is some((from, to)) { @net.string(from, to) } else { true }
+  @let_go()
+  fits
+}
+
+// Ends a drag, without stringing its thread.
+pub fn Loom.let_go(edit self) {
+  drag = @drag.take() else return
+  if drag.before != @net { @history.record(drag.before) }
+}
+
+pub fn Loom.leave(edit self) {
+  @let_go()
+  @hand = none
+}
+
+pub fn Loom.choose(edit self, tool: Tool) {
+  @let_go()
+  @tool = tool
+}
+
+pub fn Loom.start_from(edit self, take net: Net) {
+  @let_go()
+  if net != @net { @history.record(replace(edit @net, net)) }
+}
+
+pub fn Loom.undo(edit self) {
+  @let_go()
+  @history.undo(edit @net)
+}
+
+pub fn Loom.redo(edit self) {
+  @let_go()
+  @history.redo(edit @net)
+}
