@@ -2,7 +2,9 @@
 import browser
 import gpu
 import graphics
-import ./patterns { Pattern }
+import widgets/toasts
+import widgets/tooltips
+import ./controls
 import ./scene/picture
 import ./world { World, steps_a_second }
 
@@ -29,7 +31,7 @@ task find_gpu {
 task play {
   run while @screen is some(canvas)
 
-  var world = World(Pattern.web.weave())
+  var world = World(controls.loom.net)
   world.run_for(head_start)
   var last_frame = await Window.next_frame(), steps_due = 0.25
   loop {
@@ -40,23 +42,35 @@ task play {
     last_frame = now
     if @has_gpu != true { continue }
 
+    world.restring(controls.loom.net)
     while steps_due >= 1 {
       world.step()
       steps_due -= 1
     }
 
     graphics.resize_to_display(canvas)
-    picture.draw(canvas, world)
+    picture.draw(canvas, world, controls.loom)
   }
 }
 
 view Page() {
-  <main>
+  <main class="dark" on.keydown={controls.press_key(event)}>
     <canvas
       role="img"
       aria-label="A net on a misty ridge. Drops of fog run down its threads and fall into five jars."
       on.mount={@screen = element}
+      on.pointerdown={controls.press(event)}
+      on.pointermove={controls.move(event)}
+      on.pointerup={controls.release(event)}
+      on.pointercancel={controls.leave(event)}
+      on.pointerleave={controls.leave(event)}
     ></canvas>
-    if @has_gpu == false { <p>"This page needs WebGPU."</p> }
+    <header class="masthead">
+      <hgroup><h1>"Weave a Fog Net"</h1><p>{controls.hint(controls.loom.tool)}</p></hgroup>
+    </header>
+    if @has_gpu == false { <p class="notice">"This page needs WebGPU."</p> }
+    <controls.Toolbar/>
+    <toasts.ToastList/>
+    <tooltips.Tooltips/>
   </main>
 }

@@ -94,3 +94,59 @@ test "a busy spoke shines in the color of its jar" {
   expect to_green.count(seen => seen.g > seen.r + 40) >= 5
   expect to_amber.count(seen => seen.r > seen.b + 40) >= 5
 }
+
+fn point_at(tab: BrowserTab, x: F64, y: F64) { tab.point_at(css("canvas"), 30 + x * 5, 70 + y * 5) }
+
+fn drag(tab: BrowserTab, x1: F64, y1: F64, x2: F64, y2: F64) {
+  point_at(tab, x1, y1)
+  tab.pointer_down()
+  point_at(tab, x2, y2)
+  tab.pointer_up()
+}
+
+fn open_bare_frame() -> BrowserTab {
+  tab = open()
+  tab.click("Nets")
+  tab.click("Bare frame")
+  watch(tab, 2s)
+  tab
+}
+
+// Whether something bright runs down the dark mountains at this x.
+fn shows_upright(tab: BrowserTab, x: F64) -> Bool {
+  [51.0, 54, 57, 59].all(
+    y => [-0.2, 0, 0.2].any(dx => brightness(tab, x + dx, y) > brightness(tab, x + 3, y) + 25)
+  )
+}
+
+test "a visitor strings a thread, sees where it leads, cuts it and undoes that" {
+  set_time_limit(3m)
+  tab = open_bare_frame()
+  expect not shows_upright(tab, 108)
+
+  point_at(tab, 108, 30)
+  tab.pointer_down()
+  point_at(tab, 108, 60)
+  watch(tab, 0s)
+  expect color(tab, 108, 50).r > 200
+
+  tab.pointer_up()
+  point_at(tab, 108, 40)
+  watch(tab, 0s)
+  expect [64.0, 64.5, 65, 65.5].any(y => color(tab, 108, y).r > 200)
+
+  point_at(tab, 70, 50)
+  watch(tab, 0s)
+  expect shows_upright(tab, 108)
+  expect [64.0, 64.5, 65, 65.5].all(y => color(tab, 108, y).r < 150)
+
+  tab.press("2")
+  expect tab.is_visible("Slash across threads to cut them.")
+  drag(tab, 100, 40, 115, 40)
+  watch(tab, 2s)
+  expect not shows_upright(tab, 108)
+
+  tab.click("Undo")
+  watch(tab, 0s)
+  expect shows_upright(tab, 108)
+}

@@ -32,3 +32,15 @@ pub fn tints(net: Net) -> Map<Thread, Rgb> {
 
   found
 }
+
+// The knots that water passes from this thread on, of which the last is where it drips off. At an
+// even fork, this shows one of the ways.
+pub fn knots_below(net: Net, thread: Thread) -> List<Point> {
+  var knot = thread.bottom, knots: List<Point> = [thread.bottom]
+  while way_down(net.threads, knot, 0) is some(way) {
+    knot = way.bottom
+    knots.push(knot)
+  }
+
+  knots
+}

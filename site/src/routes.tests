@@ -1,4 +1,4 @@
-import ./rules/helpers { line, net_of }
+import ./rules/helpers { line, net_of, point }
 
 test "a thread takes the color of the jar that its steepest route ends over" {
   found = tints(net_of([line(0, 0, 50, 50), line(30, 30, 36, 60)]))
@@ -9,4 +9,9 @@ test "a thread takes the color of the jar that its steepest route ends over" {
 test "an even fork mixes its jars' colors" {
   found = tints(net_of([line(24, 0, 24, 20), line(24, 20, 12, 40), line(24, 20, 36, 40)]))
   expect found.get(line(24, 0, 24, 20)) is some(tint) and (tint.b - 0.7).abs() < 0.001
+}
+
+test "a route turns at each knot, and ends where there's no way down" {
+  woven = net_of([line(0, 0, 50, 50), line(30, 30, 36, 60), line(36, 60, 70, 60)])
+  expect knots_below(woven, line(0, 0, 30, 30)) == [point(30, 30), point(36, 60)]
 }

@@ -29,6 +29,12 @@ pub fn World.time(self) -> F32 { F32(@steps) / steps_a_second }
 
 pub fn World.breeze(self) -> Breeze { Breeze { time: @time() } }
 
+pub fn World.restring(edit self, net: Net) {
+  if net == @collector.net { return }
+  @traces.move_to(net)
+  @collector.restring(net)
+}
+
 pub fn World.step(edit self) {
   @steps += 1
   @catch_fog()

@@ -107,6 +107,7 @@ pub fn Net.snap(self, point: Point, reach: Int) -> Point {
   }
 
   if held.y <= reach { return Point { ..held, y: 0 } }
+  if held.y >= height - reach { return Point { ..held, y: height } }
   if held.x <= reach { return Point { ..held, x: 0 } }
   if held.x >= width - reach { return Point { ..held, x: width } }
   @nearest_thread(held, reach)?.nearest_point(held) else held

@@ -63,5 +63,6 @@ test "an end snaps to a knot, the frame or a thread" {
   expect woven.snap(point(31, 30), 2000) == point(30, 30)
   expect woven.snap(point(119, 30), 2000) == point(120, 30)
   expect woven.snap(point(70, 1), 2000) == point(70, 0)
+  expect woven.snap(point(70, 61), 2000) == point(70, 62)
   expect woven.snap(point(70, 30), 2000) == point(70, 30)
 }

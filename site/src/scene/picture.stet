@@ -2,17 +2,19 @@
 import browser
 import graphics { Frame, RenderPass, Texture }
 import shading { Rgb, Vec2, black, exp, random, transparent, vec2 }
+import ../loom { Loom }
 import ../stage
 import ../world { World }
 import ./backdrop
 import ./drops
 import ./glass
+import ./guides
 import ./ridge
 import ./sky { Sky }
 import ./threads
 import ./timber
 
-pub fn draw(canvas: HTMLCanvasElement, world: World) {
+pub fn draw(canvas: HTMLCanvasElement, world: World, loom: Loom) {
   var frame = Frame.new(canvas)
   (width, height) = (frame.width, frame.height)
   view = stage.camera_for(vec2(F32(width), F32(height)))
@@ -33,7 +35,10 @@ pub fn draw(canvas: HTMLCanvasElement, world: World) {
     width,
     height,
     transparent,
-    (edit pass) => draw_scene(edit pass, world, sky, distance),
+    (edit pass) => {
+      draw_scene(edit pass, world, sky, distance)
+      guides.draw(edit pass, sky, loom, world.breeze())
+    },
   )
 
   glow = glow_of(edit frame, scene, sky)

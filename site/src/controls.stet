@@ -1,0 +1,100 @@
+// What the visitor can do: the pointer, the keys and the toolbar.
+import icons { Icon }
+import shading { vec2 }
+import widgets/menus
+import widgets/shortcuts { Command }
+import widgets/toasts
+import ./loom { Hand, Loom, Tool }
+import ./patterns { Pattern }
+import ./stage
+
+pub var loom = Loom(Pattern.web.weave())
+
+// ## The pointer
+
+// While one finger is down, any others are ignored.
+var pressed_by: Int? = none
+
+fn hand_for(event: PointerEvent) -> Hand {
+  window = vec2(F32(max(event.width, 1)), F32(max(event.height, 1)))
+  view = stage.camera_for(window)
+  pixel = view.size.x / window.x
+  Hand {
+    at: stage.to_point(view.top_left + vec2(F32(event.x), F32(event.y)) * pixel),
+    reach: stage.units(pixel * (if event.touch { 14 } else { 10 })),
+  }
+}
+
+pub fn press(event: PointerEvent) {
+  if event.button != 0 or (@pressed_by else event.id) != event.id { return }
+  @pressed_by = event.id
+  @loom.press(hand_for(event))
+}
+
+pub fn move(event: PointerEvent) {
+  if (@pressed_by else event.id) == event.id { @loom.move(hand_for(event)) }
+}
+
+pub fn release(event: PointerEvent) {
+  if @pressed_by != event.id { return }
+  @pressed_by = none
+  if not @loom.release() { toasts.show("The net is full. Cut some threads to make room.", kind: :warning) }
+}
+
+pub fn leave(event: PointerEvent) {
+  if (@pressed_by else event.id) != event.id { return }
+  @pressed_by = none
+  @loom.leave()
+}
+
+// ## The keys
+
+type Order = choose(Tool) | undo | redo | cancel
+
+const commands: List<Command<Order>> = [
+  Command { id: :choose(:string), label: "String", keys: "1" },
+  Command { id: :choose(:cut), label: "Cut", keys: "2" },
+  Command { id: :undo, label: "Undo", keys: "mod+z" },
+  Command { id: :redo, label: "Redo", keys: "mod+shift+z" },
+  Command { id: :cancel, label: "Drop the thread", keys: "escape" },
+]
+
+var listener = shortcuts.Listener()
+
+pub fn press_key(event: KeyEvent) {
+  order = @listener.press(event, commands) else return
+  match order {
+    :choose(tool) => @loom.choose(tool)
+    :undo => @loom.undo()
+    :redo => @loom.redo()
+    :cancel => @loom.let_go()
+  }
+}
+
+// ## The toolbar
+
+pub table hint(tool: Tool) -> Str {
+  :string => "Drag to string a thread, and lead the water to a jar."
+  :cut    => "Slash across threads to cut them."
+}
+
+pub view Toolbar() {
+  <div class="toolbar">
+    <div class="segmented" role="group" aria-label="Tool">
+      <ToolButton tool={:string} keys="1"><Icon name={icons.spline}/>"String"</ToolButton>
+      <ToolButton tool={:cut} keys="2"><Icon name={icons.scissors}/>"Cut"</ToolButton>
+    </div>
+    <menus.Menu class="ghost">
+      view label() { <Icon name={icons.waypoints}/>"Nets" }
+      for pattern in Pattern.all {
+        <menus.MenuItem on.click={@loom.start_from(pattern.weave())}>{pattern.label}</menus.MenuItem>
+      }
+    </menus.Menu>
+    <button class="ghost icon" aria-label="Undo" data-tip="Undo" disabled={not @loom.history.can_undo()} on.click={@loom.undo()}><Icon name={icons.undo_2}/></button>
+    <button class="ghost icon" aria-label="Redo" data-tip="Redo" disabled={not @loom.history.can_redo()} on.click={@loom.redo()}><Icon name={icons.redo_2}/></button>
+  </div>
+}
+
+view ToolButton(tool: Tool, keys: Str, children: view()) {
+  <button aria-pressed={@loom.tool == tool} data-tip={hint(tool)} data-tip-keys={keys} on.click={@loom.choose(tool)}>children()</button>
+}
