@@ -40,4 +40,6 @@ h1 { margin: 0; font: 400 clamp(1.1rem, 3.2vh, 2rem) / 1.15 Georgia, serif; }
   background: #0b151bdd;
 }
 .toolbar [aria-pressed="true"] { color: #0b151b; background: #bfe6f2; }
+.fog { display: flex; align-items: center; gap: 0.5rem; padding-inline: 0.6rem; }
+.fog input { width: 5.5rem; }
 .toasts { --toasts-inset: auto 1rem 6rem auto; }

@@ -42,7 +42,7 @@ task play {
     last_frame = now
     if @has_gpu != true { continue }
 
-    world.restring(controls.loom.net)
+    controls.apply_to(edit world)
     while steps_due >= 1 {
       world.step()
       steps_due -= 1

@@ -37,9 +37,7 @@ test "a browser with no GPU is told so" {
   expect open_tab("/").is_visible("This page needs WebGPU.")
 }
 
-test "the sun rises over dark mountains, behind a frame on a grassy ridge" {
-  set_time_limit(3m)
-  tab = open()
+fn expect_sunrise_over_the_ridge(tab: BrowserTab) {
   expect brightness(tab, 25.5, 11.5) > 240
   expect color(tab, 113, 19).r > color(tab, 113, 19).b + 30
   expect 20 < brightness(tab, 80, 60) < 90
@@ -56,9 +54,7 @@ fn opening_world() -> World {
   world
 }
 
-test "drops are drawn where the rules have them" {
-  set_time_limit(3m)
-  (tab, world) = (open(), opening_world())
+fn expect_drops_in_their_places(tab: BrowserTab, world: World) {
   drops = world.collector.beads.drops.filter(
     drop => drop.speed == 0 and drop.size > 25 and drop.center.y > 42_000
   )
@@ -76,18 +72,13 @@ fn depth_seen(tab: BrowserTab, jar: Int) -> F64 {
   depths.max_by(depth => brightness(tab, F64(jar * 24 + 11), 82.3 - depth)) else panic("no depths")
 }
 
-test "each jar's water stands as high as its count says" {
-  set_time_limit(3m)
-  tab = open()
-  for index, jar in opening_world().collector.jars {
+fn expect_water_levels(tab: BrowserTab, world: World) {
+  for index, jar in world.collector.jars {
     expect (depth_seen(tab, index) - F64(jar.water) / 6000 * 13.1).abs() < 0.5
   }
 }
 
-test "a busy spoke shines in the color of its jar" {
-  set_time_limit(3m)
-  tab = open()
-
+fn expect_traces_in_their_jars_colors(tab: BrowserTab) {
   // These are in the glow just under each spoke, since white beads cover the thread itself.
   to_green = List.filled_by(10, k => color(tab, 14.3 + F64(k) * 0.46, 60.7 - F64(k) * 0.36))
   to_amber = List.filled_by(10, k => color(tab, 105.5 - F64(k) * 0.5, 60.7 - F64(k) * 0.36))
@@ -104,12 +95,10 @@ fn drag(tab: BrowserTab, x1: F64, y1: F64, x2: F64, y2: F64) {
   tab.pointer_up()
 }
 
-fn open_bare_frame() -> BrowserTab {
-  tab = open()
+fn clear_the_frame(tab: BrowserTab) {
   tab.click("Nets")
   tab.click("Bare frame")
   watch(tab, 2s)
-  tab
 }
 
 // Whether something bright runs down the dark mountains at this x.
@@ -119,9 +108,7 @@ fn shows_upright(tab: BrowserTab, x: F64) -> Bool {
   )
 }
 
-test "a visitor strings a thread, sees where it leads, cuts it and undoes that" {
-  set_time_limit(3m)
-  tab = open_bare_frame()
+fn string_cut_and_undo(tab: BrowserTab) {
   expect not shows_upright(tab, 108)
 
   point_at(tab, 108, 30)
@@ -149,4 +136,45 @@ test "a visitor strings a thread, sees where it leads, cuts it and undoes that" 
   tab.click("Undo")
   watch(tab, 0s)
   expect shows_upright(tab, 108)
+}
+
+// How many of 21 places in a row, just under a level thread at y = 55, are covered by a drop.
+fn beads_seen(tab: BrowserTab, x: F64) -> Int {
+  List.filled_by(21, k => brightness(tab, x - 5 + F64(k) / 2, 55.5)).count(seen => seen > 130)
+}
+
+fn mist_and_shake(tab: BrowserTab) {
+  tab.type("Fog", "0")
+  drag(tab, 10, 55, 110, 55)
+  watch(tab, 0s)
+  clear = brightness(tab, 80, 50)
+
+  tab.click("Mist")
+  point_at(tab, 80, 53)
+  tab.pointer_down()
+  watch(tab, 2s)
+  expect brightness(tab, 80, 50) > clear + 20
+  tab.pointer_up()
+  watch(tab, 1s)
+  expect beads_seen(tab, 80) >= 5 and beads_seen(tab, 30) == 0
+
+  tab.click("Shake")
+  drag(tab, 80, 53, 80, 53)
+  watch(tab, 2s)
+  expect beads_seen(tab, 80) == 0
+}
+
+// A GPU that's run in software keeps every core busy compiling shaders, so that other tabs can
+// time out as they load. So all that needs the picture is done in this one visit.
+test "a visitor looks over the first screen, and then tries each tool" {
+  set_time_limit(15m)
+  (tab, world) = (open(), opening_world())
+  expect_sunrise_over_the_ridge(tab)
+  expect_drops_in_their_places(tab, world)
+  expect_water_levels(tab, world)
+  expect_traces_in_their_jars_colors(tab)
+  clear_the_frame(tab)
+  string_cut_and_undo(tab)
+  tab.click("String")
+  mist_and_shake(tab)
 }

@@ -7,8 +7,22 @@ import widgets/toasts
 import ./loom { Hand, Loom, Tool }
 import ./patterns { Pattern }
 import ./stage
+import ./world { World }
 
 pub var loom = Loom(Pattern.web.weave())
+var fog_percent = 100
+
+// Brings the world up to date with all that the visitor has done since the last frame.
+pub fn apply_to(edit world: World) {
+  world.restring(@loom.net)
+  world.thickness = F32(@fog_percent) / 100
+  touch = @loom.take_touch() else return
+  match @loom.tool {
+    :mist => world.breathe_on(touch)
+    :shake => world.shake(touch)
+    :string | :cut => {}
+  }
+}
 
 // ## The pointer
 
@@ -38,7 +52,9 @@ pub fn move(event: PointerEvent) {
 pub fn release(event: PointerEvent) {
   if @pressed_by != event.id { return }
   @pressed_by = none
-  if not @loom.release() { toasts.show("The net is full. Cut some threads to make room.", kind: :warning) }
+  if not @loom.release() {
+    toasts.show("The net is full. Cut some threads to make room.", kind: :warning)
+  }
 }
 
 pub fn leave(event: PointerEvent) {
@@ -54,6 +70,8 @@ type Order = choose(Tool) | undo | redo | cancel
 const commands: List<Command<Order>> = [
   Command { id: :choose(:string), label: "String", keys: "1" },
   Command { id: :choose(:cut), label: "Cut", keys: "2" },
+  Command { id: :choose(:mist), label: "Mist", keys: "3" },
+  Command { id: :choose(:shake), label: "Shake", keys: "4" },
   Command { id: :undo, label: "Undo", keys: "mod+z" },
   Command { id: :redo, label: "Redo", keys: "mod+shift+z" },
   Command { id: :cancel, label: "Drop the thread", keys: "escape" },
@@ -76,6 +94,8 @@ pub fn press_key(event: KeyEvent) {
 pub table hint(tool: Tool) -> Str {
   :string => "Drag to string a thread, and lead the water to a jar."
   :cut    => "Slash across threads to cut them."
+  :mist   => "Hold to breathe thick mist on the net."
+  :shake  => "Brush the net to shake its drops loose."
 }
 
 pub view Toolbar() {
@@ -83,18 +103,48 @@ pub view Toolbar() {
     <div class="segmented" role="group" aria-label="Tool">
       <ToolButton tool={:string} keys="1"><Icon name={icons.spline}/>"String"</ToolButton>
       <ToolButton tool={:cut} keys="2"><Icon name={icons.scissors}/>"Cut"</ToolButton>
+      <ToolButton tool={:mist} keys="3"><Icon name={icons.cloud_fog}/>"Mist"</ToolButton>
+      <ToolButton tool={:shake} keys="4"><Icon name={icons.hand}/>"Shake"</ToolButton>
     </div>
+    <label class="fog">
+      "Fog"<input type="range" min="0" max="250" step="10" value={edit @fog_percent}/>
+    </label>
     <menus.Menu class="ghost">
       view label() { <Icon name={icons.waypoints}/>"Nets" }
       for pattern in Pattern.all {
-        <menus.MenuItem on.click={@loom.start_from(pattern.weave())}>{pattern.label}</menus.MenuItem>
+        <menus.MenuItem on.click={@loom.start_from(pattern.weave())}>
+          {pattern.label}
+        </menus.MenuItem>
       }
     </menus.Menu>
-    <button class="ghost icon" aria-label="Undo" data-tip="Undo" disabled={not @loom.history.can_undo()} on.click={@loom.undo()}><Icon name={icons.undo_2}/></button>
-    <button class="ghost icon" aria-label="Redo" data-tip="Redo" disabled={not @loom.history.can_redo()} on.click={@loom.redo()}><Icon name={icons.redo_2}/></button>
+    <button
+      class="ghost icon"
+      aria-label="Undo"
+      data-tip="Undo"
+      disabled={not @loom.history.can_undo()}
+      on.click={@loom.undo()}
+    >
+      <Icon name={icons.undo_2}/>
+    </button>
+    <button
+      class="ghost icon"
+      aria-label="Redo"
+      data-tip="Redo"
+      disabled={not @loom.history.can_redo()}
+      on.click={@loom.redo()}
+    >
+      <Icon name={icons.redo_2}/>
+    </button>
   </div>
 }
 
 view ToolButton(tool: Tool, keys: Str, children: view()) {
-  <button aria-pressed={@loom.tool == tool} data-tip={hint(tool)} data-tip-keys={keys} on.click={@loom.choose(tool)}>children()</button>
+  <button
+    aria-pressed={@loom.tool == tool}
+    data-tip={hint(tool)}
+    data-tip-keys={keys}
+    on.click={@loom.choose(tool)}
+  >
+    children()
+  </button>
 }

@@ -3,7 +3,7 @@ import extra/undo { History }
 import ./rules/net { Net }
 import ./rules/thread { Point }
 
-pub type Tool = string | cut
+pub type Tool = string | cut | mist | shake
 
 // `reach` is how near the hand has to come to a thing, which depends on the size of the window.
 pub data Hand { at: Point, reach: Int }
@@ -17,11 +17,18 @@ pub type Loom {
   pub readonly hand: Hand? = none,
   pub readonly history: History<Net>,
   drag: Drag? = none,
+  unseen_press: Point? = none,
 }
 
 pub fn Loom.new(take net: Net) -> Loom { Loom { net, history: History<Net>.new(max_steps: 200) } }
 
 pub fn Loom.is_pressed(self) -> Bool { @drag is not none }
+
+// Where the hand is pressing. A tap can begin and end between two frames, and still counts once.
+pub fn Loom.take_touch(edit self) -> Point? {
+  tap = @unseen_press.take()
+  if @is_pressed() { @hand?.at } else { tap }
+}
 
 // The ends of the thread that's being drawn out, once it's too long to be a slip of the hand.
 pub fn Loom.draft(self) -> (Point, Point)? {
@@ -34,7 +41,7 @@ pub fn Loom.draft(self) -> (Point, Point)? {
 pub fn Loom.press(edit self, hand: Hand) {
   @let_go()
   @drag = Drag { start: hand.at, before: @net }
-  @hand = hand
+  (@hand, @unseen_press) = (hand, hand.at)
   @move(hand)
 }
 

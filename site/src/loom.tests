@@ -44,3 +44,13 @@ test "a thread that doesn't fit is refused" {
   expect not loom.stroke(hand_at(100, 10), hand_at(100, 40))
   expect not loom.history.can_undo()
 }
+
+test "a tap counts once, and a held press counts every time" {
+  var loom = Loom(Net())
+  loom.stroke(hand_at(20, 20), hand_at(20, 20))
+  loom.leave()
+  expect loom.take_touch() == point(20, 20)
+  expect loom.take_touch() is none
+  loom.press(hand_at(30, 30))
+  for _ in 0..2 { expect loom.take_touch() == point(30, 30) }
+}

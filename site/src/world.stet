@@ -1,10 +1,13 @@
 // The collector on its ridge, with the fog that wets it. None of this needs a GPU.
 import random
+import shading { Vec2 }
 import ./breeze { Breeze }
 import ./fog
+import ./gust { Gust }
 import ./rules/collector { Collector }
 import ./rules/net { Net }
-import ./stage { to_place }
+import ./rules/thread { Point }
+import ./stage { to_place, units }
 import ./traces { Traces }
 
 pub const steps_a_second = 60
@@ -12,11 +15,16 @@ pub const steps_a_second = 60
 // In each step, a droplet drifts up to the net about once in this much thread.
 const droplet_spacing = 85_000
 
+// A puff of mist is this many times as thick as ordinary fog.
+const puff_thickness = 14
+
 // `thickness` scales the fog, and is 1 on an ordinary day.
 pub type World {
   pub readonly collector: Collector,
   pub readonly traces: Traces,
   pub thickness: F32 = 1,
+  pub readonly puff: Gust = Gust {},
+  tremor: Gust = Gust {},
   steps: Int = 0,
   rng: random.Rng,
 }
@@ -27,7 +35,7 @@ pub fn World.new(take net: Net) -> World {
 
 pub fn World.time(self) -> F32 { F32(@steps) / steps_a_second }
 
-pub fn World.breeze(self) -> Breeze { Breeze { time: @time() } }
+pub fn World.breeze(self) -> Breeze { Breeze { time: @time(), tremor: @tremor } }
 
 pub fn World.restring(edit self, net: Net) {
   if net == @collector.net { return }
@@ -35,9 +43,20 @@ pub fn World.restring(edit self, net: Net) {
   @collector.restring(net)
 }
 
+pub fn World.breathe_on(edit self, point: Point) {
+  @puff = Gust { at: to_place(point), strength: 1 }
+}
+
+pub fn World.shake(edit self, point: Point) {
+  @tremor = Gust { at: to_place(point), strength: 1 }
+  @collector.shake(point, units(gust.radius))
+}
+
 pub fn World.step(edit self) {
   @steps += 1
   @catch_fog()
+  @puff.fade()
+  @tremor.fade()
   events = @collector.step()
   for run in events.runs { @traces.record(run, @time()) }
 }
@@ -46,22 +65,27 @@ pub fn World.run_for(edit self, seconds: Int) {
   for _ in 0..seconds * steps_a_second { @step() }
 }
 
-// This walks along all the threads in random strides, so that every span has the same chance.
 fn World.catch_fog(edit self) {
-  var along = @stride()
+  (time, puff) = (@time(), @puff)
+  if @thickness > 0 { @sprinkle(@thickness, at => fog.density(at, time)) }
+  if puff.strength > 0 { @sprinkle(puff_thickness, at => puff.strength_at(at)) }
+}
+
+// This walks along all the threads in random strides, so that every span is tried equally often.
+fn World.sprinkle(edit self, thickness: F32, chance_at: fn(Vec2) -> F32) {
+  var along = @stride(thickness)
   for index in 0..@collector.net.threads.size {
     thread = @collector.net.threads[index]
     while along < thread.length {
-      density = fog.density(to_place(thread.point_at(along)), @time())
-      if @rng.float() < F64(density) { @collector.catch_droplet(index, along) }
-      along += @stride()
+      chance = chance_at(to_place(thread.point_at(along)))
+      if @rng.float() < F64(chance) { @collector.catch_droplet(index, along) }
+      along += @stride(thickness)
     }
 
     along -= thread.length
   }
 }
 
-fn World.stride(edit self) -> Int {
-  if @thickness <= 0 { return net.spool }
-  (-(1 - @rng.float()).ln() * droplet_spacing / F64(@thickness)).to_int_clamped(1, net.spool)
+fn World.stride(edit self, thickness: F32) -> Int {
+  (-(1 - @rng.float()).ln() * droplet_spacing / F64(thickness)).to_int_clamped(1, net.spool)
 }

@@ -1,5 +1,5 @@
 import ./patterns { Pattern }
-import ./rules/helpers { line, net_of }
+import ./rules/helpers { line, net_of, point }
 
 fn catch_in_a_minute(woven: Net, thickness: F32) -> Int {
   var world = World(woven)
@@ -27,4 +27,16 @@ test "the web fills every jar, at different rates" {
   world.run_for(50)
   levels = world.collector.jars.map(jar => jar.water).sorted()
   expect levels[0] > 0 and levels[4] > levels[0] * 3 / 2
+}
+
+test "a breath of mist wets only what's near, and then dies away" {
+  var world = World(net_of([line(0, 30, 120, 30)]))
+  world.thickness = 0
+  world.breathe_on(point(80, 30))
+  world.run_for(1)
+  caught = world.collector.caught
+  expect caught > 20
+    and world.collector.beads.drops.all(drop => drop.center.is_within(15_000, point(80, 30)))
+  world.run_for(5)
+  expect world.collector.caught == caught
 }

@@ -3,6 +3,7 @@ import gpu
 import graphics { RenderPass }
 import shading { Quad, Rgb, Rgba, Vec2, rgb, saturate, sin, smoothstep }
 import ../breeze { Breeze }
+import ../gust
 import ../loom { Hand, Loom }
 import ../routes
 import ../rules/jars
@@ -25,9 +26,15 @@ pub fn draw(edit pass: RenderPass, sky: Sky, loom: Loom, breeze: Breeze) {
   marks: List<Mark> = match loom.tool {
     :string => stringing_marks(loom, hand, breeze)
     :cut => [ring(to_place(hand.at), spans(hand.reach) / 2, red)]
+    :mist | :shake => [ring(to_place(hand.at), gust.radius, sky.ambient() * 0.7)]
   }
 
-  pass.draw_quads(gpu.Buffer.of(marks), :alpha, mark => Quad.stroke(mark.from, mark.to, mark.radius + 0.3 + sky.pixel), (pixel, mark) => mark.color_at(pixel.position_2d(), sky))
+  pass.draw_quads(
+    gpu.Buffer.of(marks),
+    :alpha,
+    mark => Quad.stroke(mark.from, mark.to, mark.radius + 0.3 + sky.pixel),
+    (pixel, mark) => mark.color_at(pixel.position_2d(), sky),
+  )
 }
 
 fn stringing_marks(loom: Loom, hand: Hand, breeze: Breeze) -> List<Mark> {
@@ -36,7 +43,8 @@ fn stringing_marks(loom: Loom, hand: Hand, breeze: Breeze) -> List<Mark> {
     return [Mark { from, to, color: gold }, ring(from, 0.8, gold), ring(to, 0.8, gold)]
   }
 
-  route_marks(loom.net, hand, breeze) + [ring(breeze.sway(loom.net.snap(hand.at, hand.reach)), 0.8, gold)]
+  route_marks(loom.net, hand, breeze)
+    + [ring(breeze.sway(loom.net.snap(hand.at, hand.reach)), 0.8, gold)]
 }
 
 fn route_marks(net: Net, hand: Hand, breeze: Breeze) -> List<Mark> {
@@ -44,16 +52,29 @@ fn route_marks(net: Net, hand: Hand, breeze: Breeze) -> List<Mark> {
   var path: List<Point> = [thread.nearest_point(hand.at)]
   if thread.fall() > 0 { path.append(routes.knots_below(net, thread)) }
   outlet = path[path.size - 1]
-  path.push(Point { x: outlet.x, y: if jars.under(outlet.x) is none { jars.ground_y } else { jars.mouth_y } })
+  path.push(Point {
+    x: outlet.x,
+    y: if jars.under(outlet.x) is none { jars.ground_y } else { jars.mouth_y },
+  })
 
   color = routes.tint_below(outlet) * 3 + 0.5
-  List.filled_by(path.size - 1, k => Mark { from: breeze.sway(path[k]), to: breeze.sway(path[k + 1]), color, is_dashed: true })
+  List.filled_by(path.size - 1, k => Mark {
+    from: breeze.sway(path[k]),
+    to: breeze.sway(path[k + 1]),
+    color,
+    is_dashed: true,
+  })
 }
 
 fn Mark.color_at(self, at: Vec2, sky: Sky) -> Rgba {
   whole = @to - @from
   reached = whole * saturate((at - @from).dot(whole) / max(whole.length_squared(), 0.001))
   outside = ((at - @from - reached).length() - @radius).abs() - max(0.13, sky.pixel * 0.6)
-  dash = if @is_dashed { smoothstep(-0.3, 0.3, sin(reached.length() * 3.2 - sky.time * 14)) } else { 1 }
+  dash = if @is_dashed {
+    smoothstep(-0.3, 0.3, sin(reached.length() * 3.2 - sky.time * 14))
+  } else {
+    1
+  }
+
   @color.with_alpha(sky.cover(outside) * dash)
 }

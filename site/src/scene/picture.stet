@@ -9,6 +9,7 @@ import ./backdrop
 import ./drops
 import ./glass
 import ./guides
+import ./motes
 import ./ridge
 import ./sky { Sky }
 import ./threads
@@ -31,15 +32,10 @@ pub fn draw(canvas: HTMLCanvasElement, world: World, loom: Loom) {
     },
   )
 
-  scene = frame.render_to_texture(
-    width,
-    height,
-    transparent,
-    (edit pass) => {
-      draw_scene(edit pass, world, sky, distance)
-      guides.draw(edit pass, sky, loom, world.breeze())
-    },
-  )
+  scene = frame.render_to_texture(width, height, transparent, (edit pass) => {
+    draw_scene(edit pass, world, sky, distance)
+    guides.draw(edit pass, sky, loom, world.breeze())
+  })
 
   glow = glow_of(edit frame, scene, sky)
   frame.render_to_screen(black, (edit pass) => pass.fill(pixel => {
@@ -59,6 +55,7 @@ fn draw_scene(edit pass: RenderPass, world: World, sky: Sky, distance: Texture) 
   drops.draw(edit pass, sky, distance, world.collector, world.breeze())
   glass.draw(edit pass, sky, world.collector.jars)
   ridge.draw(edit pass, sky)
+  motes.draw(edit pass, sky, world.puff)
 }
 
 // The halo around whatever is very bright. It's blurred across, and then down.
