@@ -22,7 +22,22 @@ canvas { position: fixed; inset: 0; width: 100%; height: 100%; touch-action: non
 }
 h1 { margin: 0; font: 400 clamp(1.1rem, 3.2vh, 2rem) / 1.15 Georgia, serif; }
 .masthead p { margin: 0; color: #e2eaf2; }
+.masthead hgroup, .score { flex: 1 1 0; }
+.masthead hgroup { min-width: 19rem; }
+.masthead dl { display: flex; align-items: start; margin: 0; gap: 0 1.4em; }
+.masthead dl > div { position: relative; display: flex; flex-direction: column-reverse; gap: 0; min-width: 4.2em; text-align: center; white-space: nowrap; }
+.masthead dt { color: #d5dfea; font-size: 0.85em; }
+.masthead dd { margin: 0; font-size: 1.3em; line-height: 1.25; font-variant-numeric: tabular-nums; }
+.account div + div dd::before { content: "+"; position: absolute; left: -0.85em; opacity: 0.7; }
+.account div:nth-child(2) dd::before { content: "="; }
+.score { justify-content: end; color: #ffe2b0; }
 .notice { position: fixed; inset: 45% 0 auto; text-align: center; }
+
+/* Each label is as wide as the gap between jars, and lies in the grass below them. */
+.jars { position: fixed; inset: calc(50% + 44 * var(--span)) 0 auto; display: flex; justify-content: center; margin: 0; padding: 0; pointer-events: none; }
+.jars li { display: grid; width: calc(24 * var(--span)); margin: 0; font-size: max(12px, 2.1 * var(--span)); line-height: 1.15; text-align: center; font-variant-numeric: tabular-nums; text-shadow: 0 0 5px black; }
+.jars b { font-weight: 500; }
+.jars small { color: #bccdc8; font-size: 0.78em; }
 
 .toolbar {
   position: fixed;
@@ -43,3 +58,13 @@ h1 { margin: 0; font: 400 clamp(1.1rem, 3.2vh, 2rem) / 1.15 Georgia, serif; }
 .fog { display: flex; align-items: center; gap: 0.5rem; padding-inline: 0.6rem; }
 .fog input { width: 5.5rem; }
 .toasts { --toasts-inset: auto 1rem 6rem auto; }
+
+@media (max-width: 1000px) and (min-aspect-ratio: 4 / 5) {
+  .masthead { flex-wrap: nowrap; column-gap: 1rem; padding-inline: 0.75rem; font-size: 11px; }
+  .masthead hgroup { min-width: 8.5rem; }
+}
+
+@media (max-aspect-ratio: 4 / 5) {
+  .masthead { flex-direction: column; align-items: center; padding-inline: 0.25rem; font-size: min(14px, 3.3vw); text-align: center; }
+  .masthead hgroup, .score { flex: none; }
+}

@@ -5,6 +5,7 @@ import graphics
 import widgets/toasts
 import widgets/tooltips
 import ./controls
+import ./readout
 import ./scene/picture
 import ./world { World, steps_a_second }
 
@@ -27,29 +28,35 @@ task find_gpu {
   }
 }
 
-// The world keeps nothing on the GPU, so it only pauses while that's away.
+// The world keeps nothing on the GPU, so it carries on while that's away.
 task play {
   run while @screen is some(canvas)
 
   var world = World(controls.loom.net)
   world.run_for(head_start)
-  var last_frame = await Window.next_frame(), steps_due = 0.25
+  var last_frame = await Window.next_frame(), steps_due = 0.25, next_reading = 0.0
   loop {
     now = await Window.next_frame()
 
     // Steps are all the same length. A hidden tab gets no frames, so the gap is limited.
     steps_due = min(steps_due + (now - last_frame) / 1000 * steps_a_second, 6.25)
     last_frame = now
-    if @has_gpu != true { continue }
-
     controls.apply_to(edit world)
     while steps_due >= 1 {
       world.step()
       steps_due -= 1
     }
 
-    graphics.resize_to_display(canvas)
-    picture.draw(canvas, world, controls.loom)
+    // Figures that changed on every frame would be a blur.
+    if now >= next_reading {
+      readout.update(world)
+      next_reading = now + 190
+    }
+
+    if @has_gpu == true {
+      graphics.resize_to_display(canvas)
+      picture.draw(canvas, world, controls.loom)
+    }
   }
 }
 
@@ -67,7 +74,10 @@ view Page() {
     ></canvas>
     <header class="masthead">
       <hgroup><h1>"Weave a Fog Net"</h1><p>{controls.hint(controls.loom.tool)}</p></hgroup>
+      <readout.Account/>
+      <readout.Score/>
     </header>
+    <readout.JarLabels/>
     if @has_gpu == false { <p class="notice">"This page needs WebGPU."</p> }
     <controls.Toolbar/>
     <toasts.ToastList/>

@@ -37,6 +37,47 @@ test "a browser with no GPU is told so" {
   expect open_tab("/").is_visible("This page needs WebGPU.")
 }
 
+fn figures(tab: BrowserTab, target: Str) -> List<Int> {
+  tab.texts(target).map(text => text.replace(",", "").to_int() else panic("that isn't a count"))
+}
+
+test "the figures on the page add up, while the fog blows and after the net is taken down" {
+  set_time_limit(5m)
+  tab = open_tab("/")
+  for round in 0..8 {
+    if round == 3 {
+      tab.click("Nets")
+      tab.click("Bare frame")
+    }
+
+    wait(500ms)
+    [caught, on_threads, falling, in_jars, spilled] =
+      figures(tab, css(".account dd")) else panic("a figure is missing")
+    expect caught == on_threads + falling + in_jars + spilled
+    expect in_jars == figures(tab, css(".jars b")).sum() and in_jars > 0 and spilled > 0
+    expect (on_threads > 0) == (round < 3)
+    if round == 3 { expect falling > 1000 }
+    if round == 7 { expect falling == 0 }
+  }
+
+  expect tab.texts(css(".account dt")) == ["caught", "on threads", "falling", "in jars", "spilled"]
+}
+
+test "the page shows each jar's count and rate, the share on target and the thread that's used" {
+  set_time_limit(5m)
+  var world = World(Pattern.web.weave())
+  world.run_for(head_start)
+
+  // The first reading is taken before the world has moved on, and stays for a fifth of a second.
+  tab = open_tab("/")
+  wait(100ms)
+  expect figures(tab, css(".jars b")) == world.collector.jars.map(jar => jar.water)
+  expect tab.texts(css(".jars small"))
+    == world.gauge.rates.map(rate => "+{rate.to_fixed(0)} a second")
+  expect tab.texts(css(".score dd")) == ["{world.gauge.percent_on_target() else 0}%", "35.9 m"]
+  expect tab.texts(css(".score dt")) == ["on target", "of 80 m of thread"]
+}
+
 fn expect_sunrise_over_the_ridge(tab: BrowserTab) {
   expect brightness(tab, 25.5, 11.5) > 240
   expect color(tab, 113, 19).r > color(tab, 113, 19).b + 30

@@ -3,6 +3,7 @@ import random
 import shading { Vec2 }
 import ./breeze { Breeze }
 import ./fog
+import ./gauge { Gauge }
 import ./gust { Gust }
 import ./rules/collector { Collector }
 import ./rules/net { Net }
@@ -22,6 +23,7 @@ const puff_thickness = 14
 pub type World {
   pub readonly collector: Collector,
   pub readonly traces: Traces,
+  pub readonly gauge: Gauge = Gauge(),
   pub thickness: F32 = 1,
   pub readonly puff: Gust = Gust {},
   tremor: Gust = Gust {},
@@ -59,6 +61,8 @@ pub fn World.step(edit self) {
   @tremor.fade()
   events = @collector.step()
   for run in events.runs { @traces.record(run, @time()) }
+  for splash in events.splashes { @gauge.record(splash.x, splash.size) }
+  @gauge.fade(1.0 / steps_a_second)
 }
 
 pub fn World.run_for(edit self, seconds: Int) {
