@@ -1,4 +1,4 @@
-import test_tabs { BrowserTab, TestColor, css, open_blank_tab, open_tab, wait }
+import test_tabs { BrowserTab, TestColor, becomes_true, css, open_blank_tab, open_tab, wait }
 import ./patterns { Pattern }
 import ./world { World }
 
@@ -205,6 +205,21 @@ fn mist_and_shake(tab: BrowserTab) {
   expect beads_seen(tab, 80) == 0
 }
 
+// Mist on the middle feather soon fills its jar, which then pours a stream down its right side.
+fn fill_a_jar(tab: BrowserTab) {
+  tab.click("Nets")
+  tab.click("Feathers")
+  tab.click("Mist")
+  expect color(tab, 70.5, 80).b < 130
+  point_at(tab, 60, 35)
+  tab.pointer_down()
+  expect becomes_true(2m, () => figures(tab, css(".jars b"))[2] > 5000)
+  expect becomes_true(1m, () => figures(tab, css(".jars b"))[2] < 3600)
+  tab.pointer_up()
+  watch(tab, 0s)
+  expect color(tab, 70.5, 80).b > 160
+}
+
 // A GPU that's run in software keeps every core busy compiling shaders, so that other tabs can
 // time out as they load. So all that needs the picture is done in this one visit.
 test "a visitor looks over the first screen, and then tries each tool" {
@@ -218,4 +233,5 @@ test "a visitor looks over the first screen, and then tries each tool" {
   string_cut_and_undo(tab)
   tab.click("String")
   mist_and_shake(tab)
+  fill_a_jar(tab)
 }

@@ -88,7 +88,7 @@ fn let_fall(edit falling: List<Falling>, fallen: [Drop]) {
 pub data Splash { x: Int, size: Int, jar: Int? }
 
 // What there was to see in a step.
-pub data Events { runs: List<Run>, splashes: List<Splash> }
+pub data Events { runs: List<Run>, splashes: List<Splash>, pours: List<Splash> }
 
 // Moves the water on by a sixtieth of a second.
 pub fn Collector.step(edit self) -> Events {
@@ -103,7 +103,22 @@ pub fn Collector.step(edit self) -> Events {
     if @fall(index) is some(splash) { splashes.push(splash) }
   }
 
-  Events { runs, splashes }
+  Events { runs, splashes, pours: @tip_jars() }
+}
+
+fn Collector.tip_jars(edit self) -> List<Splash> {
+  claim @caught == old @caught and @spilled >= old @spilled
+
+  var pours = List<Splash>()
+  for index in 0..@jars.size {
+    size = @jars[index].step()
+    @spilled += size
+    if size > 0 {
+      pours.push(Splash { x: jars.puddle_x(index), size, jar: none })
+    }
+  }
+
+  pours
 }
 
 fn Collector.fall(edit self, index: Int) -> Splash? {
@@ -111,7 +126,7 @@ fn Collector.fall(edit self, index: Int) -> Splash? {
 
   before = @falling.swap_remove(index)
   drop = before.moved()
-  if jars.entered(before.at, drop.at) is some(jar) {
+  if jars.entered(before.at, drop.at) is some(jar) and @jars[jar].tilt == 0 {
     @spilled += @jars[jar].fill(drop.size)
     return Splash { x: drop.at.x, size: drop.size, jar }
   }

@@ -89,3 +89,23 @@ test "whatever a visitor does, drops hang on real threads and all come to rest" 
     drop => collector.net.threads.has(drop.thread) and drop.size < 56
   )
 }
+
+fn Collector.drip(edit self, times: Int) {
+  for _ in 0..times {
+    @soak(0, 2000, 100)
+    @run(1)
+  }
+}
+
+test "a full jar pours all of its water out, misses what falls meanwhile, and then fills again" {
+  var collector = Collector(net_of([line(36, 60, 40, 60)]))
+  collector.drip(59)
+  collector.run(300)
+  expect collector.ledger() == Ledger { caught: 5900, in_jars: 5900 }
+  collector.drip(3)
+  collector.run(300)
+  expect collector.ledger() == Ledger { caught: 6200, spilled: 6200 }
+  collector.drip(1)
+  collector.run(60)
+  expect collector.ledger().in_jars == 100
+}

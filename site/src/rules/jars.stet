@@ -13,6 +13,9 @@ const gravity = 24
 
 pub fn center_x(index: Int) -> Int { spacing / 2 + index * spacing }
 
+// A jar pours into the gap on its right.
+pub fn puddle_x(index: Int) -> Int { center_x(index) + spacing / 2 - 1000 }
+
 pub data Falling { at: Point, size: Droplets, speed: Int = 0 }
 
 pub fn Falling.from(drop: Drop) -> Falling {
@@ -34,8 +37,15 @@ pub fn entered(from: Point, to: Point) -> Int? {
   if from.y < mouth_y <= to.y { under(to.x) } else { none }
 }
 
-pub type Jar { pub readonly water: Int }
-  claim 0 <= @water <= capacity
+// It takes a jar this many steps to tip all the way over.
+pub const full_tilt = 200
+
+pub type Jar {
+  pub readonly water: Int,
+  pub readonly tilt: Int = 0,
+  pub readonly is_pouring: Bool = false,
+}
+  claim 0 <= @water <= capacity and 0 <= @tilt <= full_tilt
 
 pub fn Jar.new() -> Jar { Jar { water: 0 } }
 
@@ -46,4 +56,21 @@ pub fn Jar.fill(edit self, droplets: Droplets) -> Int {
   kept = min(droplets, capacity - @water)
   @water += kept
   droplets - kept
+}
+
+// A full jar tips over, empties itself and swings back. This returns how many droplets it poured.
+pub fn Jar.step(edit self) -> Int {
+  claim result >= 0 and @water + result == old @water
+  claim if result > 0 { old (@is_pouring or @water == capacity) }
+
+  @is_pouring = (@is_pouring or @water == capacity) and @tilt < full_tilt
+  if not @is_pouring {
+    @tilt -= @tilt.ceil_div(16)
+    return 0
+  }
+
+  @tilt += 1
+  poured = min(@water, capacity / full_tilt)
+  @water -= poured
+  poured
 }

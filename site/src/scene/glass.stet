@@ -2,7 +2,7 @@
 import gpu
 import graphics { RenderPass }
 import shading {
-  Quad, Rgb, Rgba, Vec2, exp, fract, mix, noise, rgb, saturate, sin, smoothstep, vec2,
+  Quad, Rgb, Rgba, Vec2, direction, exp, fract, mix, noise, rgb, saturate, sin, smoothstep, vec2,
 }
 import ../routes { jar_tints }
 import ../rules/jars { Jar }
@@ -17,15 +17,43 @@ const belly = neck + 1.1
 const empty_level = half_height - 0.7
 const full_level = 1.2 - half_height
 
-data Glass { center: Vec2, tint: Rgb, level: F32 }
+// In radians, which is a little past lying on its side.
+const steepest_tilt = 1.85
+
+// `turn` is the cosine and the sine of its tilt.
+data Glass { center: Vec2, turn: Vec2, tint: Rgb, level: F32, is_pouring: Bool }
+
+fn Glass.new(index: Int, jar: Jar) -> Glass {
+  turn = direction(F32(jar.tilt) / jars.full_tilt * steepest_tilt)
+  level = if jar.is_pouring {
+    max(full_level, lip(turn).y - 1.1)
+  } else if jar.tilt > 0 {
+    99
+  } else {
+    level_of(jar)
+  }
+
+  Glass {
+    center: jar_center(index),
+    turn,
+    tint: jar_tints[index],
+    level,
+    is_pouring: jar.is_pouring,
+  }
+}
+
+fn level_of(jar: Jar) -> F32 { mix(empty_level, full_level, F32(jar.water) / jars.capacity) }
+
+fn lip(turn: Vec2) -> Vec2 { vec2(neck, -half_height).rotate(turn) }
 
 pub fn draw(edit pass: RenderPass, sky: Sky, row: [Jar]) {
-  glasses = List.filled_by(row.size, index => Glass {
-    center: jar_center(index),
-    tint: jar_tints[index],
-    level: level_of(row[index]),
-  })
-
+  glasses = List.filled_by(row.size, index => Glass(index, row[index]))
+  pass.draw_quads(
+    gpu.Buffer.of(glasses.filter(glass => glass.is_pouring)),
+    :alpha,
+    glass => Quad.square(glass.center + vec2(9, 2), 11),
+    (pixel, glass) => glass.stream_at(pixel.position_2d() - glass.center, sky),
+  )
   pass.draw_quads(
     gpu.Buffer.of(glasses),
     :premultiplied,
@@ -34,7 +62,18 @@ pub fn draw(edit pass: RenderPass, sky: Sky, row: [Jar]) {
   )
 }
 
-fn level_of(jar: Jar) -> F32 { mix(empty_level, full_level, F32(jar.water) / jars.capacity) }
+// The stream arcs away from the lip, and narrows as it gathers speed.
+fn Glass.stream_at(self, at: Vec2, sky: Sky) -> Rgba {
+  from_lip = at - lip(@turn) + vec2(0.4, 1)
+  fallen = max(from_lip.y, 0)
+  aside = from_lip.x - fallen.sqrt() * 0.85
+  rush = noise(vec2(aside * 3, fallen * 0.5 - sky.time * 12))
+  half_width = (0.9 + rush * 0.5) / (1 + fallen * 0.12) * smoothstep(0, 0.2, @turn.y)
+    * smoothstep(-0.5, 1, fallen)
+  ((@tint * 0.6 + 0.2) * (0.6 + rush * 1.2)).with_alpha(
+    sky.cover(max(aside.abs() - half_width, -from_lip.y)) * 0.85
+  )
+}
 
 // The distance to a jar's outline, which is negative inside it.
 fn outside_jar(at: Vec2) -> F32 {
@@ -46,10 +85,12 @@ fn outside_jar(at: Vec2) -> F32 {
 }
 
 fn Glass.color_at(self, at: Vec2, sky: Sky) -> Rgba {
-  outside = outside_jar(at)
-  inside_walls = sky.cover(outside + 0.4) * sky.cover(at.y - empty_level)
+  // The glass turns, but the water in it stays level.
+  on_glass = at.rotate(@turn * vec2(1, -1))
+  outside = outside_jar(on_glass)
+  inside_walls = sky.cover(outside + 0.4) * sky.cover(on_glass.y - empty_level)
   water = @water_at(at, sky) * inside_walls
-  walls = @walls_at(at, outside, sky)
+  walls = @walls_at(on_glass, outside, sky)
   (walls + water * (1 - walls.a)) * sky.cover(outside)
 }
 
