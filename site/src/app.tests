@@ -119,14 +119,6 @@ fn expect_water_levels(tab: BrowserTab, world: World) {
   }
 }
 
-fn expect_traces_in_their_jars_colors(tab: BrowserTab) {
-  // These are in the glow just under each spoke, since white beads cover the thread itself.
-  to_green = List.filled_by(10, k => color(tab, 14.3 + F64(k) * 0.46, 60.7 - F64(k) * 0.36))
-  to_amber = List.filled_by(10, k => color(tab, 105.5 - F64(k) * 0.5, 60.7 - F64(k) * 0.36))
-  expect to_green.count(seen => seen.g > seen.r + 40) >= 5
-  expect to_amber.count(seen => seen.r > seen.b + 40) >= 5
-}
-
 fn point_at(tab: BrowserTab, x: F64, y: F64) { tab.point_at(css("canvas"), 30 + x * 5, 70 + y * 5) }
 
 fn drag(tab: BrowserTab, x1: F64, y1: F64, x2: F64, y2: F64) {
@@ -205,19 +197,39 @@ fn mist_and_shake(tab: BrowserTab) {
   expect beads_seen(tab, 80) == 0
 }
 
-// Mist on the middle feather soon fills its jar, which then pours a stream down its right side.
-fn fill_a_jar(tab: BrowserTab) {
+// In clear air, only the feathers that are misted have any traffic.
+fn wet_two_feathers(tab: BrowserTab) {
   tab.click("Nets")
   tab.click("Feathers")
   tab.click("Mist")
-  expect color(tab, 70.5, 80).b < 130
-  point_at(tab, 60, 35)
+  for x in [12.0, 108] {
+    point_at(tab, x, 35)
+    tab.pointer_down()
+    wait(7s)
+    tab.pointer_up()
+  }
+
+  // This is long after the last drop has gone by.
+  watch(tab, 15s)
+  expect along_stem(tab, 12).count(seen => seen.g > 170 and seen.g > seen.r + 40) >= 5
+  expect along_stem(tab, 108).count(seen => seen.r > 170 and seen.r > seen.b + 40) >= 5
+  expect along_stem(tab, 84).count(seen => seen.r > seen.g + 40) == 0
+}
+
+// It takes several places to judge a trace's color, since its beads and sparkles are white.
+fn along_stem(tab: BrowserTab, x: F64) -> List<TestColor> {
+  List.filled_by(10, k => color(tab, x + 0.1, 56 + F64(k) / 2))
+}
+
+// A full jar pours a stream down its right side.
+fn fill_the_amber_jar(tab: BrowserTab) {
+  expect color(tab, 118.5, 80).r < 90
   tab.pointer_down()
-  expect becomes_true(2m, () => figures(tab, css(".jars b"))[2] > 5000)
-  expect becomes_true(1m, () => figures(tab, css(".jars b"))[2] < 3600)
+  expect becomes_true(2m, () => figures(tab, css(".jars b"))[4] > 5000)
+  expect becomes_true(1m, () => figures(tab, css(".jars b"))[4] < 3600)
   tab.pointer_up()
   watch(tab, 0s)
-  expect color(tab, 70.5, 80).b > 160
+  expect color(tab, 118.5, 80).r > 140
 }
 
 // A GPU that's run in software keeps every core busy compiling shaders, so that other tabs can
@@ -228,10 +240,10 @@ test "a visitor looks over the first screen, and then tries each tool" {
   expect_sunrise_over_the_ridge(tab)
   expect_drops_in_their_places(tab, world)
   expect_water_levels(tab, world)
-  expect_traces_in_their_jars_colors(tab)
   clear_the_frame(tab)
   string_cut_and_undo(tab)
   tab.click("String")
   mist_and_shake(tab)
-  fill_a_jar(tab)
+  wet_two_feathers(tab)
+  fill_the_amber_jar(tab)
 }

@@ -1,6 +1,6 @@
 // The net with its water and its jars. Every droplet that's caught is accounted for here.
 import ./beads { Beads, Run, total_size }
-import ./drop { Drop }
+import ./drop { Drop, heaviest }
 import ./jars { Falling, Jar }
 import ./net { Net }
 import ./thread { Point }
@@ -126,6 +126,13 @@ fn Collector.fall(edit self, index: Int) -> Splash? {
 
   before = @falling.swap_remove(index)
   drop = before.moved()
+  if landing(@net, before, drop.at) is some(landed) {
+    var fallen = List<Drop>()
+    @beads.attach(landed, edit fallen)
+    let_fall(edit @falling, fallen)
+    return none
+  }
+
   if jars.entered(before.at, drop.at) is some(jar) and @jars[jar].tilt == 0 {
     @spilled += @jars[jar].fill(drop.size)
     return Splash { x: drop.at.x, size: drop.size, jar }
@@ -138,4 +145,21 @@ fn Collector.fall(edit self, index: Int) -> Splash? {
 
   @falling.push(drop)
   none
+}
+
+// Until a drop is falling this fast, it's still getting clear of the threads that it left.
+const clearing_speed = 280
+
+// The first thread in its way catches a falling drop, unless the drop is too heavy for any.
+fn landing(net: Net, drop: Falling, next: Point) -> Drop? {
+  claim if result is some(landed) { landed.size == drop.size }
+
+  if drop.size > heaviest or drop.speed < clearing_speed { return none }
+  crossed = net.threads.filter_map(thread => {
+    y = try thread.y_at(next.x)
+    if drop.at.y < y <= next.y { (thread, y) } else { none }
+  })
+
+  (first, y) = try crossed.min_by(found => found.1)
+  Drop(first, first.nearest_along(Point { x: next.x, y }), drop.size)
 }

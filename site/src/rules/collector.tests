@@ -109,3 +109,14 @@ test "a full jar pours all of its water out, misses what falls meanwhile, and th
   collector.run(60)
   expect collector.ledger().in_jars == 100
 }
+
+test "a lower thread or knot catches a drip and leads it on, but lets a heavy drop go by" {
+  var collector =
+    Collector(net_of([line(46, 5, 50, 5), line(54, 20, 48, 30), line(48, 30, 36, 50)]))
+  along = each(2000, 3000)
+  collector.soak(0, along, 60)
+  collector.run(900)
+  collector.soak(0, along, 131)
+  collector.run(900)
+  expect collector.ledger() == Ledger { caught: 191, in_jars: 60, spilled: 131 }
+}

@@ -55,6 +55,15 @@ pub fn Thread.nearest_along(self, point: Point) -> Int {
 
 pub fn Thread.nearest_point(self, point: Point) -> Point { @point_at(@nearest_along(point)) }
 
+// Where a plumb line meets the thread. It never meets an upright one.
+pub fn Thread.y_at(self, x: Int) -> Int? {
+  if @top.x == @bottom.x or not (min(@top.x, @bottom.x) <= x <= max(@top.x, @bottom.x)) {
+    return none
+  }
+
+  @top.y + @fall() * (x - @top.x) / (@bottom.x - @top.x)
+}
+
 // This is zero on the thread's line, and its sign says which side of that the point is on.
 fn Thread.side_of(self, point: Point) -> Int {
   (@bottom.x - @top.x) * (point.y - @top.y) - @fall() * (point.x - @top.x)
