@@ -232,6 +232,12 @@ fn fill_the_amber_jar(tab: BrowserTab) {
   expect color(tab, 118.5, 80).r > 140
 }
 
+fn petals_seen(tab: BrowserTab, x: F64) -> Int {
+  List
+    .filled_by(24, k => brightness(tab, x + F64(k % 6) * 0.8, 82.5 + F64(k / 6)))
+    .count(seen => seen > 125)
+}
+
 // A GPU that's run in software keeps every core busy compiling shaders, so that other tabs can
 // time out as they load. So all that needs the picture is done in this one visit.
 test "a visitor looks over the first screen, and then tries each tool" {
@@ -240,10 +246,12 @@ test "a visitor looks over the first screen, and then tries each tool" {
   expect_sunrise_over_the_ridge(tab)
   expect_drops_in_their_places(tab, world)
   expect_water_levels(tab, world)
+  expect petals_seen(tab, 121) <= 1
   clear_the_frame(tab)
   string_cut_and_undo(tab)
   tab.click("String")
   mist_and_shake(tab)
   wet_two_feathers(tab)
   fill_the_amber_jar(tab)
+  expect petals_seen(tab, 121) >= 5
 }

@@ -5,10 +5,11 @@ import ./breeze { Breeze }
 import ./fog
 import ./gauge { Gauge }
 import ./gust { Gust }
-import ./rules/collector { Collector }
+import ./meadow { Meadow }
+import ./rules/collector { Collector, Splash }
 import ./rules/net { Net }
 import ./rules/thread { Point }
-import ./stage { to_place, units }
+import ./stage { spans, to_place, units }
 import ./traces { Traces }
 
 pub const steps_a_second = 60
@@ -24,6 +25,7 @@ pub type World {
   pub readonly collector: Collector,
   pub readonly traces: Traces,
   pub readonly gauge: Gauge = Gauge(),
+  pub readonly meadow: Meadow = Meadow(),
   pub thickness: F32 = 1,
   pub readonly puff: Gust = Gust {},
   tremor: Gust = Gust {},
@@ -62,7 +64,13 @@ pub fn World.step(edit self) {
   events = @collector.step()
   for run in events.runs { @traces.record(run, @time()) }
   for splash in events.splashes { @gauge.record(splash.x, splash.size) }
+  for splash in events.splashes + events.pours { @splash(splash) }
   @gauge.fade(1.0 / steps_a_second)
+  @meadow.grow(1.0 / steps_a_second)
+}
+
+fn World.splash(edit self, splash: Splash) {
+  if splash.jar is none { @meadow.water(spans(splash.x), splash.size) }
 }
 
 pub fn World.run_for(edit self, seconds: Int) {

@@ -7,6 +7,7 @@ import ../stage
 import ../world { World }
 import ./backdrop
 import ./drops
+import ./flowers
 import ./glass
 import ./guides
 import ./motes
@@ -55,6 +56,7 @@ fn draw_scene(edit pass: RenderPass, world: World, sky: Sky, distance: Texture) 
   drops.draw(edit pass, sky, distance, world.collector, world.breeze())
   glass.draw(edit pass, sky, world.collector.jars)
   ridge.draw(edit pass, sky)
+  flowers.draw(edit pass, sky, world.meadow)
   motes.draw(edit pass, sky, world.puff)
 }
 

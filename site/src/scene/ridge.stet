@@ -7,7 +7,7 @@ import ./backdrop { billows }
 import ./sky { Sky }
 
 // The ridge is level under the frame, and falls away on both sides.
-fn crest(x: F32) -> F32 {
+pub fn crest(x: F32) -> F32 {
   beyond = max((x - frame_size.x / 2).abs() - 62, 0)
   ground_y - 0.5 + noise(vec2(x / 7, 0)) * 0.8 + beyond * smoothstep(0, 60, beyond) * 0.2
 }

@@ -49,7 +49,9 @@ fn Stretch.color_at(self, at: Vec2, sky: Sky) -> Rgba {
   dry = (sky.ambient() * 0.7 + sky.haze(at) * 0.9).opaque() * (fiber * 0.6)
 
   sparkle = noise(at * 1.6 - vec2(0, sky.time * 2.5)).powi(6)
-  sheen = @tint * (0.8 + @wetness * 1.7 + @freshness) + (@tint + 0.3) * (sparkle * @wetness * 5) + @freshness * 0.3
+  sheen = @tint * (0.8 + @wetness * 1.7 + @freshness)
+    + (@tint + 0.3) * (sparkle * @wetness * 5)
+    + @freshness * 0.3
   film = sky.cover(aside - 0.05 - @wetness * 0.17 - @freshness * 0.06)
     * saturate(@wetness * 5 + @freshness)
   halo = @tint * (smoothstep(1, 0, aside).powi(2) * (@wetness * 0.45 + @freshness * 0.12))
