@@ -68,3 +68,10 @@ h1 { margin: 0; font: 400 clamp(1.1rem, 3.2vh, 2rem) / 1.15 Georgia, serif; }
   .masthead { flex-direction: column; align-items: center; padding-inline: 0.25rem; font-size: min(14px, 3.3vw); text-align: center; }
   .masthead hgroup, .score { flex: none; }
 }
+
+/* A low window has no room under the jars, so the toolbar goes beside the net. */
+@media (max-height: 560px) and (min-aspect-ratio: 7 / 4) {
+  .toolbar { inset: auto auto 0.4rem 0.4rem; width: 7rem; }
+  .toolbar .segmented { flex-direction: column; width: 100%; height: auto; }
+  .fog input { width: 3.2rem; }
+}

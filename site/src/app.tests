@@ -79,7 +79,7 @@ test "the page shows each jar's count and rate, the share on target and the thre
 }
 
 fn expect_sunrise_over_the_ridge(tab: BrowserTab) {
-  expect brightness(tab, 25.5, 11.5) > 240
+  expect brightness(tab, 25.5, 17.5) > 240
   expect color(tab, 113, 19).r > color(tab, 113, 19).b + 30
   expect 20 < brightness(tab, 80, 60) < 90
   expect color(tab, -0.8, 70).r > color(tab, -0.8, 70).b + 20
@@ -221,15 +221,15 @@ fn along_stem(tab: BrowserTab, x: F64) -> List<TestColor> {
   List.filled_by(10, k => color(tab, x + 0.1, 56 + F64(k) / 2))
 }
 
-// A full jar pours a stream down its right side.
+// A full jar pours a stream down its right side. This looks for it above the tallest flowers.
 fn fill_the_amber_jar(tab: BrowserTab) {
-  expect color(tab, 118.5, 80).r < 90
+  expect color(tab, 118.3, 75.3).r < 90
   tab.pointer_down()
   expect becomes_true(2m, () => figures(tab, css(".jars b"))[4] > 5000)
-  expect becomes_true(1m, () => figures(tab, css(".jars b"))[4] < 3600)
+  expect becomes_true(1m, () => figures(tab, css(".jars b"))[4] < 4500)
   tab.pointer_up()
   watch(tab, 0s)
-  expect color(tab, 118.5, 80).r > 140
+  expect color(tab, 118.3, 75.3).r > 140
 }
 
 fn petals_seen(tab: BrowserTab, x: F64) -> Int {
@@ -253,5 +253,6 @@ test "a visitor looks over the first screen, and then tries each tool" {
   mist_and_shake(tab)
   wet_two_feathers(tab)
   fill_the_amber_jar(tab)
+  watch(tab, 8s)
   expect petals_seen(tab, 121) >= 5
 }

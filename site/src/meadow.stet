@@ -7,6 +7,8 @@ pub const right: F32 = 150
 const bed_count = 90
 const bed_width: F32 = (right - left) / bed_count
 
+// A bed is half grown when it has this many droplets.
+const thirst: F32 = 4000
 const seepage: F32 = 5
 const drying_seconds: F32 = 150
 const growing_seconds: F32 = 5
@@ -27,7 +29,7 @@ pub fn Meadow.water(edit self, x: F32, droplets: Int) {
 pub fn Meadow.grow(edit self, seconds: F32) {
   for edit bed in @beds {
     bed.moisture *= 1 - seconds / drying_seconds
-    bed.growth += (bed.moisture / (bed.moisture + 1500) - bed.growth) * seconds / growing_seconds
+    bed.growth += (bed.moisture / (bed.moisture + thirst) - bed.growth) * seconds / growing_seconds
   }
 }
 

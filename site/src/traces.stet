@@ -8,6 +8,7 @@ import ./rules/thread { Point, Thread }
 // A thread is divided evenly into patches of at most this length.
 const patch_length = 1500
 const drying_seconds: F32 = 150
+const half_soaked: F32 = 1050
 
 // `traffic` is about how many droplets had come by, as of the time when the last ones did.
 pub type Patch { traffic: F32 = 0, wetted_at: F32 = -100 }
@@ -15,7 +16,10 @@ pub type Patch { traffic: F32 = 0, wetted_at: F32 = -100 }
 fn Patch.traffic_at(self, time: F32) -> F32 { @traffic * exp((@wetted_at - time) / drying_seconds) }
 
 // Both of these run from 0 to 1. Wetness lasts for minutes, and freshness for a second or two.
-pub fn Patch.wetness(self, time: F32) -> F32 { @traffic_at(time) / (@traffic_at(time) + 450) }
+pub fn Patch.wetness(self, time: F32) -> F32 {
+  @traffic_at(time) / (@traffic_at(time) + half_soaked)
+}
+
 pub fn Patch.freshness(self, time: F32) -> F32 { exp((@wetted_at - time) * 1.1) }
 
 pub data Trace { tint: Rgb, patches: List<Patch> }

@@ -18,8 +18,8 @@ fn Traces.wetness(self, y: Int, time: F32) -> F32 {
 test "a busier path is wetter, and stays wet for minutes" {
   var traces = Traces(net_of([upright]))
   for y in [20, 40, 40, 40, 40] { traces.run_from(y) }
-  expect 0 == traces.wetness(10, 0) and 0.1 < traces.wetness(30, 0) < traces.wetness(50, 0) / 2
-  expect traces.wetness(50, 120) > 0.3
+  expect 0 == traces.wetness(10, 0) and 0.05 < traces.wetness(30, 0) < traces.wetness(50, 0) / 2
+  expect traces.wetness(50, 120) > traces.wetness(50, 0) / 2
   expect traces.wetness(50, 900) < 0.01
 }
 

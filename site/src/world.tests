@@ -44,5 +44,5 @@ test "a breath of mist wets only what's near, and then dies away" {
 test "only spilled water grows flowers" {
   var world = World(net_of([line(24, 0, 24, 60), line(84, 0, 84, 60)]))
   world.run_for(90)
-  expect world.meadow.growth_at(24) > 0.2 and world.meadow.growth_at(84) < 0.001
+  expect world.meadow.growth_at(24) > 0.1 and world.meadow.growth_at(84) < 0.001
 }

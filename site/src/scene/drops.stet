@@ -86,12 +86,13 @@ fn Bead.color_at(self, at: Vec2, sky: Sky, distance: Texture) -> Rgba {
   rim = smoothstep(-0.3 * @radius, 0, outside)
   focus = smoothstep(0.35, 1, -offset.dot(lit_side))
   highlight = smoothstep(0.3, 0.12, (offset - lit_side * 0.48).length())
+  glow = sky.ambient() * 0.7 + rgb(0.17, 0.22, 0.28)
   lens = scenery * rgb(1.1, 1.45, 1.6) * (1 - rim * 0.6)
-    + sky.ambient() * (rim * 0.7 + focus * 1.6)
+    + glow * (rim * 0.7 + focus * 1.6)
     + (sky.colors.light + 0.8) * (highlight * 2.2)
 
   // A bead of a pixel or two has no room for a picture, and is just a point of light.
-  pearl = sky.ambient() * 1.5 + sky.haze(at) * 1.5
+  pearl = glow * 1.4 + sky.haze(at) * 1.2
   lens.mix(pearl, smoothstep(3, 1.2, @radius / sky.pixel)).opaque() * sky.cover(outside)
 }
 

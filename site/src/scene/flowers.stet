@@ -36,12 +36,14 @@ fn sprout(index: Int, ground: Meadow, time: F32) -> Flower? {
   grown = saturate((ground.growth_at(x) - 0.02 - random(index * 4 + 1) * 0.6) * 7)
   if grown < 0.05 { return none }
 
-  // Those in front of a jar stay short, so as not to hide it.
-  tallest: F32 = if jars.under(units(x)) is none { 9 } else { 3.6 }
+  // Those in front of a jar are few and short, so as not to hide it.
+  is_by_jar = jars.under(units(x)) is not none
+  if is_by_jar and index % 3 != 0 { return none }
+  tallest: F32 = if is_by_jar { 4.5 } else { 11 }
   height = mix(1.6, tallest, random(index * 4 + 2)) * grown
   lean = (random(index * 4 + 3) - 0.5) * 0.5 + sin(time * 1.6 - x * 0.12) * 0.07
   root = vec2(x, crest(x) + 1.4)
-  radius = (0.7 + random(index) * 0.45) * smoothstep(0, 1, grown)
+  radius = (0.55 + random(index) * 0.6) * smoothstep(0, 1, grown)
   Flower {
     root,
     head: root + vec2(lean, -1) * height,

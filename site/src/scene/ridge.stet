@@ -1,7 +1,7 @@
 // The ground that everything stands on, and its grass.
 import gpu
 import graphics { RenderPass }
-import shading { Quad, Rgba, Vec2, exp, mix, noise, random, rgb, sin, smoothstep, vec2 }
+import shading { Camera2d, Quad, Rgba, Vec2, exp, mix, noise, random, rgb, sin, smoothstep, vec2 }
 import ../stage { frame_size, ground_y }
 import ./backdrop { billows }
 import ./sky { Sky }
@@ -17,12 +17,13 @@ data Blade { root: Vec2, height: F32, lean: F32, shade: F32 }
 const blade_count = 3600
 
 // Later blades are nearer, and so are lower in the picture and darker.
-fn Blade.new(index: Int) -> Blade {
+fn Blade.new(index: Int, view: Camera2d) -> Blade {
   nearness = F32(index) / blade_count
-  x = mix(-75, 195, random(index *% 4))
+  corner = view.top_left + view.size
+  x = mix(view.top_left.x, corner.x, random(index *% 4))
   tuft = noise(vec2(x / 4, nearness * 5)) * (1 + smoothstep(56, 80, (x - 60).abs()) * 2.2)
   Blade {
-    root: vec2(x, crest(x) + 0.6 + nearness.powi(3) * 18),
+    root: vec2(x, crest(x) + 0.6 + nearness.powi(3) * (corner.y + 3 - ground_y)),
     height: 1 + (1 + tuft * 2.4) * random(index *% 4 +% 1) + nearness * 1.5,
     lean: random(index *% 4 +% 2) * 0.8 - 0.3,
     shade: (0.4 + random(index *% 4 +% 3) * 0.6) * (1 - nearness * 0.7),
@@ -31,7 +32,7 @@ fn Blade.new(index: Int) -> Blade {
 
 pub fn draw(edit pass: RenderPass, sky: Sky) {
   pass.fill_with_alpha(:alpha, pixel => soil_at(pixel.position_2d(), sky))
-  blades = gpu.Buffer.filled_by(blade_count, index => Blade(index))
+  blades = gpu.Buffer.filled_by(blade_count, index => Blade(index, sky.view))
   pass.draw_quads(
     blades,
     :alpha,

@@ -19,10 +19,10 @@ const dawn = Palette {
 }
 
 const noon = Palette {
-  zenith: rgb(0.03, 0.13, 0.28),
-  horizon: rgb(0.42, 0.56, 0.58),
-  light: rgb(1.2, 1.12, 0.9),
-  mist: rgb(0.11, 0.27, 0.33),
+  zenith: rgb(0.015, 0.1, 0.3),
+  horizon: rgb(0.3, 0.45, 0.55),
+  light: rgb(1.3, 1.1, 0.75),
+  mist: rgb(0.06, 0.22, 0.34),
 }
 
 const dusk = Palette {
@@ -60,8 +60,8 @@ pub fn Sky.new(time: F32, thickness: F32, view: Camera2d, pixel: F32) -> Sky {
 
   crossed = if hour < daylight { hour / daylight } else { (hour - daylight) / (1 - daylight) }
   height = sin(crossed * pi)
-  sun_at = vec2(mix(12, 108, crossed), 27 - height * 36)
-  sunlight = colors.light * smoothstep(0, 0.25, height)
+  sun_at = vec2(mix(12, 108, crossed), 28 - height * 23.5)
+  sunlight = colors.light * smoothstep(0, 0.35, height)
   Sky { time, view, pixel, thickness, colors, darkness, sun_at, sunlight }
 }
 
@@ -75,7 +75,7 @@ pub fn Sky.cover(self, outside: F32) -> F32 { smoothstep(@pixel * 0.8, @pixel * 
 
 // Fog scatters light forward, so it's brightest toward the sun.
 pub fn Sky.haze(self, at: Vec2) -> Rgb {
-  @colors.mist + @colors.horizon * 0.06 + @sunlight * (0.34 * exp((at - @sun_at).length() / -34))
+  @colors.mist + @colors.horizon * 0.06 + @sunlight * (0.27 * exp((at - @sun_at).length() / -34))
 }
 
 // The light that falls on things in the foreground.

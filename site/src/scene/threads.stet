@@ -49,11 +49,11 @@ fn Stretch.color_at(self, at: Vec2, sky: Sky) -> Rgba {
   dry = (sky.ambient() * 0.7 + sky.haze(at) * 0.9).opaque() * (fiber * 0.6)
 
   sparkle = noise(at * 1.6 - vec2(0, sky.time * 2.5)).powi(6)
-  sheen = @tint * (0.8 + @wetness * 1.7 + @freshness)
-    + (@tint + 0.3) * (sparkle * @wetness * 5)
+  sheen = @tint * (0.7 + @wetness * 1.2 + @freshness * 0.8)
+    + (@tint + 0.3) * (sparkle * @wetness * 7)
     + @freshness * 0.3
-  film = sky.cover(aside - 0.05 - @wetness * 0.17 - @freshness * 0.06)
-    * saturate(@wetness * 5 + @freshness)
+  film = sky.cover(aside - 0.05 - @wetness * 0.16 - @freshness * 0.06)
+    * saturate(@wetness * 7 + @freshness)
   halo = @tint * (smoothstep(1, 0, aside).powi(2) * (@wetness * 0.45 + @freshness * 0.12))
   dry.mix(sheen.opaque(), film) + halo.with_alpha(0)
 }
