@@ -1,5 +1,6 @@
 import test_tabs { BrowserTab, TestColor, becomes_true, css, open_blank_tab, open_tab, wait }
 import ./patterns { Pattern }
+import ./scene/spray
 import ./world { World }
 
 with test_tabs
@@ -91,7 +92,9 @@ fn expect_sunrise_over_the_ridge(tab: BrowserTab) {
 fn opening_world() -> World {
   var world = World(Pattern.web.weave())
   world.run_for(head_start)
-  for _ in 0..15 { world.step() }
+
+  // Opening the tab takes three frames, of six steps each.
+  for _ in 0..18 { world.step() }
   world
 }
 
@@ -104,6 +107,15 @@ fn expect_drops_in_their_places(tab: BrowserTab, world: World) {
     // This is off the thread, in the lower half of the drop, where it gathers the light.
     at = world.breeze().sway(drop.center).to_f64()
     expect brightness(tab, at.x, at.y + 0.45) > 130
+  }
+}
+
+fn expect_water_in_the_air(tab: BrowserTab, world: World) {
+  falling = world.collector.falling.filter(drop => drop.at.y > 35_000)
+  specks = spray.specks(world).filter(speck => speck.radius > 0.3)
+  expect not falling.is_empty() and not specks.is_empty()
+  for at in falling.map(drop => world.breeze().sway(drop.at)) + specks.map(speck => speck.at) {
+    expect brightness(tab, F64(at.x), F64(at.y)) > 130
   }
 }
 
@@ -245,6 +257,7 @@ test "a visitor looks over the first screen, and then tries each tool" {
   (tab, world) = (open(), opening_world())
   expect_sunrise_over_the_ridge(tab)
   expect_drops_in_their_places(tab, world)
+  expect_water_in_the_air(tab, world)
   expect_water_levels(tab, world)
   expect petals_seen(tab, 121) <= 1
   clear_the_frame(tab)

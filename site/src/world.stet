@@ -20,12 +20,17 @@ const droplet_spacing = 85_000
 // A puff of mist is this many times as thick as ordinary fog.
 const puff_thickness = 14
 
+// A splash is remembered for as long as its spray is in the air.
+pub const splash_seconds: F32 = 0.6
+pub data RecentSplash { splash: Splash, seed: Int, age: F32 = 0 }
+
 // `thickness` scales the fog, and is 1 on an ordinary day.
 pub type World {
   pub readonly collector: Collector,
   pub readonly traces: Traces,
   pub readonly gauge: Gauge = Gauge(),
   pub readonly meadow: Meadow = Meadow(),
+  pub readonly splashes: List<RecentSplash> = [],
   pub thickness: F32 = 1,
   pub readonly puff: Gust = Gust {},
   tremor: Gust = Gust {},
@@ -59,18 +64,27 @@ pub fn World.shake(edit self, point: Point) {
 pub fn World.step(edit self) {
   @steps += 1
   @catch_fog()
-  @puff.fade()
-  @tremor.fade()
   events = @collector.step()
   for run in events.runs { @traces.record(run, @time()) }
   for splash in events.splashes { @gauge.record(splash.x, splash.size) }
   for splash in events.splashes + events.pours { @splash(splash) }
-  @gauge.fade(1.0 / steps_a_second)
-  @meadow.grow(1.0 / steps_a_second)
+  @age_by(1.0 / steps_a_second)
+}
+
+fn World.age_by(edit self, seconds: F32) {
+  @puff.fade()
+  @tremor.fade()
+  @gauge.fade(F64(seconds))
+  @meadow.grow(seconds)
+  for edit recent in @splashes { recent.age += seconds }
+  @splashes.retain(recent => recent.age < splash_seconds)
 }
 
 fn World.splash(edit self, splash: Splash) {
   if splash.jar is none { @meadow.water(spans(splash.x), splash.size) }
+  if splash.size >= 5 {
+    @splashes.push(RecentSplash { splash, seed: @steps * 31 + splash.x })
+  }
 }
 
 pub fn World.run_for(edit self, seconds: Int) {

@@ -10,7 +10,7 @@ import ../stage { jar_center, spans }
 import ./sky { Sky }
 
 const half_height = spans(jars.base_y - jars.mouth_y) / 2
-const neck = spans(jars.mouth_radius)
+pub const neck = spans(jars.mouth_radius)
 const belly = neck + 1.1
 
 // These are measured down from the jar's center.
@@ -43,6 +43,8 @@ fn Glass.new(index: Int, jar: Jar) -> Glass {
 }
 
 fn level_of(jar: Jar) -> F32 { mix(empty_level, full_level, F32(jar.water) / jars.capacity) }
+
+pub fn surface_y(index: Int, jar: Jar) -> F32 { jar_center(index).y + level_of(jar) }
 
 fn lip(turn: Vec2) -> Vec2 { vec2(neck, -half_height).rotate(turn) }
 

@@ -13,6 +13,7 @@ import ./guides
 import ./motes
 import ./ridge
 import ./sky { Sky }
+import ./spray
 import ./threads
 import ./timber
 
@@ -57,6 +58,7 @@ fn draw_scene(edit pass: RenderPass, world: World, sky: Sky, distance: Texture) 
   glass.draw(edit pass, sky, world.collector.jars)
   ridge.draw(edit pass, sky)
   flowers.draw(edit pass, sky, world.meadow)
+  spray.draw(edit pass, sky, world)
   motes.draw(edit pass, sky, world.puff)
 }
 
