@@ -133,7 +133,7 @@ fn Collector.fall(edit self, index: Int) -> Splash? {
     return none
   }
 
-  if jars.entered(before.at, drop.at) is some(jar) and @jars[jar].tilt == 0 {
+  if jars.under(drop.at.x) is some(jar) and @jars[jar].stops(before.at.y, drop.at.y) {
     @spilled += @jars[jar].fill(drop.size)
     return Splash { x: drop.at.x, size: drop.size, jar }
   }

@@ -6,6 +6,8 @@ pub const count = 5
 pub const capacity = 6000
 pub const mouth_radius = 6000
 pub const mouth_y = 68_000
+pub const full_y = 69_200
+pub const empty_y = 82_300
 pub const base_y = 83_000
 pub const ground_y = 87_000
 const spacing = 24_000
@@ -32,11 +34,6 @@ pub fn under(x: Int) -> Int? {
   if (x - center_x(nearest)).abs() <= mouth_radius { nearest } else { none }
 }
 
-// The jar whose mouth a drop goes through, on its way from one point down to another.
-pub fn entered(from: Point, to: Point) -> Int? {
-  if from.y < mouth_y <= to.y { under(to.x) } else { none }
-}
-
 // It takes a jar this many steps to tip all the way over.
 pub const full_tilt = 200
 
@@ -48,6 +45,13 @@ pub type Jar {
   claim 0 <= @water <= capacity and 0 <= @tilt <= full_tilt
 
 pub fn Jar.new() -> Jar { Jar { water: 0 } }
+
+pub fn Jar.surface_y(self) -> Int { empty_y - (empty_y - full_y) * @water / capacity }
+
+// Whether a drop that's falling in line with the jar reaches its water between these two heights.
+pub fn Jar.stops(self, from_y: Int, to_y: Int) -> Bool {
+  @tilt == 0 and from_y < empty_y and to_y >= @surface_y()
+}
 
 // Returns how many of the droplets don't fit.
 pub fn Jar.fill(edit self, droplets: Droplets) -> Int {

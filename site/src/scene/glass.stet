@@ -14,8 +14,8 @@ pub const neck = spans(jars.mouth_radius)
 const belly = neck + 1.1
 
 // These are measured down from the jar's center.
-const empty_level = half_height - 0.7
-const full_level = 1.2 - half_height
+const empty_level = spans(jars.empty_y) - jar_center(0).y
+const full_level = spans(jars.full_y) - jar_center(0).y
 
 // In radians, which is a little past lying on its side.
 const steepest_tilt = 1.85
@@ -25,14 +25,7 @@ data Glass { center: Vec2, turn: Vec2, tint: Rgb, level: F32, is_pouring: Bool }
 
 fn Glass.new(index: Int, jar: Jar) -> Glass {
   turn = direction(F32(jar.tilt) / jars.full_tilt * steepest_tilt)
-  level = if jar.is_pouring {
-    max(full_level, lip(turn).y - 1.1)
-  } else if jar.tilt > 0 {
-    99
-  } else {
-    level_of(jar)
-  }
-
+  level = level_of(jar, turn)
   Glass {
     center: jar_center(index),
     turn,
@@ -42,9 +35,13 @@ fn Glass.new(index: Int, jar: Jar) -> Glass {
   }
 }
 
-fn level_of(jar: Jar) -> F32 { mix(empty_level, full_level, F32(jar.water) / jars.capacity) }
+fn level_of(jar: Jar, turn: Vec2) -> F32 {
+  if jar.is_pouring { return max(full_level, lip(turn).y - 1.1) }
 
-pub fn surface_y(index: Int, jar: Jar) -> F32 { jar_center(index).y + level_of(jar) }
+  // A jar that's swinging back is empty, so its level is put below every part of it.
+  if jar.tilt > 0 { return half_height + belly }
+  spans(jar.surface_y()) - jar_center(0).y
+}
 
 fn lip(turn: Vec2) -> Vec2 { vec2(neck, -half_height).rotate(turn) }
 

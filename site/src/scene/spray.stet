@@ -40,7 +40,7 @@ fn speck_of(recent: RecentSplash, index: Int, world: World) -> Speck {
     else return Speck { at: flown + vec2(0, ground_y), radius, color: rgb(0.7, 0.9, 1.1) }
   x = shading.clamp(flown.x, jar_x(jar) - glass.neck, jar_x(jar) + glass.neck)
   Speck {
-    at: vec2(x, flown.y + glass.surface_y(jar, world.collector.jars[jar])),
+    at: vec2(x, flown.y + spans(world.collector.jars[jar].surface_y())),
     radius,
     color: jar_tints[jar] + 0.5,
   }
