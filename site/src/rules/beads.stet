@@ -1,5 +1,6 @@
 // All the drops that hang on the net. They move one at a time, and merge whenever they meet.
 import ./drop { Drop, Slide, drip_size, grip }
+import ./knots { is_steepest_way }
 import ./net { Net }
 import ./thread { Thread }
 
@@ -72,13 +73,21 @@ fn Beads.slide(edit self, index: Int, slide: Slide, edit fallen: List<Drop>) -> 
 // A drop that has just slid, and the stretch that it covered.
 pub data Run { drop: Drop, slide: Slide }
 
+// A run that begins at the top of a thread is leaving a knot.
+pub spec fn Run.turned_rightly(self, threads: [Thread]) -> Bool {
+  if @slide.from == 0 { is_steepest_way(threads, @slide.thread.top, @slide.thread) } else { true }
+}
+
 // Gives each drop a turn to slide or to drip.
 pub fn Beads.step(edit self, threads: [Thread], edit fallen: List<Drop>) -> List<Run> {
+  claim every run in result { run.turned_rightly(threads) }
   claim @water() + total_size(fallen) == old (@water() + total_size(fallen))
 
   var runs = List<Run>()
   for drop in @drops.filter(drop => drop.size >= grip) {
     invariant @water() + total_size(fallen) == old (@water() + total_size(fallen))
+
+    invariant every run in runs { run.turned_rightly(threads) }
 
     if @take_turn(drop, threads, edit fallen) is some(run) { runs.push(run) }
   }
@@ -87,6 +96,7 @@ pub fn Beads.step(edit self, threads: [Thread], edit fallen: List<Drop>) -> List
 }
 
 fn Beads.take_turn(edit self, drop: Drop, threads: [Thread], edit fallen: List<Drop>) -> Run? {
+  claim if result is some(run) { run.turned_rightly(threads) }
   claim if (old @drops).has(drop) { result?.slide == drop.next_slide(threads) }
   claim if result is some(run) {
     run.drop.thread == run.slide.thread and run.drop.along == run.slide.to

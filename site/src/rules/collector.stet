@@ -92,6 +92,7 @@ pub data Events { runs: List<Run>, splashes: List<Splash>, pours: List<Splash> }
 
 // Moves the water on by a sixtieth of a second.
 pub fn Collector.step(edit self) -> Events {
+  claim every run in result.runs { run.turned_rightly(old @net.threads) }
   claim @caught == old @caught and @spilled >= old @spilled
 
   var fallen = List<Drop>(), splashes = List<Splash>()

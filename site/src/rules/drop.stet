@@ -45,6 +45,11 @@ pub fn Drop.plus(self, droplets: Droplets) -> Drop {
 }
 
 pub fn Drop.touches(self, other: Drop) -> Bool {
+  spec across = @center.x - other.center.x
+  spec down = @center.y - other.center.y
+  spec reach = @radius + other.radius
+  claim result == (across * across + down * down <= reach * reach)
+
   @center.is_within(@radius + other.radius, other.center)
 }
 
@@ -70,7 +75,7 @@ pub data Slide { thread: Thread, from: Int, to: Int, speed: Int }
   where 0 <= from < to <= thread.length
 
 pub fn Slide.passes(self, drop: Drop) -> Bool {
-  drop.thread == @thread and @from <= drop.along <= @to
+  @from <= drop.along <= @to and drop.thread == @thread
 }
 
 // Where the drop goes in the next step, or none if it stays.
