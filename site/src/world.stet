@@ -42,7 +42,11 @@ pub fn World.new(take net: Net) -> World {
   World { traces: Traces(net), collector: Collector(net), rng: random.new(1) }
 }
 
-pub fn World.time(self) -> F32 { F32(@steps) / steps_a_second }
+pub fn World.age(self) -> F32 { F32(@steps) / steps_a_second }
+
+// The weather starts over each hour, since a shader's F32s would be too coarse by the end of a
+// fair.
+pub fn World.time(self) -> F32 { F32(@steps % (3600 * steps_a_second)) / steps_a_second }
 
 pub fn World.breeze(self) -> Breeze { Breeze { time: @time(), tremor: @tremor } }
 
@@ -65,7 +69,7 @@ pub fn World.step(edit self) {
   @steps += 1
   @catch_fog()
   events = @collector.step()
-  for run in events.runs { @traces.record(run, @time()) }
+  for run in events.runs { @traces.record(run, @age()) }
   for splash in events.splashes { @gauge.record(splash.x, splash.size) }
   for splash in events.splashes + events.pours { @splash(splash) }
   @age_by(1.0 / steps_a_second)

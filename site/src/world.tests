@@ -46,3 +46,14 @@ test "only spilled water grows flowers" {
   world.run_for(90)
   expect world.meadow.growth_at(24) > 0.1 and world.meadow.growth_at(84) < 0.001
 }
+
+test "traces go on drying when the weather starts over" {
+  var world = World(net_of([line(36, 0, 36, 60)]))
+  world.steps = 3540 * steps_a_second
+  world.run_for(59)
+  world.thickness = 0
+  world.run_for(31)
+  expect world.time() == 30
+  wetness = world.traces.by_thread.values()[0].patches.map(patch => patch.wetness(world.age()))
+  expect wetness.any(level => level > 0.1) and wetness.all(level => level < 0.7)
+}

@@ -53,12 +53,12 @@ fn draw_scene(edit pass: RenderPass, world: World, sky: Sky, distance: Texture) 
   pass.camera = sky.view
   pass.fill(pixel => pixel.sample(distance, pixel.uv).rgb())
   timber.draw(edit pass, sky)
-  threads.draw(edit pass, sky, world.traces, world.breeze())
+  threads.draw(edit pass, sky, world.traces, world.age(), world.breeze())
   drops.draw(edit pass, sky, distance, world.collector, world.breeze())
   glass.draw(edit pass, sky, world.collector.jars)
   ridge.draw(edit pass, sky)
   flowers.draw(edit pass, sky, world.meadow)
-  spray.draw(edit pass, sky, world)
+  spray.draw(edit pass, world)
   motes.draw(edit pass, sky, world.puff)
 }
 

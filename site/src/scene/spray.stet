@@ -6,14 +6,13 @@ import ../routes { jar_tints }
 import ../stage { ground_y, jar_x, spans }
 import ../world { RecentSplash, World, splash_seconds }
 import ./glass
-import ./sky { Sky }
 
 const specks_per_splash = 7
 const gravity = 70
 
 pub data Speck { at: Vec2, radius: F32, color: Rgb }
 
-pub fn draw(edit pass: RenderPass, sky: Sky, world: World) {
+pub fn draw(edit pass: RenderPass, world: World) {
   pass.draw_quads(
     gpu.Buffer.of(specks(world)),
     :alpha,

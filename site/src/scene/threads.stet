@@ -9,7 +9,7 @@ import ./sky { Sky }
 // A thread is drawn a patch at a time, which also lets it bend in the breeze.
 data Stretch { from: Vec2, to: Vec2, tint: Rgb, wetness: F32, freshness: F32 }
 
-pub fn draw(edit pass: RenderPass, sky: Sky, traces: Traces, breeze: Breeze) {
+pub fn draw(edit pass: RenderPass, sky: Sky, traces: Traces, age: F32, breeze: Breeze) {
   var stretches = List<Stretch>()
   for thread, trace in traces.by_thread {
     var from = breeze.sway(thread.top)
@@ -19,8 +19,8 @@ pub fn draw(edit pass: RenderPass, sky: Sky, traces: Traces, breeze: Breeze) {
         from,
         to,
         tint: trace.tint,
-        wetness: patch.wetness(sky.time),
-        freshness: patch.freshness(sky.time),
+        wetness: patch.wetness(age),
+        freshness: patch.freshness(age),
       })
 
       from = to
