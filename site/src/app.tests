@@ -183,13 +183,27 @@ fn string_cut_and_undo(tab: BrowserTab) {
   expect shows_upright(tab, 108)
 }
 
+// This adds up a row of the dark mountains, which fog makes paler.
+fn paleness(tab: BrowserTab) -> Int {
+  List.filled_by(20, k => brightness(tab, F64(k) * 5 + 5, 52)).sum()
+}
+
+fn clear_the_fog(tab: BrowserTab) {
+  tab.type("Fog", "250")
+  watch(tab, 0s)
+  in_fog = paleness(tab)
+  tab.type("Fog", "0")
+  watch(tab, 0s)
+  expect paleness(tab) < in_fog - 200
+}
+
 // How many of 21 places in a row, just under a level thread at y = 55, are covered by a drop.
 fn beads_seen(tab: BrowserTab, x: F64) -> Int {
   List.filled_by(21, k => brightness(tab, x - 5 + F64(k) / 2, 55.5)).count(seen => seen > 130)
 }
 
 fn mist_and_shake(tab: BrowserTab) {
-  tab.type("Fog", "0")
+  tab.click("String")
   drag(tab, 10, 55, 110, 55)
   watch(tab, 0s)
   clear = brightness(tab, 80, 50)
@@ -217,7 +231,7 @@ fn wet_two_feathers(tab: BrowserTab) {
   for x in [12.0, 108] {
     point_at(tab, x, 35)
     tab.pointer_down()
-    wait(7s)
+    wait(12s)
     tab.pointer_up()
   }
 
@@ -250,6 +264,21 @@ fn petals_seen(tab: BrowserTab, x: F64) -> Int {
     .count(seen => seen > 125)
 }
 
+fn lose_the_gpu(tab: BrowserTab) {
+  caught = figures(tab, css(".account dd"))[0]
+  tab.lose_gpu(missing_for: 1s)
+  watch(tab, 5s)
+  expect shows_upright(tab, 108) and figures(tab, css(".account dd"))[0] == caught
+}
+
+fn expect_to_fit(tab: BrowserTab, width: Int, height: Int) {
+  tab.resize(width, height)
+  toolbar = tab.bounding_box(css(".toolbar"))
+  for box in tab.bounding_boxes(css(".jars li, .masthead dl")) {
+    expect box.x >= 0 and box.x + box.width <= F64(width) and not box.overlaps(toolbar)
+  }
+}
+
 // A GPU that's run in software keeps every core busy compiling shaders, so that other tabs can
 // time out as they load. So all that needs the picture is done in this one visit.
 test "a visitor looks over the first screen, and then tries each tool" {
@@ -262,10 +291,12 @@ test "a visitor looks over the first screen, and then tries each tool" {
   expect petals_seen(tab, 121) <= 1
   clear_the_frame(tab)
   string_cut_and_undo(tab)
-  tab.click("String")
+  clear_the_fog(tab)
   mist_and_shake(tab)
   wet_two_feathers(tab)
   fill_the_amber_jar(tab)
   watch(tab, 8s)
   expect petals_seen(tab, 121) >= 5
+  lose_the_gpu(tab)
+  for (width, height) in [(390, 800), (844, 390), (1366, 650)] { expect_to_fit(tab, width, height) }
 }
