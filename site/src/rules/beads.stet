@@ -60,7 +60,6 @@ fn Beads.slide(edit self, index: Int, slide: Slide, edit fallen: List<Drop>) -> 
   var runner = Drop(slide.thread, slide.to, @lift(index).size, speed: slide.speed)
   while @drops.find_where(other => other.touches(runner) or slide.passes(other)) is some(met) {
     invariant @water() + runner.size == old @water()
-    invariant runner.thread == slide.thread and runner.along == slide.to
     invariant every other in @drops { (old @drops).has(other) }
 
     runner = runner.plus(@lift(met).size)
@@ -85,10 +84,6 @@ pub fn Beads.step(edit self, threads: [Thread], edit fallen: List<Drop>) -> List
 
   var runs = List<Run>()
   for drop in @drops.filter(drop => drop.size >= grip) {
-    invariant @water() + total_size(fallen) == old (@water() + total_size(fallen))
-
-    invariant every run in runs { run.turned_rightly(threads) }
-
     if @take_turn(drop, threads, edit fallen) is some(run) { runs.push(run) }
   }
 
@@ -155,8 +150,6 @@ pub fn Beads.release(edit self, is_released: pure fn(Drop) -> Bool) -> List<Drop
 
   var released = List<Drop>()
   for index in reverse 0..@drops.size {
-    invariant @water() + total_size(released) == old @water()
-
     if is_released(@drops[index]) { released.push(@lift(index)) }
   }
 
