@@ -1,5 +1,5 @@
 // All the drops that hang on the net. They move one at a time, and merge whenever they meet.
-import ./drop { Drop, Slide, drip_size, grip }
+import ./drop { Drop, Slide, drip_size, grip, heaviest }
 import ./knots { is_steepest_way }
 import ./net { Net }
 import ./thread { Thread }
@@ -15,7 +15,7 @@ pub type Beads { pub readonly drops: List<Drop> }
   claim every i, a in @drops {
     every j, b in @drops { i == j or not a.touches(b) }
   }
-  claim every drop in @drops { not drop.is_too_heavy() }
+  claim every drop in @drops { drop.size <= heaviest }
 
 pub fn Beads.new() -> Beads { Beads { drops: [] } }
 
@@ -41,6 +41,10 @@ pub fn Beads.attach(edit self, drop: Drop, edit fallen: List<Drop>) {
   @hang(merged, edit fallen)
 }
 
+spec fn is_clear_of(slide: Slide, drop: Drop) -> Bool {
+  drop.thread != slide.thread or drop.along < slide.from or drop.along > slide.to
+}
+
 // Moves one drop, and returns what it has become.
 fn Beads.slide(edit self, index: Int, slide: Slide, edit fallen: List<Drop>) -> Drop {
   require 0 <= index < @drops.size
@@ -49,7 +53,7 @@ fn Beads.slide(edit self, index: Int, slide: Slide, edit fallen: List<Drop>) -> 
 
   // Every other drop is where it was, and none is left on the stretch that was covered.
   claim every other in @drops {
-    other == result or ((old @drops).has(other) and not slide.passes(other))
+    other == result or ((old @drops).has(other) and is_clear_of(slide, other))
   }
 
   // All that has gone from the others is in this drop.
@@ -98,7 +102,7 @@ fn Beads.take_turn(edit self, drop: Drop, threads: [Thread], edit fallen: List<D
   }
 
   claim if result is some(run) {
-    every other in @drops { other == run.drop or not run.slide.passes(other) }
+    every other in @drops { other == run.drop or is_clear_of(run.slide, other) }
   }
 
   claim @water() + total_size(fallen) == old (@water() + total_size(fallen))
