@@ -57,6 +57,22 @@ test "a shake frees only the drops within reach" {
   expect collector.ledger() == Ledger { caught: 8, on_threads: 5, falling: 3 }
 }
 
+// Nothing slides uphill, so with no more fog there comes a step that changes nothing.
+fn Collector.settle(edit self) {
+  loop {
+    before = copy self
+    _ = @step()
+    if self == before { return }
+  }
+}
+
+test "a drip that lands where it can't slide drips again" {
+  var collector = Collector(net_of([line(30, 10, 40, 10), line(30, 30, 40, 30)]))
+  collector.soak(0, 6000, 60)
+  collector.settle()
+  expect collector.ledger() == Ledger { caught: 60, in_jars: 60 }
+}
+
 type Action = string(Spot, Spot) | cut(Spot, Spot) | soak(Spot, u8) | shake(Spot) | wait(u8)
 type Visit = List<Action> where it.size <= 12
 
@@ -83,8 +99,7 @@ test "whatever a visitor does, drops hang on real threads and all come to rest" 
     expect collector.beads.drops.all(drop => collector.net.threads.has(drop.thread))
   }
 
-  // Nothing slides uphill, so with no more fog this has to end.
-  while not (collector.step().runs.is_empty() and collector.falling.is_empty()) {}
+  collector.settle()
   expect collector.beads.drops.all(
     drop => collector.net.threads.has(drop.thread) and drop.size < 56
   )
