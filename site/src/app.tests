@@ -197,9 +197,11 @@ fn clear_the_fog(tab: BrowserTab) {
   expect paleness(tab) < in_fog - 200
 }
 
-// How many of 21 places in a row, just under a level thread at y = 55, are covered by a drop.
+// How many of 21 places in a row, just under a level thread at y = 55, are covered by a drop. How
+// far down a drop is bright depends on its size.
 fn beads_seen(tab: BrowserTab, x: F64) -> Int {
-  List.filled_by(21, k => brightness(tab, x - 5 + F64(k) / 2, 55.5)).count(seen => seen > 130)
+  places = List.filled_by(21, k => x - 5 + F64(k) / 2)
+  places.count(place => [55.3, 55.5, 55.7].any(y => brightness(tab, place, y) > 130))
 }
 
 fn mist_and_shake(tab: BrowserTab) {

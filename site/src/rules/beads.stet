@@ -21,24 +21,30 @@ pub fn Beads.new() -> Beads { Beads { drops: [] } }
 
 pub spec fn Beads.water(self) -> Int { total_size(@drops) }
 
-// Hangs a drop on the net. Whenever it touches another, the heavier one draws in the lighter. Here
-// and below, whatever falls off is added to `fallen`.
+// Hangs a drop on the net. It joins all those that it touches, where the heaviest of them is, and
+// may then touch more. Here and below, whatever falls off is added to `fallen`.
 pub fn Beads.attach(edit self, drop: Drop, edit fallen: List<Drop>) {
   claim @water() + total_size(fallen) == old (@water() + total_size(fallen)) + drop.size
 
   var merged = drop
-  while @drops.find_where(other => other.touches(merged)) is some(index) {
+  while @draw_together(merged) is some(grown) {
     invariant @water() + merged.size == old @water() + drop.size
 
-    other = @lift(index)
-    merged = if other.size >= merged.size {
-      other.plus(merged.size)
-    } else {
-      merged.plus(other.size)
-    }
+    merged = grown
   }
 
   @hang(merged, edit fallen)
+}
+
+// Takes all the drops that this one touches, and returns what they make with it. If it took them
+// one at a time, a heavy one could draw it through a light one.
+fn Beads.draw_together(edit self, drop: Drop) -> Drop? {
+  claim @water() + (result else drop).size == old @water() + drop.size
+
+  touched = @release(other => other.touches(drop))
+  largest = try touched.max_by(other => other.size)
+  host = if largest.size >= drop.size { largest } else { drop }
+  Drop(host.thread, host.along, drop.size + touched.sum(other => other.size), speed: host.speed)
 }
 
 spec fn is_clear_of(slide: Slide, drop: Drop) -> Bool {

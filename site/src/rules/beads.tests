@@ -22,6 +22,21 @@ test "a droplet joins the drop that it touches, which stays in its place" {
     == [(point(0, 5), 9), (point(0, 9), 1)]
 }
 
+test "a drop that lands on a light one isn't drawn through it by a heavy one" {
+  var bench = Bench { threads: [line(0, 0, 30, 0)] }
+  heavy = (7200, 55)
+  light = (5200, 1)
+  for (along, size) in each([heavy, light], [light, heavy]) { bench.put(0, along, size) }
+  bench.put(0, 5000, 50)
+  expect bench.beads.drops.map(drop => (drop.along, drop.size)) == [(7200, 106)]
+}
+
+test "a drop that has grown takes in those that it then touches" {
+  var bench = Bench { threads: [line(0, 0, 30, 0)] }
+  for (along, size) in [(5000, 55), (6600, 1), (7000, 1), (3000, 50)] { bench.put(0, along, size) }
+  expect bench.sizes() == [1, 106]
+}
+
 test "a running drop swallows those ahead, and leaves those behind" {
   var bench = Bench { threads: [line(0, 0, 0, 30)] }
   for (along, size) in [(1000, 4), (5000, 10), (9000, 1), (20_000, 7)] { bench.put(0, along, size) }
