@@ -1,3 +1,5 @@
+import ./rules/helpers { missing_knot }
+
 test "each pattern leaves plenty of the spool for the visitor" {
   pattern = each(Pattern.all)
   woven = pattern.weave()
@@ -14,4 +16,8 @@ test "the feathers, the harp and the river drain only over jars" {
   threads = each(Pattern.feathers, Pattern.harp, Pattern.river).weave().threads
   outlets = threads.filter(upper => not threads.any(lower => lower.top == upper.bottom))
   expect outlets.all(outlet => outlet.bottom.y == 62_000 and outlet.bottom.x % 24_000 == 12_000)
+}
+
+test "each pattern is knotted wherever its threads meet" {
+  expect missing_knot(each(Pattern.all).weave()) is none
 }

@@ -1,10 +1,5 @@
 import random
-import ./helpers { Spot, line, net_of, point }
-
-fn is_fully_knotted(woven: Net) -> Bool {
-  woven.threads.all(a => woven.threads.all(b => a.crossing(b) is none))
-    and Set.of(woven.threads).size == woven.threads.size
-}
+import ./helpers { Spot, line, missing_knot, net_of, point }
 
 test "crossing threads are knotted together" {
   woven = net_of([line(0, 0, 20, 20), line(20, 0, 0, 20)])
@@ -22,14 +17,47 @@ test "stringing along a thread doesn't double it" {
   expect net_of([line(5, 0, 5, 30), line(5, 10, 5, 50), line(5, 0, 5, 30)]).length() == 50_000
 }
 
+test "either end of a thread is knotted to another that's within 150 units, and no farther" {
+  (miss, far_end) = (each(0, 150, 151), each(point(30, 0), point(30, 10), point(30, 20)))
+  end = Point { x: 10_000 + miss, y: 10_000 }
+  (upright, spur) = (line(10, 0, 10, 20), Thread.between(end, far_end) else panic("no length"))
+  woven = net_of(each([upright, spur], [spur, upright]))
+  expect woven.threads.count(thread => thread.ends_at(end)) == if miss <= 150 { 3 } else { 1 }
+}
+
+test "threads that partly overlap share one piece, at any slope" {
+  (x, y) = each((0, 1), (1, 0), (3, 2), (-1, 1))
+  marks = [0, 7, 11, 20].map(k => point(30 + k * x, k * y))
+  var woven = Net()
+  for (from, to) in each([(0, 2), (1, 3)], [(3, 1), (2, 0)], [(0, 3), (1, 2)], [(1, 2), (0, 3)]) {
+    expect woven.string(marks[from], marks[to])
+  }
+
+  expect woven.threads.size == 3
+  for k in 0..3 {
+    expect woven.threads.any(piece => piece.top == marks[k] and piece.bottom == marks[k + 1])
+  }
+}
+
 test "a thread stays inside the frame" {
   expect net_of([line(5, -40, 5, 90)]).threads == [line(5, 0, 5, 62)]
 }
 
-test "no two threads cross without a knot" (strokes: List<(Spot, Spot)>) {
+test "no two threads meet without a knot" (strokes: List<(Spot, Spot)>) {
   var woven = Net()
   for (from, to) in strokes { _ = woven.string(from.point(), to.point()) }
-  expect is_fully_knotted(woven)
+  expect missing_knot(woven) is none
+}
+
+// With no nudges, threads often lie exactly along each other, or end exactly on each other. On the
+// smallest grids, rounding moves a crossing as far as the next peg.
+test "threads between pegs are knotted, on a grid of any size" (strokes: List<(Spot, Spot)>) {
+  for spacing in [1, 7, 100, 10_000] {
+    var woven = Net()
+    for (from, to) in strokes { _ = woven.string(from.peg(spacing), to.peg(spacing)) }
+
+    expect missing_knot(woven) is none
+  }
 }
 
 test "scribbling leaves a sound net, in a small patch or a large one" {
@@ -40,7 +68,7 @@ test "scribbling leaves a sound net, in a small patch or a large one" {
     _ = woven.string(from, Point { x: rng.below(patch), y: rng.below(patch) })
   }
 
-  expect is_fully_knotted(woven)
+  expect missing_knot(woven) is none
   expect 0 < woven.threads.size <= 1500
 }
 
