@@ -1,4 +1,6 @@
-import ./rules/helpers { missing_knot }
+import random
+import ./rules/helpers { missing_knot, string_faithfully }
+import ./rules/thread { Point }
 
 test "each pattern leaves plenty of the spool for the visitor" {
   pattern = each(Pattern.all)
@@ -20,4 +22,13 @@ test "the feathers, the harp and the river drain only over jars" {
 
 test "each pattern is knotted wherever its threads meet" {
   expect missing_knot(each(Pattern.all).weave()) is none
+}
+
+test "strokes lie where they were drawn, and leave a pattern whole" (pattern: Pattern, seed: u16) {
+  var woven = pattern.weave(), rng = random.new(seed)
+  for _ in 0..6 {
+    from = woven.snap(Point { x: rng.below(net.width), y: rng.below(net.height) }, 1500)
+    to = woven.snap(Point { x: rng.below(net.width), y: rng.below(net.height) }, 1500)
+    string_faithfully(edit woven, from, to)
+  }
 }

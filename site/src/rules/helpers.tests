@@ -38,7 +38,7 @@ fn distance(from: Point, to: Point) -> F64 {
   (x * x + y * y).sqrt()
 }
 
-pub fn gap(thread: Thread, place: Point) -> F64 {
+fn gap(thread: Thread, place: Point) -> F64 {
   (across, down) = offset(thread.top, thread.bottom)
   (x, y) = offset(thread.top, place)
   share = ((x * across + y * down) / (across * across + down * down)).clamp(0, 1)
@@ -75,4 +75,40 @@ pub fn missing_knot(woven: Net) -> (Thread, Thread)? {
   }
 
   none
+}
+
+// A place on one of these threads that's more than 300 units, or 6 mm, from all of the others.
+fn stray_place(threads: [Thread], others: [Thread]) -> Point? {
+  unchanged = Set.of(others)
+  threads
+    .filter(thread => not unchanged.has(thread))
+    .flat_map(thread => List.filled_by(33, k => thread.point_at(thread.length * k / 32)))
+    .first_where(place => others.all(other => gap(other, place) > 300))
+}
+
+// Strings a thread that has room, and expects the net to be what it was plus that thread.
+pub fn string_faithfully(edit woven: Net, from: Point, to: Point) {
+  var wanted = copy woven.threads
+  if Thread.between(from, to) is some(stroke) { wanted.push(stroke) }
+  expect woven.string(from, to)
+  expect stray_place(wanted, woven.threads) is none
+  expect stray_place(woven.threads, wanted) is none
+
+  unchanged = Set.of(woven.threads)
+  for thread in wanted { expect unchanged.has(thread) or is_unbroken(thread, woven) }
+}
+
+// Whether pieces that lie along this thread lead from one of its ends to the other, knot by knot.
+fn is_unbroken(thread: Thread, woven: Net) -> Bool {
+  var pieces = woven.threads.filter(
+    piece => gap(thread, piece.top) <= 300 and gap(thread, piece.bottom) <= 300
+  )
+
+  var reached = Set.of([thread.top])
+  while pieces.find_where(piece => reached.has(piece.top) or reached.has(piece.bottom)) is some(k) {
+    piece = pieces.swap_remove(k)
+    for end in [piece.top, piece.bottom] { reached.add(end) }
+  }
+
+  reached.has(thread.bottom)
 }

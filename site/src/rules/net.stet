@@ -13,6 +13,9 @@ const most_threads = 1500
 // A thread that passes this near to a knot is tied into it.
 const knot_reach = 150
 
+// One knot can bend a thread toward the next, but they don't lead it farther off course than this.
+const most_bend = 200
+
 pub type Net { pub readonly threads: List<Thread> }
 
 pub fn Net.new() -> Net { Net { threads: [] } }
@@ -24,40 +27,53 @@ pub fn Net.length(self) -> Int { @threads.sum(thread => thread.length) }
 pub fn Net.string(edit self, from: Point, to: Point) -> Bool {
   claim if result { @length() <= spool } else { identical(self, old self) }
 
-  var tied = copy @threads, loose = List<Thread>()
-  add_piece(edit loose, inside_frame(from), inside_frame(to))
-  while loose.pop() is some(thread) {
-    tie(edit tied, edit loose, thread)
+  var tied = @threads.map(Piece.whole), loose = List<Piece>()
+  if Thread.between(inside_frame(from), inside_frame(to)) is some(stroke) {
+    loose.push(Piece.whole(stroke))
+  }
+
+  while loose.pop() is some(piece) {
+    tie(edit tied, edit loose, piece)
     if tied.size > most_threads { return false }
   }
 
-  if tied.sum(thread => thread.length) > spool { return false }
-  @threads = tied
+  threads = tied.map(piece => piece.thread)
+  if threads.sum(thread => thread.length) > spool { return false }
+  @threads = threads
   true
 }
 
-// Adds a thread that meets no other. If it does meet one, both are split there, and their pieces
+// `course` is the stroke or the old thread that this is a piece of.
+type Piece { thread: Thread, course: Thread }
+
+fn Piece.whole(thread: Thread) -> Piece { Piece { thread, course: thread } }
+
+// Adds a piece that meets no other. If it does meet one, both are split there, and their pieces
 // wait their turn. Pieces only get shorter, so that comes to an end.
-fn tie(edit tied: List<Thread>, edit loose: List<Thread>, thread: Thread) {
-  if tied.has(thread) { return }
-  (index, knot) = first_meeting(tied, thread) else {
-    tied.push(thread)
+fn tie(edit tied: List<Piece>, edit loose: List<Piece>, piece: Piece) {
+  if tied.any(other => other.thread == piece.thread) { return }
+  (index, knot) = first_meeting(tied, piece.thread) else {
+    tied.push(piece)
     return
   }
 
-  for whole in [tied.swap_remove(index), thread] {
-    add_piece(edit loose, whole.top, knot)
-    add_piece(edit loose, knot, whole.bottom)
+  for whole in [tied.swap_remove(index), piece] { whole.split(knot, edit loose) }
+}
+
+// A piece that the knot would lead astray is brought back to its course instead. If it still passes
+// the knot after that, it's tied there on its next turn.
+fn Piece.split(self, knot: Point, edit loose: List<Piece>) {
+  on_course = @course.nearest_point(knot)
+  is_astray = not @thread.ends_at(knot) and not knot.is_within(most_bend, on_course)
+  joint = if is_astray and is_between_ends(@thread, on_course) { on_course } else { knot }
+  for end in [@thread.top, @thread.bottom] {
+    if Thread.between(end, joint) is some(thread) { loose.push(Piece { ..self, thread }) }
   }
 }
 
-fn add_piece(edit pieces: List<Thread>, from: Point, to: Point) {
-  if Thread.between(from, to) is some(piece) { pieces.push(piece) }
-}
-
-fn first_meeting(tied: [Thread], thread: Thread) -> (Int, Point)? {
+fn first_meeting(tied: [Piece], thread: Thread) -> (Int, Point)? {
   for index, other in tied {
-    if meeting(thread, other) is some(knot) { return (index, knot) }
+    if meeting(thread, other.thread) is some(knot) { return (index, knot) }
   }
 
   none
@@ -74,10 +90,13 @@ fn meeting(a: Thread, b: Thread) -> Point? {
 }
 
 fn passes(thread: Thread, knot: Point) -> Bool {
+  is_between_ends(thread, knot) and thread.nearest_point(knot).is_within(knot_reach, knot)
+}
+
+// Whether splitting the thread at this point would make two pieces that are both shorter.
+fn is_between_ends(thread: Thread, point: Point) -> Bool {
   whole = thread.top.distance_squared(thread.bottom)
-  knot.distance_squared(thread.top) < whole
-    and knot.distance_squared(thread.bottom) < whole
-    and thread.nearest_point(knot).is_within(knot_reach, knot)
+  point.distance_squared(thread.top) < whole and point.distance_squared(thread.bottom) < whole
 }
 
 // Removes each thread that a blade crosses on its way between two points, or ends up beside.

@@ -1,5 +1,5 @@
 import random
-import ./helpers { Spot, line, missing_knot, net_of, point }
+import ./helpers { Spot, line, missing_knot, net_of, point, string_faithfully }
 
 test "crossing threads are knotted together" {
   woven = net_of([line(0, 0, 20, 20), line(20, 0, 0, 20)])
@@ -70,6 +70,30 @@ test "scribbling leaves a sound net, in a small patch or a large one" {
 
   expect missing_knot(woven) is none
   expect 0 < woven.threads.size <= 1500
+}
+
+test "stringing keeps all of the stroke and the old net" (strokes: List<(Spot, Spot)>) {
+  var woven = Net()
+  for (from, to) in strokes {
+    if woven.length() > 75 * meter or woven.threads.size > 1200 { woven = Net() }
+    string_faithfully(edit woven, inside_frame(from.point()), inside_frame(to.point()))
+  }
+}
+
+test "a stroke that leaves a row of knots at a slight angle isn't drawn along it" {
+  var woven = net_of([line(0, 10, 60, 10)] + List.filled_by(60, x => line(x, 0, x, 10)))
+  string_faithfully(edit woven, point(0, 10), point(120, each(11..=30)))
+  expect missing_knot(woven) is none
+}
+
+test "threads that are strung almost side by side don't lead each other astray" {
+  var woven = Net(), rng = random.new(each(0..6))
+  for _ in 0..60 {
+    from = Point { x: rng.below(100_000), y: rng.below(1000) }
+    string_faithfully(edit woven, from, Point { x: rng.below(100_000), y: rng.below(1000) })
+  }
+
+  expect missing_knot(woven) is none
 }
 
 test "the spool runs out after 80 meters" {
