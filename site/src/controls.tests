@@ -1,0 +1,181 @@
+// These tabs have no GPU, so they judge the net by how much thread the page says that it has. The
+// notice about that covers the net from about y = 38 to 43, so no stroke starts there.
+import test_tabs { BrowserTab, css, open_blank_tab, wait }
+
+with test_tabs
+
+const full_message = "The net is full. Cut some threads to make room."
+
+// In this window a span is five pixels, and the frame's corner is at (30, 70). A meter is 50 spans.
+fn open_bare_frame() -> BrowserTab {
+  tab = open_blank_tab()
+  tab.resize(660, 580)
+  tab.set_frame_rate(5)
+  tab.visit("/")
+  tab.click("Nets")
+  tab.click("Bare frame")
+  tab
+}
+
+fn thread_used(tab: BrowserTab) -> Text {
+  wait(400ms)
+  tab.texts(css(".score dd"))[1]
+}
+
+fn point_at(tab: BrowserTab, x: F64, y: F64) { tab.point_at(css("canvas"), 30 + x * 5, 70 + y * 5) }
+
+fn begin_drag(tab: BrowserTab, x1: F64, y1: F64, x2: F64, y2: F64) {
+  point_at(tab, x1, y1)
+  tab.pointer_down()
+  point_at(tab, x2, y2)
+}
+
+fn drag(tab: BrowserTab, x1: F64, y1: F64, x2: F64, y2: F64) {
+  begin_drag(tab, x1, y1, x2, y2)
+  tab.pointer_up()
+}
+
+fn touch(tab: BrowserTab, x: F64, y: F64, finger: Int = 1) {
+  tab.finger_down(css("canvas"), 30 + x * 5, 70 + y * 5, finger: finger)
+}
+
+fn slide_to(tab: BrowserTab, x: F64, y: F64, finger: Int = 1) {
+  tab.finger_move(css("canvas"), 30 + x * 5, 70 + y * 5, finger: finger)
+}
+
+fn swipe(tab: BrowserTab, x1: F64, y1: F64, x2: F64, y2: F64, finger: Int = 1) {
+  touch(tab, x1, y1, finger: finger)
+  slide_to(tab, x2, y2, finger: finger)
+  tab.finger_up(finger: finger)
+}
+
+test "a finger strings and cuts, and snaps from farther away than a mouse" {
+  set_time_limit(5m)
+  tab = open_bare_frame()
+
+  // Both of these end 12 pixels above the bottom of the frame.
+  drag(tab, 20, 22, 20, 59.6)
+  swipe(tab, 40, 22, 40, 59.6)
+  expect thread_used(tab) == "1.6 m"
+  drag(tab, 60, 22, 60, 59.6)
+  expect thread_used(tab) == "2.3 m"
+
+  tab.tap("Cut")
+  swipe(tab, 30, 50, 50, 50)
+  expect thread_used(tab) == "1.5 m"
+
+  // The blade doesn't sweep from where one finger lifted to where the next comes down.
+  swipe(tab, 80, 50, 90, 50)
+  expect thread_used(tab) == "1.5 m"
+}
+
+test "a second finger is ignored, whether it lifts before the first or after it" {
+  set_time_limit(5m)
+  tab = open_bare_frame()
+  touch(tab, 10, 30)
+  slide_to(tab, 20, 30)
+  swipe(tab, 100, 20, 100, 55, finger: 2)
+  expect thread_used(tab) == "0.0 m"
+
+  slide_to(tab, 60, 30)
+  touch(tab, 100, 20, finger: 2)
+  slide_to(tab, 100, 55, finger: 2)
+  tab.finger_up()
+  expect thread_used(tab) == "1.0 m"
+
+  slide_to(tab, 70, 55, finger: 2)
+  tab.finger_up(finger: 2)
+  expect thread_used(tab) == "1.0 m"
+  swipe(tab, 100, 20, 100, 55, finger: 2)
+  expect thread_used(tab) == "1.7 m"
+}
+
+fn caught(tab: BrowserTab) -> Text { tab.texts(css(".account dd"))[0] }
+
+test "a canceled touch strings nothing, stops the mist, and leaves the next touch working" {
+  set_time_limit(5m)
+  tab = open_bare_frame()
+  touch(tab, 10, 30)
+  slide_to(tab, 110, 30)
+  tab.cancel_touch()
+  expect thread_used(tab) == "0.0 m"
+  swipe(tab, 10, 50, 60, 50)
+  expect thread_used(tab) == "1.0 m"
+
+  tab.type("Fog", "0")
+  tab.tap("Mist")
+  wait(1s)
+  in_clear_air = caught(tab)
+  touch(tab, 30, 50)
+  wait(1s)
+  tab.cancel_touch()
+  wait(2s)
+  after_mist = caught(tab)
+  wait(2s)
+  expect after_mist != in_clear_air and caught(tab) == after_mist
+}
+
+test "Undo and Redo go a step at a time, by their keys or their buttons" {
+  set_time_limit(5m)
+  tab = open_bare_frame()
+  drag(tab, 10, 30, 60, 30)
+  drag(tab, 10, 35, 35, 35)
+  expect thread_used(tab) == "1.5 m" and tab.is_disabled("Redo")
+  for expected in ["1.0 m", "0.0 m", "35.9 m", "35.9 m"] {
+    tab.press("ctrl+z")
+    expect thread_used(tab) == expected
+  }
+
+  expect tab.is_disabled("Undo")
+  tab.press("ctrl+shift+z")
+  expect thread_used(tab) == "0.0 m"
+  for expected in ["1.0 m", "1.5 m"] {
+    tab.click("Redo")
+    expect thread_used(tab) == expected
+  }
+
+  // The keys still work when the focus is on a button that's now disabled, or on the slider.
+  tab.press("ctrl+z")
+  expect thread_used(tab) == "1.0 m"
+  tab.press_in("Fog", "ctrl+shift+z")
+  expect thread_used(tab) == "1.5 m"
+
+  tab.click("Undo")
+  drag(tab, 10, 50, 20, 50)
+  expect thread_used(tab) == "1.2 m" and tab.is_disabled("Redo")
+}
+
+test "Escape, another tool or Undo drops the thread that's being drawn" {
+  set_time_limit(5m)
+  tab = open_bare_frame()
+  drag(tab, 10, 30, 60, 30)
+  for (key, expected) in [("escape", "1.0 m"), ("2", "1.0 m"), ("ctrl+z", "0.0 m")] {
+    tab.press("1")
+    begin_drag(tab, 30, 55, 30, 40)
+    tab.press(key)
+    point_at(tab, 30, 20)
+    tab.pointer_up()
+    expect thread_used(tab) == expected
+  }
+
+  drag(tab, 30, 55, 30, 20)
+  expect thread_used(tab) == "0.7 m"
+}
+
+test "the page says when the net is full, and a cut makes room" {
+  set_time_limit(5m)
+  tab = open_bare_frame()
+  for y in 3..=36 by 3 { drag(tab, 0, F64(y), 120, F64(y)) }
+  for y in 44..=59 by 3 { drag(tab, 0, F64(y), 120, F64(y)) }
+  for x in 4..=88 by 3 { drag(tab, F64(x), 0, F64(x), 62) }
+  expect thread_used(tab) == "79.2 m" and not tab.is_visible(full_message)
+
+  drag(tab, 110, 0, 110, 62)
+  expect thread_used(tab) == "79.2 m" and tab.is_visible(full_message)
+
+  tab.click("Cut")
+  drag(tab, 100, 2, 100, 4)
+  tab.click("String")
+  drag(tab, 110, 0, 110, 62)
+  expect thread_used(tab) == "79.8 m"
+}
