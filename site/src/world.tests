@@ -1,5 +1,5 @@
 import ./patterns { Pattern }
-import ./rules/helpers { line, net_of, point }
+import ./rules/helpers { full_net, line, net_of, point }
 
 fn catch_in_a_minute(woven: Net, thickness: F32) -> Int {
   var world = World(woven)
@@ -56,4 +56,55 @@ test "traces go on drying when the weather starts over" {
   expect world.time() == 30
   wetness = world.traces.by_thread.values()[0].patches.map(patch => patch.wetness(world.age()))
   expect wetness.any(level => level > 0.1) and wetness.all(level => level < 0.7)
+}
+
+fn expect_sound_water(world: World) {
+  ledger = world.collector.ledger()
+  expect ledger.caught == ledger.on_threads + ledger.falling + ledger.in_jars + ledger.spilled
+  expect Set.of(world.traces.by_thread.keys()) == Set.of(world.collector.net.threads)
+  expect world.collector.beads.drops.all(drop => world.traces.by_thread.has(drop.thread))
+}
+
+// The proofs say nothing of a step that panics or never ends, and this is the likeliest place.
+test "a net at both limits takes the thickest fog, drains, and can be taken down" {
+  set_time_limit(10m)
+  var world = World(full_net())
+  world.thickness = 2.5
+  for second in 0..20 {
+    world.breathe_on(point(20 + 4 * second, 30))
+    if second == 15 { world.shake(point(60, 15)) }
+    world.run_for(1)
+    expect_sound_water(world)
+  }
+
+  expect world.collector.beads.drops.size > 2000
+  expect world.collector.jars.all(jar => jar.water > 0 or jar.tilt > 0)
+
+  world.thickness = 0
+  world.run_for(40)
+  expect_sound_water(world)
+  expect world.collector.falling.is_empty()
+  expect world.collector.beads.drops.all(drop => drop.speed == 0 and drop.size < 56)
+
+  at_rest = world.collector.ledger().on_threads
+  world.restring(Net())
+  expect at_rest > 2000 and world.collector.ledger().falling == at_rest
+  world.run_for(2)
+  expect_sound_water(world)
+  expect world.collector.falling.is_empty()
+}
+
+test "a net at both limits that's put straight back catches most of its own drops" {
+  set_time_limit(10m)
+  woven = full_net()
+  var world = World(woven)
+  world.thickness = 2.5
+  world.run_for(3)
+  world.thickness = 0
+  world.restring(Net())
+  dropped = world.collector.ledger().falling
+  world.restring(woven)
+  for _ in 0..30 { world.step() }
+  expect_sound_water(world)
+  expect world.collector.ledger().on_threads > dropped / 2 > 1000
 }

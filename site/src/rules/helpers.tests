@@ -17,6 +17,20 @@ pub fn net_of(threads: [Thread]) -> Net {
   woven
 }
 
+// A slanted grid, with stubs above it that bring it to exactly 80 meters in 1,500 pieces.
+pub fn full_net() -> Net {
+  rows = List.filled_by(21, k => line(11, 7 + 2 * k, 111, 21 + 2 * k))
+  columns = List.filled_by(33, k => line(12 + 3 * k, 6, 14 + 3 * k, 62))
+  var woven = net_of(rows + columns)
+  for left in reverse 1..=60 {
+    length = (4_000_000 - woven.length()) / left
+    expect woven.string(point(2 * left, 0), Point { x: 2000 * left, y: length })
+  }
+
+  expect woven.length() == 4_000_000 and woven.threads.size == 1500
+  woven
+}
+
 // Generated threads lie on a coarse grid, a little out of true, so that they often share a knot,
 // overlap or just miss each other.
 type Peg = Int where 0 <= it <= 6

@@ -1,5 +1,5 @@
 import random
-import ./helpers { Spot, line, missing_knot, net_of, point, string_faithfully }
+import ./helpers { Spot, full_net, line, missing_knot, net_of, point, string_faithfully }
 
 test "crossing threads are knotted together" {
   woven = net_of([line(0, 0, 20, 20), line(20, 0, 0, 20)])
@@ -99,6 +99,18 @@ test "threads that are strung almost side by side don't lead each other astray" 
 test "the spool runs out after 80 meters" {
   var woven = net_of(List.filled_by(80, x => line(x, 0, x, 50)))
   expect not woven.string(point(100, 0), point(100, 1))
+}
+
+test "a net takes neither one unit nor one piece over its limits" {
+  var woven = full_net()
+  woven.cut(point(2, 0), point(2, 0), 10)
+  (before, room) = (copy woven, 4_000_000 - woven.length())
+  expect not woven.string(point(2, 0), Point { x: 2000, y: room + 1 })
+
+  // This is short enough, but would split the stub that it ends on.
+  expect not woven.string(Point { x: 3700, y: 250 }, Point { x: 4000, y: 250 })
+  expect woven == before
+  expect woven.string(point(2, 0), Point { x: 2000, y: room })
 }
 
 test "a cut removes only the pieces that it crosses" {
