@@ -50,7 +50,9 @@ pub fn Drop.touches(self, other: Drop) -> Bool {
   spec reach = @radius + other.radius
   claim result == (across * across + down * down <= reach * reach)
 
-  @center.is_within(@radius + other.radius, other.center)
+  // Most pairs are far apart, and this rules them out without multiplying.
+  apart = @radius + other.radius
+  -apart <= @center.x - other.center.x <= apart and @center.is_within(apart, other.center)
 }
 
 pub fn Drop.is_too_heavy(self) -> Bool { @size > heaviest }
