@@ -1,6 +1,7 @@
 // All the drops that hang on the net. They move one at a time, and merge whenever they meet.
-import ./drop { Drop, Slide, drip_size, grip, heaviest }
+import ./drop { Drop, Slide, are_touching, drip_size, grip, heaviest }
 import ./knots { is_steepest_way }
+import ./merges { is_arrival, is_drawn_together, is_same_place, total_size }
 import ./net { Net }
 import ./thread { Thread }
 
@@ -8,12 +9,10 @@ import ./thread { Thread }
 // on.
 pub const slack = 300
 
-pub spec fn total_size(drops: [Drop]) -> Int { drops.sum(drop => drop.size) }
-
 pub type Beads { pub readonly drops: List<Drop> }
   // No two drops ever touch, whether they're on the same thread or not.
   claim every i, a in @drops {
-    every j, b in @drops { i == j or not a.touches(b) }
+    every j, b in @drops { i == j or not are_touching(a, b) }
   }
   claim every drop in @drops { drop.size <= heaviest }
 
@@ -24,24 +23,32 @@ pub spec fn Beads.water(self) -> Int { total_size(@drops) }
 // Hangs a drop on the net. It joins all those that it touches, where the heaviest of them is, and
 // may then touch more. Here and below, whatever falls off is added to `fallen`.
 pub fn Beads.attach(edit self, drop: Drop, edit fallen: List<Drop>) {
+  claim is_arrival(old @drops, drop, @drops)
   claim @water() + total_size(fallen) == old (@water() + total_size(fallen)) + drop.size
 
-  var merged = drop
-  while @draw_together(merged) is some(grown) {
-    invariant @water() + merged.size == old @water() + drop.size
-
-    merged = grown
+  // No drop turns up anywhere new but where this one landed, and nothing light is knocked off.
+  claim every now in @drops {
+    is_same_place(now, drop) or any was in old @drops { is_same_place(now, was) }
   }
 
-  @hang(merged, edit fallen)
+  claim every lost in fallen { (old fallen).has(lost) or lost.size > heaviest }
+
+  match @draw_together(drop) {
+    some(grown) => @attach(grown, edit fallen)
+    none => @hang(drop, edit fallen)
+  }
 }
 
 // Takes all the drops that this one touches, and returns what they make with it. If it took them
 // one at a time, a heavy one could draw it through a light one.
 fn Beads.draw_together(edit self, drop: Drop) -> Drop? {
-  claim @water() + (result else drop).size == old @water() + drop.size
+  claim (result is none) == every other in old @drops { not are_touching(other, drop) }
+  claim if result is none { @drops == old @drops } else { @drops.size < old @drops.size }
+  claim if result is some(grown) { is_drawn_together(old @drops, drop, grown, @drops) }
 
   touched = @release(other => other.touches(drop))
+  prove every other in @drops { not are_touching(other, drop) }
+  prove every other in touched { are_touching(other, drop) }
   largest = try touched.max_by(other => other.size)
   host = if largest.size >= drop.size { largest } else { drop }
   Drop(host.thread, host.along, drop.size + touched.sum(other => other.size), speed: host.speed)
@@ -157,9 +164,23 @@ pub fn Beads.move_to(edit self, net: Net, edit fallen: List<Drop>) {
 // Takes some of the drops off the net, and returns them.
 pub fn Beads.release(edit self, is_released: pure fn(Drop) -> Bool) -> List<Drop> {
   claim @water() + total_size(result) == old @water()
+  claim every drop in old @drops {
+    if is_released(drop) { result.has(drop) } else { @drops.has(drop) }
+  }
+
+  claim every drop in result { (old @drops).has(drop) and is_released(drop) }
+  claim every drop in @drops { (old @drops).has(drop) and not is_released(drop) }
+  claim @drops.size + result.size == old @drops.size
+  claim if result.is_empty() { @drops == old @drops }
 
   var released = List<Drop>()
   for index in reverse 0..@drops.size {
+    invariant index <= @drops.size
+    invariant every k in index..@drops.size { not is_released(@drops[k]) }
+    invariant every drop in old @drops { released.has(drop) or @drops.has(drop) }
+    invariant every drop in released { (old @drops).has(drop) and is_released(drop) }
+    invariant every drop in @drops { (old @drops).has(drop) }
+
     if is_released(@drops[index]) { released.push(@lift(index)) }
   }
 
@@ -169,13 +190,14 @@ pub fn Beads.release(edit self, is_released: pure fn(Drop) -> Bool) -> List<Drop
 fn Beads.lift(edit self, index: Int) -> Drop {
   require 0 <= index < @drops.size
   claim result == old @drops[index] and @water() + result.size == old @water()
-  claim every other in @drops { (old @drops).has(other) }
+  claim every other in @drops { (old @drops).has(other) and other != result }
+  claim every other in old @drops { @drops.has(other) or other == result }
 
   @drops.swap_remove(index)
 }
 
 fn Beads.hang(edit self, drop: Drop, edit fallen: List<Drop>) {
-  proved require every other in @drops { not other.touches(drop) }
+  proved require every other in @drops { not are_touching(other, drop) }
 
   if drop.is_too_heavy() { fallen.push(drop) } else { @drops.push(drop) }
 }

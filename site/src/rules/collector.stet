@@ -1,7 +1,8 @@
 // The net with its water and its jars. Every droplet that's caught is accounted for here.
-import ./beads { Beads, Run, total_size }
+import ./beads { Beads, Run }
 import ./drop { Drop, heaviest }
 import ./jars { Falling, Jar }
+import ./merges { total_size }
 import ./net { Net }
 import ./thread { Point }
 

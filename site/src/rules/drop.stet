@@ -1,7 +1,7 @@
 // One drop on a thread: when it slides, which way, and when it lets go. Its size is a number of
 // droplets.
 import ./knots { is_steepest_way, leads_down_from, way_down }
-import ./thread { Point, Thread }
+import ./thread { Point, Thread, squared_gap }
 
 // A drop this size just slides down an upright thread. It needs `slope_grip` more for each step
 // that its thread goes sideways while going one down.
@@ -17,7 +17,7 @@ pub const heaviest = 130
 pub type Droplets = Int where it >= 1
 
 pub fn radius_of(size: Droplets) -> Int {
-  claim result >= 1
+  claim result >= 154
 
   (size * 24_000).isqrt()
 }
@@ -32,7 +32,8 @@ pub type Drop {
   pub readonly speed: Int,
 }
   claim 0 <= @along <= @thread.length and @center == @thread.point_at(@along)
-  claim @radius >= 1 and @radius == radius_of(@size)
+  claim @thread.has_point_at(@along, @center)
+  claim @radius >= 154 and @radius == radius_of(@size)
 
 pub fn Drop.new(thread: Thread, along: Int, size: Droplets, speed: Int = 0) -> Drop {
   require 0 <= along <= thread.length
@@ -44,11 +45,14 @@ pub fn Drop.plus(self, droplets: Droplets) -> Drop {
   Drop(@thread, @along, @size + droplets, speed: @speed)
 }
 
+pub spec fn are_touching(a: Drop, b: Drop) -> Bool {
+  opaque
+
+  squared_gap(a.center, b.center) <= (a.radius + b.radius) * (a.radius + b.radius)
+}
+
 pub fn Drop.touches(self, other: Drop) -> Bool {
-  spec across = @center.x - other.center.x
-  spec down = @center.y - other.center.y
-  spec reach = @radius + other.radius
-  claim result == (across * across + down * down <= reach * reach)
+  claim result == are_touching(self, other)
 
   // Most pairs are far apart, and this rules them out without multiplying.
   apart = @radius + other.radius

@@ -2,6 +2,10 @@
 
 pub data Point { x: Int, y: Int }
 
+pub spec fn squared_gap(a: Point, b: Point) -> Int {
+  (a.x - b.x) * (a.x - b.x) + (a.y - b.y) * (a.y - b.y)
+}
+
 pub fn Point.distance_squared(self, other: Point) -> Int {
   (@x - other.x) * (@x - other.x) + (@y - other.y) * (@y - other.y)
 }
@@ -13,6 +17,15 @@ pub fn Point.is_within(self, distance: Int, other: Point) -> Bool {
 // A thread runs from one knot to the next. If it's level, its left end counts as its top.
 pub type Thread { pub readonly top: Point, pub readonly bottom: Point, pub readonly length: Int }
   claim @top.y <= @bottom.y and @length >= 1
+  claim @top.y < @bottom.y or @top.x < @bottom.x
+  claim is_distance_between(@top, @bottom, @length)
+
+// A distance is rounded down.
+spec fn is_distance_between(a: Point, b: Point, distance: Int) -> Bool {
+  opaque
+
+  distance * distance <= squared_gap(a, b) < (distance + 1) * (distance + 1)
+}
 
 pub fn Thread.between(a: Point, b: Point) -> Thread? {
   claim (result is none) == (a == b)
@@ -35,7 +48,15 @@ pub fn Thread.is_steeper_than(self, other: Thread) -> Bool {
 }
 
 // `along` is a distance from the top.
+pub spec fn Thread.has_point_at(self, along: Int, point: Point) -> Bool {
+  opaque
+
+  point.x == @top.x + (@bottom.x - @top.x) * along / @length
+    and point.y == @top.y + (@bottom.y - @top.y) * along / @length
+}
+
 pub fn Thread.point_at(self, along: Int) -> Point {
+  claim @has_point_at(along, result)
   claim if along == 0 { result == @top }
   claim if along == @length { result == @bottom }
 

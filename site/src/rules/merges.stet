@@ -1,0 +1,79 @@
+// What has to happen when a drop arrives on the net. Only claims use these, and they're never run.
+// Here and in turns.stet, `before` and `after` are all the drops on the net, in any order.
+import ./beads { Beads }
+import ./drop { Drop, are_touching, heaviest }
+import ./rounding
+
+pub spec fn total_size(drops: [Drop]) -> Int { drops.sum(drop => drop.size) }
+
+pub spec fn is_same_place(a: Drop, b: Drop) -> Bool { a.thread == b.thread and a.along == b.along }
+
+// The drop is added to the others, unless it's too heavy to hang.
+pub spec fn is_hung(before: [Drop], drop: Drop, after: [Drop]) -> Bool {
+  if drop.size > heaviest { after == before } else { after == before + [drop] }
+}
+
+// Just those that the drop touches are gone. All of their water and its own is in `grown`, which is
+// where the heaviest of them was.
+pub spec fn is_drawn_together(before: [Drop], drop: Drop, grown: Drop, after: [Drop]) -> Bool {
+  opaque
+
+  (every other in before { after.has(other) == not are_touching(other, drop) })
+    and (every other in after { before.has(other) })
+    and total_size(after) + grown.size == total_size(before) + drop.size
+    and any host in before + [drop] {
+      is_same_place(host, grown)
+        and not after.has(host)
+        and host.size >= drop.size
+        and every other in before { after.has(other) or other.size <= host.size }
+    }
+}
+
+// A drop that's drawn along its thread to one that it touches goes past no other on the way. Any
+// that was between them touched it too, and so has been taken in.
+pub proof fn nothing_is_drawn_past(
+  before: Beads,
+  drop: Drop,
+  grown: Drop,
+  after: Beads,
+  met: Drop,
+  other: Drop,
+) {
+  require is_drawn_together(before.drops, drop, grown, after.drops)
+  require before.drops.has(met) and not after.drops.has(met) and after.drops.has(other)
+  require met.thread == drop.thread and other.thread == drop.thread
+  claim other.along < min(drop.along, met.along) or other.along > max(drop.along, met.along)
+
+  prove are_touching(met, drop) and not are_touching(other, drop)
+
+  touching_goes_by_along(met, drop)
+  touching_goes_by_along(other, drop)
+  touching_goes_by_along(other, met)
+}
+
+proof fn touching_goes_by_along(a: Drop, b: Drop) {
+  require a.thread == b.thread
+  claim if are_touching(a, b) {
+    (a.along - b.along).abs() <= a.radius + b.radius + 2
+  } else {
+    (a.along - b.along).abs() > a.radius + b.radius - 3
+  }
+
+  if a.along <= b.along {
+    rounding.gap_goes_by_along(a.thread, a.along, b.along, a.center, b.center, a.radius + b.radius)
+  } else {
+    rounding.gap_goes_by_along(a.thread, b.along, a.along, b.center, a.center, a.radius + b.radius)
+  }
+}
+
+// The drop grows until it touches no other, and is then hung.
+pub spec fn is_arrival(before: [Drop], drop: Drop, after: [Drop]) -> Bool {
+  decreases before.size
+
+  if every other in before { not are_touching(other, drop) } { return is_hung(before, drop, after) }
+  any rest: List<Drop> {
+    rest.size < before.size and any grown: Drop {
+      is_drawn_together(before, drop, grown, rest) and is_arrival(rest, grown, after)
+    }
+  }
+}
