@@ -4,6 +4,9 @@ import ./knots { is_steepest_way }
 import ./merges { is_arrival, is_drawn_together, is_same_place, total_size }
 import ./net { Net }
 import ./thread { Thread }
+import ./turns {
+  are_turns, has_stayed, is_clear_of, is_halt, is_run, is_step, is_turn, may_let_go, was_not_passed,
+}
 
 // Tying a knot bends a thread a little, so a drop may be this far from the piece that it belongs
 // on.
@@ -54,13 +57,11 @@ fn Beads.draw_together(edit self, drop: Drop) -> Drop? {
   Drop(host.thread, host.along, drop.size + touched.sum(other => other.size), speed: host.speed)
 }
 
-spec fn is_clear_of(slide: Slide, drop: Drop) -> Bool {
-  drop.thread != slide.thread or drop.along < slide.from or drop.along > slide.to
-}
-
 // Moves one drop, and returns what it has become.
 fn Beads.slide(edit self, index: Int, slide: Slide, edit fallen: List<Drop>) -> Drop {
   require 0 <= index < @drops.size
+  claim is_run(old @drops, old @drops[index], Run { drop: result, slide }, @drops)
+  claim fallen == if result.size > heaviest { old fallen + [result] } else { old fallen }
   claim result.thread == slide.thread and result.along == slide.to
   claim @drops.has(result) == not result.is_too_heavy()
 
@@ -77,7 +78,14 @@ fn Beads.slide(edit self, index: Int, slide: Slide, edit fallen: List<Drop>) -> 
   var runner = Drop(slide.thread, slide.to, @lift(index).size, speed: slide.speed)
   while @drops.find_where(other => other.touches(runner) or slide.passes(other)) is some(met) {
     invariant @water() + runner.size == old @water()
-    invariant every other in @drops { (old @drops).has(other) }
+    invariant every other in @drops { (old @drops).has(other) and other != old @drops[index] }
+    invariant runner.thread == slide.thread and runner.along == slide.to
+    invariant every other in old @drops {
+      @drops.has(other)
+        or other == old @drops[index]
+        or not is_clear_of(slide, other)
+        or are_touching(other, runner)
+    }
 
     runner = runner.plus(@lift(met).size)
   }
@@ -96,11 +104,30 @@ pub spec fn Run.turned_rightly(self, threads: [Thread]) -> Bool {
 
 // Gives each drop a turn to slide or to drip.
 pub fn Beads.step(edit self, threads: [Thread], edit fallen: List<Drop>) -> List<Run> {
+  claim is_step(threads, old @drops, result, @drops)
   claim every run in result { run.turned_rightly(threads) }
   claim @water() + total_size(fallen) == old (@water() + total_size(fallen))
 
+  claim every now in @drops { was_not_passed(now, result) }
+  claim every lost in fallen { (old fallen).has(lost) or may_let_go(lost, threads) }
+
+  // A drop that no run accounts for is just as it was, and was too light to slide.
+  claim every now in @drops {
+    (any run in result { run.drop == now })
+      or any was in old @drops { has_stayed(was, now) and not was.can_slide(threads) }
+  }
+
   var runs = List<Run>()
-  for drop in @drops.filter(drop => drop.size >= grip) {
+  queue = @drops.filter(drop => drop.size >= grip)
+  for turn, drop in queue {
+    invariant are_turns(threads, old @drops, queue[..turn], runs, @drops)
+    invariant every now in @drops { was_not_passed(now, runs) }
+    invariant every now in @drops {
+      (any run in runs { run.drop == now })
+        or queue[turn..].has(now)
+        or any was in old @drops { has_stayed(was, now) and not was.can_slide(threads) }
+    }
+
     if @take_turn(drop, threads, edit fallen) is some(run) { runs.push(run) }
   }
 
@@ -108,6 +135,8 @@ pub fn Beads.step(edit self, threads: [Thread], edit fallen: List<Drop>) -> List
 }
 
 fn Beads.take_turn(edit self, drop: Drop, threads: [Thread], edit fallen: List<Drop>) -> Run? {
+  claim is_turn(threads, old @drops, drop, result, @drops)
+  claim every lost in fallen { (old fallen).has(lost) or may_let_go(lost, threads) }
   claim if result is some(run) { run.turned_rightly(threads) }
   claim if (old @drops).has(drop) { result?.slide == drop.next_slide(threads) }
   claim if result is some(run) {
@@ -136,11 +165,17 @@ fn Beads.take_turn(edit self, drop: Drop, threads: [Thread], edit fallen: List<D
 // A drop that can go no farther comes to rest, or drips if it's large.
 fn Beads.halt(edit self, index: Int, edit fallen: List<Drop>) {
   require 0 <= index < @drops.size
+  claim is_halt(old @drops, old @drops[index], @drops)
+  claim every lost in fallen {
+    (old fallen).has(lost)
+      or (lost.size >= drip_size and lost.speed == 0 and has_stayed(old @drops[index], lost))
+  }
+
   claim @water() + total_size(fallen) == old (@water() + total_size(fallen))
 
   drop = @lift(index)
   still = Drop(drop.thread, drop.along, drop.size)
-  if still.size >= drip_size { fallen.push(still) } else { @attach(still, edit fallen) }
+  if still.size >= drip_size { fallen.push(still) } else { @hang(still, edit fallen) }
 }
 
 // Each drop whose thread isn't in this net moves to one that's in the same place, or else falls.

@@ -42,6 +42,10 @@ pub fn Drop.new(thread: Thread, along: Int, size: Droplets, speed: Int = 0) -> D
 }
 
 pub fn Drop.plus(self, droplets: Droplets) -> Drop {
+  claim every other: Drop {
+    if are_touching(other, self) { are_touching(other, result) }
+  }
+
   Drop(@thread, @along, @size + droplets, speed: @speed)
 }
 
@@ -84,28 +88,34 @@ pub fn Slide.passes(self, drop: Drop) -> Bool {
   @from <= drop.along <= @to and drop.thread == @thread
 }
 
+// At a knot, a drop moves as soon as it's heavy enough for some way down.
+pub spec fn Drop.can_slide(self, threads: [Thread]) -> Bool {
+  opaque
+
+  claim if result { @size >= grip }
+
+  if not @is_at_knot() { return slides_on(@size, @thread) }
+  any way in threads { leads_down_from(way, @center) and slides_on(@size, way) }
+}
+
+// It takes the steepest way from a knot, keeps to its thread between knots, and never goes far
+// enough to leap over anything.
+pub spec fn Drop.may_take(self, slide: Slide, threads: [Thread]) -> Bool {
+  opaque
+
+  slide.to - slide.from <= @radius
+    and if @is_at_knot() {
+      is_steepest_way(threads, @center, slide.thread) and slide.from == 0
+    } else {
+      slide.thread == @thread and slide.from == @along
+    }
+}
+
 // Where the drop goes in the next step, or none if it stays.
 pub fn Drop.next_slide(self, threads: [Thread]) -> Slide? {
-  // At a knot, it moves as soon as it's heavy enough for some way down, and takes the steepest.
-  claim if @is_at_knot() {
-    (result is not none)
-      == any way in threads { leads_down_from(way, @center) and slides_on(@size, way) }
-  }
-
-  claim if @is_at_knot() and result is some(slide) {
-    is_steepest_way(threads, @center, slide.thread) and slide.from == 0
-  }
-
-  // Between knots, it keeps to its thread.
-  claim if not @is_at_knot() { (result is not none) == slides_on(@size, @thread) }
-  claim if not @is_at_knot() and result is some(slide) {
-    slide.thread == @thread and slide.from == @along
-  }
-
-  // It starts from where it is, and never goes far enough to leap over anything.
-  claim if result is some(slide) {
-    slide.thread.point_at(slide.from) == @center and slide.to - slide.from <= @radius
-  }
+  claim (result is not none) == @can_slide(threads)
+  claim if result is some(slide) { @may_take(slide, threads) }
+  claim if result is some(slide) { slide.thread.point_at(slide.from) == @center }
 
   if not @is_at_knot() { return @slide_down(@thread, @along) }
   way = try way_down(threads, @center, @size)
