@@ -1,7 +1,9 @@
 // All the drops that hang on the net. They move one at a time, and merge whenever they meet.
 import ./drop { Drop, Slide, are_touching, drip_size, grip, heaviest }
 import ./knots { is_steepest_way }
-import ./merges { is_arrival, is_drawn_together, is_same_place, total_size }
+import ./merges {
+  are_rehung, is_arrival, is_drawn_together, is_rehung, is_restrung, is_same_place, total_size,
+}
 import ./net { Net }
 import ./thread { Thread }
 import ./turns {
@@ -108,6 +110,14 @@ pub fn Beads.step(edit self, threads: [Thread], edit fallen: List<Drop>) -> List
   claim every run in result { run.turned_rightly(threads) }
   claim @water() + total_size(fallen) == old (@water() + total_size(fallen))
 
+  claim every run in result {
+    any was in old @drops { was.may_take(run.slide, threads) }
+  }
+
+  claim every now in @drops {
+    threads.has(now.thread) or any was in old @drops { was.thread == now.thread }
+  }
+
   claim every now in @drops { was_not_passed(now, result) }
   claim every lost in fallen { (old fallen).has(lost) or may_let_go(lost, threads) }
 
@@ -180,19 +190,41 @@ fn Beads.halt(edit self, index: Int, edit fallen: List<Drop>) {
 
 // Each drop whose thread isn't in this net moves to one that's in the same place, or else falls.
 pub fn Beads.move_to(edit self, net: Net, edit fallen: List<Drop>) {
+  claim is_restrung(net, old @drops, @drops)
+  claim every drop in @drops { net.threads.has(drop.thread) }
+  claim every lost in fallen {
+    (old fallen).has(lost) or lost.size > heaviest or net.nearest_thread(lost.center, slack) is none
+  }
+
   claim @water() + total_size(fallen) == old (@water() + total_size(fallen))
 
   threads = Set.of(net.threads)
   loose = @release(drop => not threads.has(drop.thread))
+  spec kept = @drops
   for index, drop in loose {
+    invariant are_rehung(net, kept, loose[..index], @drops)
     invariant @water() + total_size(fallen) + total_size(loose[index..])
       == old (@water() + total_size(fallen))
 
-    match net.nearest_thread(drop.center, slack) {
-      some(thread) =>
-        @attach(Drop(thread, thread.nearest_along(drop.center), drop.size), edit fallen)
-      none => fallen.push(drop)
-    }
+    @rehang(drop, net, edit fallen)
+  }
+}
+
+fn Beads.rehang(edit self, drop: Drop, net: Net, edit fallen: List<Drop>) {
+  claim is_rehung(net, old @drops, drop, @drops)
+  claim every now in @drops {
+    net.threads.has(now.thread) or any was in old @drops { is_same_place(now, was) }
+  }
+
+  claim every lost in fallen {
+    (old fallen).has(lost) or lost.size > heaviest or net.nearest_thread(lost.center, slack) is none
+  }
+
+  claim @water() + total_size(fallen) == old (@water() + total_size(fallen)) + drop.size
+
+  match net.nearest_thread(drop.center, slack) {
+    some(thread) => @attach(Drop(thread, thread.nearest_along(drop.center), drop.size), edit fallen)
+    none => fallen.push(drop)
   }
 }
 

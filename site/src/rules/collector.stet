@@ -2,9 +2,9 @@
 import ./beads { Beads, Run }
 import ./drop { Drop, heaviest }
 import ./jars { Falling, Jar }
-import ./merges { total_size }
+import ./merges { is_arrival, is_restrung, total_size }
 import ./net { Net }
-import ./thread { Point }
+import ./thread { Point, squared_gap }
 
 pub type Collector {
   pub readonly net: Net,
@@ -16,6 +16,7 @@ pub type Collector {
 }
   claim @caught == @beads.water() + in_air(@falling) + in_jars(@jars) + @spilled
   claim @spilled >= 0
+  claim every drop in @beads.drops { @net.threads.has(drop.thread) }
 
 spec fn in_air(falling: [Falling]) -> Int { falling.sum(drop => drop.size) }
 spec fn in_jars(row: [Jar]) -> Int { row.sum(jar => jar.water) }
@@ -55,7 +56,8 @@ pub fn Collector.ledger(self) -> Ledger {
 // One droplet of fog lands on the net's thread with this index.
 pub fn Collector.catch_droplet(edit self, index: Int, along: Int) {
   require 0 <= index < @net.threads.size and 0 <= along <= @net.threads[index].length
-  claim @caught == old @caught + 1
+  claim @caught == old @caught + 1 and @net == old @net
+  claim is_arrival(old @beads.drops, Drop(old @net.threads[index], along, 1), @beads.drops)
 
   var fallen = List<Drop>()
   @beads.attach(Drop(@net.threads[index], along, 1), edit fallen)
@@ -65,6 +67,7 @@ pub fn Collector.catch_droplet(edit self, index: Int, along: Int) {
 
 // Puts another net in place of this one. Drops stay wherever there's still a thread to hold them.
 pub fn Collector.restring(edit self, take net: Net) {
+  claim @net == old net and is_restrung(@net, old @beads.drops, @beads.drops)
   claim @caught == old @caught and @spilled == old @spilled
 
   var fallen = List<Drop>()
@@ -74,6 +77,11 @@ pub fn Collector.restring(edit self, take net: Net) {
 }
 
 pub fn Collector.shake(edit self, center: Point, reach: Int) {
+  claim every drop: Drop {
+    @beads.drops.has(drop)
+      == ((old @beads.drops).has(drop) and squared_gap(drop.center, center) > reach * reach)
+  }
+
   claim @caught == old @caught and @spilled == old @spilled
 
   let_fall(edit @falling, @beads.release(drop => drop.center.is_within(reach, center)))
@@ -154,7 +162,7 @@ const clearing_speed = 280
 
 // The first thread in its way catches a falling drop, unless the drop is too heavy for any.
 fn landing(net: Net, drop: Falling, next: Point) -> Drop? {
-  claim if result is some(landed) { landed.size == drop.size }
+  claim if result is some(landed) { landed.size == drop.size and net.threads.has(landed.thread) }
 
   if drop.size > heaviest or drop.speed < clearing_speed { return none }
   crossed = net.threads.filter_map(thread => {

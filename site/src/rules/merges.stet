@@ -2,7 +2,9 @@
 // Here and in turns.stet, `before` and `after` are all the drops on the net, in any order.
 import ./beads { Beads }
 import ./drop { Drop, are_touching, heaviest }
+import ./net { Net }
 import ./rounding
+import ./thread { squared_gap }
 
 pub spec fn total_size(drops: [Drop]) -> Int { drops.sum(drop => drop.size) }
 
@@ -74,6 +76,39 @@ pub spec fn is_arrival(before: [Drop], drop: Drop, after: [Drop]) -> Bool {
   any rest: List<Drop> {
     rest.size < before.size and any grown: Drop {
       is_drawn_together(before, drop, grown, rest) and is_arrival(rest, grown, after)
+    }
+  }
+}
+
+// Each of these loose drops in turn arrives on the net, within 300 units of where it was. That's
+// less than the width of a droplet. One that has no thread so near changes nothing.
+pub spec fn are_rehung(net: Net, before: [Drop], loose: [Drop], after: [Drop]) -> Bool {
+  drop = loose.last() else return after == before
+  any middle: List<Drop> {
+    are_rehung(net, before, loose[..loose.size - 1], middle) and is_rehung(net, middle, drop, after)
+  }
+}
+
+pub spec fn is_rehung(net: Net, before: [Drop], drop: Drop, after: [Drop]) -> Bool {
+  opaque
+
+  if net.nearest_thread(drop.center, 300) is none { return after == before }
+  any moved: Drop {
+    net.threads.has(moved.thread)
+      and moved.size == drop.size
+      and squared_gap(moved.center, drop.center) <= 300 * 300
+      and is_arrival(before, moved, after)
+  }
+}
+
+// Just the drops whose threads have gone come loose.
+pub spec fn is_restrung(net: Net, before: [Drop], after: [Drop]) -> Bool {
+  any kept: List<Drop> {
+    any loose: List<Drop> {
+      (every drop: Drop {
+        kept.has(drop) == (before.has(drop) and net.threads.has(drop.thread))
+          and loose.has(drop) == (before.has(drop) and not net.threads.has(drop.thread))
+      }) and are_rehung(net, kept, loose, after)
     }
   }
 }

@@ -109,7 +109,13 @@ pub fn Net.cut(edit self, from: Point, to: Point, reach: Int) {
 }
 
 pub fn Net.nearest_thread(self, point: Point, reach: Int) -> Thread? {
-  claim if result is some(thread) { @threads.has(thread) }
+  claim if result is some(thread) {
+    @threads.has(thread) and thread.nearest_point(point).is_within(reach, point)
+  }
+
+  claim if result is none {
+    every thread in @threads { not thread.nearest_point(point).is_within(reach, point) }
+  }
 
   nearest = try @threads.min_by(thread => thread.nearest_point(point).distance_squared(point))
   if nearest.nearest_point(point).is_within(reach, point) { nearest } else { none }
