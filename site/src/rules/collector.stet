@@ -2,9 +2,10 @@
 import ./beads { Beads, Run }
 import ./drop { Drop, heaviest }
 import ./jars { Falling, Jar }
-import ./merges { is_arrival, is_restrung, total_size }
+import ./merges { is_arrival, is_restrung, is_same_place, total_size }
 import ./net { Net }
 import ./thread { Point, squared_gap }
+import ./turns { is_step, was_not_passed }
 
 pub type Collector {
   pub readonly net: Net,
@@ -88,6 +89,15 @@ pub fn Collector.shake(edit self, center: Point, reach: Int) {
 }
 
 fn let_fall(edit falling: List<Falling>, fallen: [Drop]) {
+  claim falling.size == old falling.size + fallen.size
+  claim every k, drop in falling {
+    if k < old falling.size {
+      drop == (old falling)[k]
+    } else {
+      drop == Falling.from(fallen[k - old falling.size])
+    }
+  }
+
   claim in_air(falling) == old in_air(falling) + total_size(fallen)
 
   for drop in fallen { falling.push(Falling.from(drop)) }
@@ -101,15 +111,37 @@ pub data Events { runs: List<Run>, splashes: List<Splash>, pours: List<Splash> }
 
 // Moves the water on by a sixtieth of a second.
 pub fn Collector.step(edit self) -> Events {
+  // The drops take their turns, and then those in the air may land. Nothing else moves them.
+  claim any slid: List<Drop> {
+    is_step(@net.threads, old @beads.drops, result.runs, slid)
+      and are_landings(@net, slid, old @falling, @beads.drops)
+  }
+
+  // No drop is left where a run went by, unless it came there afterward.
+  claim every now in @beads.drops {
+    was_not_passed(now, result.runs) or any drip in old @falling { lands_at(@net, drip, now) }
+  }
+
+  claim @net == old @net
   claim every run in result.runs { run.turned_rightly(old @net.threads) }
   claim @caught == old @caught and @spilled >= old @spilled
 
   var fallen = List<Drop>(), splashes = List<Splash>()
   runs = @beads.step(@net.threads, edit fallen)
   let_fall(edit @falling, fallen)
+  spec slid = @beads.drops
+  spec aloft = @falling
+  spec count = old @falling.size
 
   // Going backward means that removing a drop moves only those that have had their turn.
   for index in reverse 0..@falling.size {
+    invariant @net == old @net
+    invariant index <= @falling.size and every k in 0..index { @falling[k] == aloft[k] }
+    invariant are_landings(@net, slid, (old @falling)[min(index, count)..], @beads.drops)
+    invariant every now in @beads.drops {
+      was_not_passed(now, runs) or any drip in old @falling { lands_at(@net, drip, now) }
+    }
+
     if @fall(index) is some(splash) { splashes.push(splash) }
   }
 
@@ -117,6 +149,7 @@ pub fn Collector.step(edit self) -> Events {
 }
 
 fn Collector.tip_jars(edit self) -> List<Splash> {
+  claim @net == old @net and @beads == old @beads
   claim @caught == old @caught and @spilled >= old @spilled
 
   var pours = List<Splash>()
@@ -132,11 +165,20 @@ fn Collector.tip_jars(edit self) -> List<Splash> {
 }
 
 fn Collector.fall(edit self, index: Int) -> Splash? {
+  require 0 <= index < @falling.size
+  claim is_landing(@net, old @beads.drops, old @falling[index], @beads.drops)
+  claim every now in @beads.drops {
+    lands_at(@net, old @falling[index], now)
+      or any was in old @beads.drops { is_same_place(now, was) }
+  }
+
+  claim @net == old @net
+  claim index <= @falling.size and every k in 0..index { @falling[k] == (old @falling)[k] }
   claim @caught == old @caught and @spilled >= old @spilled
 
   before = @falling.swap_remove(index)
   drop = before.moved()
-  if landing(@net, before, drop.at) is some(landed) {
+  if landing(@net, before) is some(landed) {
     var fallen = List<Drop>()
     @beads.attach(landed, edit fallen)
     let_fall(edit @falling, fallen)
@@ -157,14 +199,36 @@ fn Collector.fall(edit self, index: Int) -> Splash? {
   none
 }
 
+// Each of these drops, from the last to the first, arrives on the net or leaves it as it was.
+pub spec fn are_landings(net: Net, before: [Drop], falling: [Falling], after: [Drop]) -> Bool {
+  drop = falling.first() else return after == before
+  any middle: List<Drop> {
+    are_landings(net, before, falling[1..], middle) and is_landing(net, middle, drop, after)
+  }
+}
+
+spec fn is_landing(net: Net, before: [Drop], drop: Falling, after: [Drop]) -> Bool {
+  opaque
+
+  match landing(net, drop) {
+    some(landed) => is_arrival(before, landed, after)
+    none => after == before
+  }
+}
+
+pub spec fn lands_at(net: Net, drop: Falling, place: Drop) -> Bool {
+  landing(net, drop) is some(landed) and is_same_place(landed, place)
+}
+
 // Until a drop is falling this fast, it's still getting clear of the threads that it left.
 const clearing_speed = 280
 
 // The first thread in its way catches a falling drop, unless the drop is too heavy for any.
-fn landing(net: Net, drop: Falling, next: Point) -> Drop? {
+fn landing(net: Net, drop: Falling) -> Drop? {
   claim if result is some(landed) { landed.size == drop.size and net.threads.has(landed.thread) }
 
   if drop.size > heaviest or drop.speed < clearing_speed { return none }
+  next = drop.moved().at
   crossed = net.threads.filter_map(thread => {
     y = try thread.y_at(next.x)
     if drop.at.y < y <= next.y { (thread, y) } else { none }
