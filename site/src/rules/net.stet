@@ -1,4 +1,6 @@
 // The weave itself, with no water on it. Wherever two threads meet, both end in a knot.
+import ./contacts { lies_on, meet_only_at_a_knot }
+import ./rounding
 import ./thread { Point, Thread }
 
 // The frame's top left corner is at (0, 0), and it's 2.4 meters wide.
@@ -17,6 +19,10 @@ const knot_reach = 150
 const most_bend = 200
 
 pub type Net { pub readonly threads: List<Thread> }
+  claim every i, a in @threads {
+    every j, b in @threads { i == j or meet_only_at_a_knot(a, b) }
+  }
+  claim @threads.size <= most_threads and @threads.sum(thread => thread.length) <= spool
 
 pub fn Net.new() -> Net { Net { threads: [] } }
 
@@ -33,6 +39,8 @@ pub fn Net.string(edit self, from: Point, to: Point) -> Bool {
   }
 
   while loose.pop() is some(piece) {
+    invariant is_knotted(tied) and tied.size <= most_threads
+
     tie(edit tied, edit loose, piece)
     if tied.size > most_threads { return false }
   }
@@ -48,9 +56,18 @@ type Piece { thread: Thread, course: Thread }
 
 fn Piece.whole(thread: Thread) -> Piece { Piece { thread, course: thread } }
 
+spec fn is_knotted(pieces: [Piece]) -> Bool {
+  every i, a in pieces {
+    every j, b in pieces { i == j or meet_only_at_a_knot(a.thread, b.thread) }
+  }
+}
+
 // Adds a piece that meets no other. If it does meet one, both are split there, and their pieces
 // wait their turn. Pieces only get shorter, so that comes to an end.
 fn tie(edit tied: List<Piece>, edit loose: List<Piece>, piece: Piece) {
+  proved require is_knotted(tied)
+  claim is_knotted(tied)
+
   if tied.any(other => other.thread == piece.thread) { return }
   (index, knot) = first_meeting(tied, piece.thread) else {
     tied.push(piece)
@@ -72,6 +89,12 @@ fn Piece.split(self, knot: Point, edit loose: List<Piece>) {
 }
 
 fn first_meeting(tied: [Piece], thread: Thread) -> (Int, Point)? {
+  claim if result is none {
+    every other in tied {
+      other.thread == thread or meet_only_at_a_knot(thread, other.thread)
+    }
+  }
+
   for index, other in tied {
     if meeting(thread, other.thread) is some(knot) { return (index, knot) }
   }
@@ -81,6 +104,10 @@ fn first_meeting(tied: [Piece], thread: Thread) -> (Int, Point)? {
 
 // Where two threads need a knot that they don't share yet.
 fn meeting(a: Thread, b: Thread) -> Point? {
+  claim if result is none { a == b or meet_only_at_a_knot(a, b) }
+
+  proof rounding.crossing_threads_share_a_height(a, b)
+  proof rounding.crossing_threads_share_a_height(b, a)
   if a.bottom.y + knot_reach < b.top.y or b.bottom.y + knot_reach < a.top.y { return none }
   if passes(a, b.top) { return b.top }
   if passes(a, b.bottom) { return b.bottom }
@@ -90,7 +117,14 @@ fn meeting(a: Thread, b: Thread) -> Point? {
 }
 
 fn passes(thread: Thread, knot: Point) -> Bool {
-  is_between_ends(thread, knot) and thread.nearest_point(knot).is_within(knot_reach, knot)
+  claim if lies_on(thread, knot) { result }
+
+  proof rounding.is_nearer_than_the_far_end(thread, knot)
+  if not is_between_ends(thread, knot) { return false }
+  along = thread.nearest_along(knot)
+  nearest = thread.point_at(along)
+  proof rounding.nearest_point_is_near(thread, knot, along, nearest)
+  nearest.is_within(knot_reach, knot)
 }
 
 // Whether splitting the thread at this point would make two pieces that are both shorter.
@@ -101,11 +135,14 @@ fn is_between_ends(thread: Thread, point: Point) -> Bool {
 
 // Removes each thread that a blade crosses on its way between two points, or ends up beside.
 pub fn Net.cut(edit self, from: Point, to: Point, reach: Int) {
+  claim every thread in @threads { (old @threads).has(thread) }
+
   stroke = Thread.between(from, to)
-  @threads.retain(thread => {
+  for index in reverse 0..@threads.size {
+    thread = @threads[index]
     is_crossed = stroke is some(blade) and blade.crossing(thread) is not none
-    not is_crossed and not thread.nearest_point(to).is_within(reach, to)
-  })
+    if is_crossed or thread.nearest_point(to).is_within(reach, to) { @threads.remove(index) }
+  }
 }
 
 pub fn Net.nearest_thread(self, point: Point, reach: Int) -> Thread? {

@@ -1,4 +1,5 @@
 // Lemmas which show that rounding to whole units doesn't upset the geometry.
+import ./contacts { lies_on, side, straddles }
 import ./thread { Point, Thread, squared_gap }
 
 // Two places on a thread are as far apart as their distances from its top say, give or take 3.
@@ -70,6 +71,93 @@ proof fn is_not_much_longer(x: Int, y: Int, run: Int, fall: Int, length: Int, ap
   nudge(across, down, apart + 1)
   squares_are_ordered(x, across + 1)
   squares_are_ordered(y, down + 1)
+}
+
+pub proof fn is_nearer_than_the_far_end(thread: Thread, point: Point) {
+  spec whole = squared_gap(thread.top, thread.bottom)
+  claim if lies_on(thread, point) {
+    squared_gap(point, thread.top) < whole and squared_gap(point, thread.bottom) < whole
+  }
+
+  (top, bottom) = (thread.top, thread.bottom)
+  (run, fall) = ((bottom.x - top.x).abs(), bottom.y - top.y)
+  if lies_on(thread, point) {
+    is_shorter((point.x - top.x).abs(), point.y - top.y, run, fall)
+    is_shorter((bottom.x - point.x).abs(), bottom.y - point.y, run, fall)
+  }
+}
+
+proof fn is_shorter(x: Int, y: Int, run: Int, fall: Int) {
+  require 0 <= x <= run and 0 <= y <= fall and (x < run or y < fall)
+  claim x * x + y * y < run * run + fall * fall
+}
+
+// If a point is on a thread, the place that the code finds for it is only a few units off.
+pub proof fn nearest_point_is_near(thread: Thread, point: Point, along: Int, nearest: Point) {
+  require thread.is_nearest_at(along, point) and thread.has_point_at(along, nearest)
+  claim if lies_on(thread, point) { squared_gap(nearest, point) <= 18 }
+
+  (top, bottom, length) = (thread.top, thread.bottom, thread.length)
+  (run, fall) = ((bottom.x - top.x).abs(), bottom.y - top.y)
+  (x, y) = ((point.x - top.x).abs(), point.y - top.y)
+  if lies_on(thread, point) {
+    prove squared_gap(top, bottom) == run * run + fall * fall
+    prove (point.x - top.x) * (bottom.x - top.x) == x * run
+    projection_is_near(x, y, run, fall, length, along)
+    projection_is_near(y, x, fall, run, length, along)
+    prove nearest.x - top.x == (bottom.x - top.x) * along / length
+    prove nearest.y - top.y == fall * along / length
+    rounds_toward_zero(bottom.x - top.x, along, length)
+    prove (nearest.x - point.x).abs() <= 3 and (nearest.y - point.y).abs() <= 3
+    squares_are_ordered((nearest.x - point.x).abs(), 3)
+    squares_are_ordered((nearest.y - point.y).abs(), 3)
+  }
+}
+
+proof fn projection_is_near(x: Int, y: Int, run: Int, fall: Int, length: Int, along: Int) {
+  require 0 <= x <= run and 0 <= y <= fall and run * y == fall * x and length >= 1
+  require length * length <= run * run + fall * fall < (length + 1) * (length + 1)
+  require along == min((x * run + y * fall) / length, length)
+  claim x - 3 <= run * along / length <= x + 3
+
+  (dot, whole, found) = (x * run + y * fall, run * run + fall * fall, run * along / length)
+  squares_are_ordered(length + 1, run)
+  prove 0 <= dot <= whole
+  prove along * length <= dot <= (along + 2) * length
+  prove x * whole == run * dot
+  prove x * length * length <= run * (along + 2) * length
+  prove x * length <= run * (along + 2)
+  prove run * along * length <= x * (length + 2) * length
+  prove run * along <= x * (length + 2)
+  prove found * length <= run * along < (found + 1) * length
+}
+
+proof fn rounds_toward_zero(whole: Int, along: Int, length: Int) {
+  require along >= 0 and length >= 1
+  claim whole * along / length
+    == if whole < 0 { -(whole.abs() * along / length) } else { whole.abs() * along / length }
+}
+
+pub proof fn crossing_threads_share_a_height(a: Thread, b: Thread) {
+  claim if straddles(a, b) and straddles(b, a) { b.top.y <= a.bottom.y }
+
+  (p, q, r, s) = (side(b, a.top), side(b, a.bottom), side(a, b.top), side(a, b.bottom))
+  (above, near, far) = (a.bottom.y - a.top.y, b.top.y - a.bottom.y, b.bottom.y - a.bottom.y)
+
+  // Each side of the second equation is the crossing's height from `a.bottom`, times `p - q`.
+  prove p - q == s - r and q * above == s * near - r * far
+  if straddles(a, b) and straddles(b, a) and near > 0 {
+    if p > 0 {
+      signs_differ(q, above, s, near, r, far)
+    } else {
+      signs_differ(-q, above, -s, near, -r, far)
+    }
+  }
+}
+
+proof fn signs_differ(q: Int, above: Int, s: Int, near: Int, r: Int, far: Int) {
+  require q < 0 and above >= 0 and s > 0 and near > 0 and r < 0 and far > 0
+  claim q * above < s * near - r * far
 }
 
 proof fn nudge(x: Int, y: Int, reach: Int) {

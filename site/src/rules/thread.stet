@@ -1,4 +1,5 @@
 // Points and straight threads. The rules measure in whole numbers, with y running down.
+import ./contacts { straddles }
 
 pub data Point { x: Int, y: Int }
 
@@ -66,9 +67,16 @@ pub fn Thread.point_at(self, along: Int) -> Point {
   }
 }
 
+pub spec fn Thread.is_nearest_at(self, along: Int, point: Point) -> Bool {
+  opaque
+
+  dot = (point.x - @top.x) * (@bottom.x - @top.x) + (point.y - @top.y) * (@bottom.y - @top.y)
+  along == min(max(dot / @length, 0), @length)
+}
+
 // How far from the top the thread comes nearest to this point.
 pub fn Thread.nearest_along(self, point: Point) -> Int {
-  claim 0 <= result <= @length
+  claim 0 <= result <= @length and @is_nearest_at(result, point)
 
   dot = (point.x - @top.x) * (@bottom.x - @top.x) + (point.y - @top.y) * @fall()
   (dot / @length).clamp(0, @length)
@@ -96,6 +104,8 @@ fn Thread.separates_ends_of(self, other: Thread) -> Bool {
 
 // Where two threads pass over each other. Those that only touch don't cross.
 pub fn Thread.crossing(self, other: Thread) -> Point? {
+  claim (result is not none) == (straddles(self, other) and straddles(other, self))
+
   if not (@separates_ends_of(other) and other.separates_ends_of(self)) { return none }
   (before, after) = (other.side_of(@top).abs(), other.side_of(@bottom).abs())
   Point {
