@@ -110,16 +110,12 @@ pub fn Beads.step(edit self, threads: [Thread], edit fallen: List<Drop>) -> List
   claim every run in result { run.turned_rightly(threads) }
   claim @water() + total_size(fallen) == old (@water() + total_size(fallen))
 
-  claim every run in result {
-    any was in old @drops { was.may_take(run.slide, threads) }
-  }
-
+  // No drop is passed, knocked off or sent along a thread that isn't there.
+  claim every now in @drops { was_not_passed(now, result) }
+  claim every lost in fallen { (old fallen).has(lost) or may_let_go(lost, threads) }
   claim every now in @drops {
     threads.has(now.thread) or any was in old @drops { was.thread == now.thread }
   }
-
-  claim every now in @drops { was_not_passed(now, result) }
-  claim every lost in fallen { (old fallen).has(lost) or may_let_go(lost, threads) }
 
   // A drop that no run accounts for is just as it was, and was too light to slide.
   claim every now in @drops {

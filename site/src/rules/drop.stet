@@ -94,7 +94,7 @@ pub spec fn Drop.can_slide(self, threads: [Thread]) -> Bool {
 
   claim if result { @size >= grip }
 
-  if not @is_at_knot() { return slides_on(@size, @thread) }
+  if 0 < @along < @thread.length { return slides_on(@size, @thread) }
   any way in threads { leads_down_from(way, @center) and slides_on(@size, way) }
 }
 
@@ -104,7 +104,7 @@ pub spec fn Drop.may_take(self, slide: Slide, threads: [Thread]) -> Bool {
   opaque
 
   slide.to - slide.from <= @radius
-    and if @is_at_knot() {
+    and if @along == 0 or @along == @thread.length {
       is_steepest_way(threads, @center, slide.thread) and slide.from == 0
     } else {
       slide.thread == @thread and slide.from == @along
