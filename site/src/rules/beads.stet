@@ -126,6 +126,7 @@ pub fn Beads.step(edit self, threads: [Thread], edit fallen: List<Drop>) -> List
   var runs = List<Run>()
   queue = @drops.filter(drop => drop.size >= grip)
   for turn, drop in queue {
+    // These are the claims above, for the turns so far. A drop may also be waiting for its own.
     invariant are_turns(threads, old @drops, queue[..turn], runs, @drops)
     invariant every now in @drops { was_not_passed(now, runs) }
     invariant every now in @drops {

@@ -135,7 +135,6 @@ pub fn Collector.step(edit self) -> Events {
 
   // Going backward means that removing a drop moves only those that have had their turn.
   for index in reverse 0..@falling.size {
-    invariant @net == old @net
     invariant index <= @falling.size and every k in 0..index { @falling[k] == aloft[k] }
     invariant are_landings(@net, slid, (old @falling)[min(index, count)..], @beads.drops)
     invariant every now in @beads.drops {

@@ -46,8 +46,6 @@ pub proof fn nothing_is_drawn_past(
   require met.thread == drop.thread and other.thread == drop.thread
   claim other.along < min(drop.along, met.along) or other.along > max(drop.along, met.along)
 
-  prove are_touching(met, drop) and not are_touching(other, drop)
-
   touching_goes_by_along(met, drop)
   touching_goes_by_along(other, drop)
   touching_goes_by_along(other, met)

@@ -119,7 +119,6 @@ fn meeting(a: Thread, b: Thread) -> Point? {
 fn passes(thread: Thread, knot: Point) -> Bool {
   claim if lies_on(thread, knot) { result }
 
-  proof rounding.is_nearer_than_the_far_end(thread, knot)
   if not is_between_ends(thread, knot) { return false }
   along = thread.nearest_along(knot)
   nearest = thread.point_at(along)

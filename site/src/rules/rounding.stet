@@ -17,13 +17,11 @@ pub proof fn gap_goes_by_along(thread: Thread, from: Int, to: Int, a: Point, b: 
   (x, y) = ((b.x - a.x).abs(), (b.y - a.y).abs())
   step_is_near(thread.bottom.x - thread.top.x, from, to, length, x)
   step_is_near(fall, from, to, length, y)
-  prove squared_gap(a, b) == x * x + y * y
   prove squared_gap(thread.top, thread.bottom) == run * run + fall * fall
   if x * x + y * y <= reach * reach {
     is_not_much_shorter(x, y, run, fall, length, apart, reach)
   } else {
     is_not_much_longer(x, y, run, fall, length, apart)
-    squares_are_ordered(apart + 3, reach)
   }
 }
 
@@ -50,10 +48,7 @@ proof fn is_not_much_shorter(
   nudge(x, y, reach)
   squares_are_ordered(run * apart, (x + 1) * length)
   squares_are_ordered(fall * apart, (y + 1) * length)
-  scale(length * length, run * run + fall * fall, apart)
   scale((x + 1) * (x + 1) + (y + 1) * (y + 1), (reach + 2) * (reach + 2), length)
-  scale(apart * apart, (reach + 2) * (reach + 2), length)
-  squares_are_ordered(apart, reach + 2)
 }
 
 proof fn is_not_much_longer(x: Int, y: Int, run: Int, fall: Int, length: Int, apart: Int) {
@@ -66,30 +61,7 @@ proof fn is_not_much_longer(x: Int, y: Int, run: Int, fall: Int, length: Int, ap
   squares_are_ordered(across * length, run * apart)
   squares_are_ordered(down * length, fall * apart)
   scale(run * run + fall * fall, (length + 1) * (length + 1), apart)
-  squares_are_ordered((length + 1) * apart, (apart + 1) * length)
-  scale(across * across + down * down, (apart + 1) * (apart + 1), length)
   nudge(across, down, apart + 1)
-  squares_are_ordered(x, across + 1)
-  squares_are_ordered(y, down + 1)
-}
-
-pub proof fn is_nearer_than_the_far_end(thread: Thread, point: Point) {
-  spec whole = squared_gap(thread.top, thread.bottom)
-  claim if lies_on(thread, point) {
-    squared_gap(point, thread.top) < whole and squared_gap(point, thread.bottom) < whole
-  }
-
-  (top, bottom) = (thread.top, thread.bottom)
-  (run, fall) = ((bottom.x - top.x).abs(), bottom.y - top.y)
-  if lies_on(thread, point) {
-    is_shorter((point.x - top.x).abs(), point.y - top.y, run, fall)
-    is_shorter((bottom.x - point.x).abs(), bottom.y - point.y, run, fall)
-  }
-}
-
-proof fn is_shorter(x: Int, y: Int, run: Int, fall: Int) {
-  require 0 <= x <= run and 0 <= y <= fall and (x < run or y < fall)
-  claim x * x + y * y < run * run + fall * fall
 }
 
 // If a point is on a thread, the place that the code finds for it is only a few units off.
@@ -101,12 +73,8 @@ pub proof fn nearest_point_is_near(thread: Thread, point: Point, along: Int, nea
   (run, fall) = ((bottom.x - top.x).abs(), bottom.y - top.y)
   (x, y) = ((point.x - top.x).abs(), point.y - top.y)
   if lies_on(thread, point) {
-    prove squared_gap(top, bottom) == run * run + fall * fall
-    prove (point.x - top.x) * (bottom.x - top.x) == x * run
     projection_is_near(x, y, run, fall, length, along)
     projection_is_near(y, x, fall, run, length, along)
-    prove nearest.x - top.x == (bottom.x - top.x) * along / length
-    prove nearest.y - top.y == fall * along / length
     rounds_toward_zero(bottom.x - top.x, along, length)
     prove (nearest.x - point.x).abs() <= 3 and (nearest.y - point.y).abs() <= 3
     squares_are_ordered((nearest.x - point.x).abs(), 3)
@@ -120,16 +88,11 @@ proof fn projection_is_near(x: Int, y: Int, run: Int, fall: Int, length: Int, al
   require along == min((x * run + y * fall) / length, length)
   claim x - 3 <= run * along / length <= x + 3
 
-  (dot, whole, found) = (x * run + y * fall, run * run + fall * fall, run * along / length)
+  (dot, whole) = (x * run + y * fall, run * run + fall * fall)
   squares_are_ordered(length + 1, run)
-  prove 0 <= dot <= whole
   prove along * length <= dot <= (along + 2) * length
   prove x * whole == run * dot
-  prove x * length * length <= run * (along + 2) * length
-  prove x * length <= run * (along + 2)
   prove run * along * length <= x * (length + 2) * length
-  prove run * along <= x * (length + 2)
-  prove found * length <= run * along < (found + 1) * length
 }
 
 proof fn rounds_toward_zero(whole: Int, along: Int, length: Int) {
@@ -146,18 +109,6 @@ pub proof fn crossing_threads_share_a_height(a: Thread, b: Thread) {
 
   // Each side of the second equation is the crossing's height from `a.bottom`, times `p - q`.
   prove p - q == s - r and q * above == s * near - r * far
-  if straddles(a, b) and straddles(b, a) and near > 0 {
-    if p > 0 {
-      signs_differ(q, above, s, near, r, far)
-    } else {
-      signs_differ(-q, above, -s, near, -r, far)
-    }
-  }
-}
-
-proof fn signs_differ(q: Int, above: Int, s: Int, near: Int, r: Int, far: Int) {
-  require q < 0 and above >= 0 and s > 0 and near > 0 and r < 0 and far > 0
-  claim q * above < s * near - r * far
 }
 
 proof fn nudge(x: Int, y: Int, reach: Int) {
@@ -165,7 +116,6 @@ proof fn nudge(x: Int, y: Int, reach: Int) {
   claim (x + 1) * (x + 1) + (y + 1) * (y + 1) <= (reach + 2) * (reach + 2)
 
   squares_are_ordered(x, reach)
-  squares_are_ordered(y, reach)
 }
 
 proof fn squares_are_ordered(a: Int, b: Int) {
