@@ -13,35 +13,54 @@ pass every five minutes. It's drawn by WebGPU.
 - **Mist** (3): hold to breathe thick fog on one place.
 - **Shake** (4): knock drops loose.
 - Thicken or clear the fog, start from one of five nets or a bare frame, and undo with Ctrl+Z.
+  Ctrl+Shift+Z redoes, and Escape drops the thread that you're drawing.
 
 Try to get more of the water on target than the spider's web does, which is about two thirds. Long,
 gentle threads grow drops so heavy that they fall before they arrive.
 
 ## The rules
 
-These are **proved**, of the code in site/src/rules, which counts in whole numbers. The proofs say
-nothing of a call that panics or never ends.
+These are **proved**, of the code in site/src/rules, which counts in whole numbers. They cover the
+four calls by which the page changes the water: catching a droplet, stepping, restringing and
+shaking.
 
 - **No droplet is lost or made up.** Those caught always equal those on threads, falling, in jars and
   spilled. No jar holds more than 6,000.
-- **When a drop's turn comes, it slides if it's heavy enough for the slope, and not otherwise.** That
-  takes 10 droplets on an upright thread and 17 at 45°, and nothing slides on a level one.
+- **In each step, every drop slides if it's heavy enough for the slope, and not otherwise,** unless
+  another swallows it first. That takes 10 droplets on an upright thread and 17 at 45°, and nothing
+  slides on a level one. A step reports just the slides that it made.
 - **A drop that slides from a knot takes the steepest thread down.** It sets off if it's heavy enough
   for any way down.
+- **Threads meet only at knots,** so no drop can miss one. No two cross or are doubled, and none ends
+  in the middle of another, which rules out an overlap too. A net has at most 80 meters of thread, in
+  1,500 pieces.
 - **A sliding drop never passes through another.** Drops move one at a time, by no more than their
-  radius. After a move, no other drop is left on the stretch that it covered, the rest are where they
-  were, and all the water that has gone from them is in the mover.
-- **No two drops on the net ever touch,** even on different threads, and **none has more than 130
-  droplets.**
+  radius. Each swallows just those on the stretch of thread that it covered, and those that it touches
+  where it stops. It gets all of their water, and the rest stay as they were.
+- **A droplet or a drip that lands joins just the drops that it touches,** where the heaviest of them
+  is, and again until it touches none. It's never drawn along its thread past a drop that it leaves.
+- **A drop stays on until** it has more than 130 droplets, or has 56 and can't slide, or is within
+  reach of a shake, or loses its thread. Then it goes.
+- **Every drop hangs on a thread that's really in the net.** If its own is cut or knotted, it lands on
+  one within 6 mm, which is less than a droplet's width, and falls if there's none.
+- **No two drops on the net ever touch,** even on different threads.
+
+**Where the proofs stop.** They say nothing of a call that panics or never ends, and overflows and
+indexes are checked at run time. Touching is judged between moves, so a runner may graze the edge of a
+drop on a neighboring thread. The claims take the code's word for a drop's radius, for the nearest
+place on a thread, and for where a drip lands. A net that refused every stroke would satisfy them too.
 
 These are **only tested**:
 
-- Every drop that might move gets its turn, and hangs on a thread that's really in the net.
-- Threads are knotted wherever they cross. Snapping, cutting, shaking and undo work.
-- A drop that's too heavy falls, one that can't slide drips at 56 droplets, and each comes down in the
-  right place.
+- A stroke that has room is strung. It and the old threads stay unbroken and within 6 mm of where they
+  were, and nothing else is added. An end that misses a thread by up to 3 mm is knotted to it.
+- Snapping, cutting, undo and redo work.
+- Each falling drop comes down in the right place.
+- Water runs over a net of exactly 80 meters in 1,500 pieces, in the thickest fog, and comes to rest.
 - The catch goes up with the fog and the length of thread. Traces, flowers and the rates follow the
   water.
+- The page follows a mouse, a finger and the keys, ignores a second finger, strings nothing after
+  Escape or a canceled touch, and says when the net is full.
 - The page shows the right figures, and the picture has the threads, drops, traces, fog, jars, spray
   and flowers in their places. The shaders have only been run on a software GPU.
 
@@ -56,7 +75,7 @@ The glints, the specks on the wind and the changes of light were only checked by
 - What a full jar pours out counts as spilled, and so does what falls while it's tipped. "On target"
   and the jars' rates count all that falls in line with a jar, mostly over the last half minute.
 - Wet traces and spray hold no droplets, and the breeze sways only the picture.
-- A thread may end in midair. A net has at most 80 meters of thread, in 1,500 pieces.
+- A thread may end in midair, and bends by a few millimeters to take in a knot that it nearly meets.
 - The weather starts over each hour, and nothing is saved between visits.
 
 ## The code
@@ -66,8 +85,11 @@ which moves the drops. world.stet adds the fog, the traces and the meadow. loom.
 design, and scene/picture.stet draws everything from far to near. app.stet, controls.stet and
 readout.stet are the page.
 
+What the claims mean is spelled out in rules/turns.stet, merges.stet and contacts.stet, and
+rounding.stet has their lemmas. None of those is ever run.
+
     stet prove
-    stet test    # needs Chromium, and takes over a minute
+    stet test    # needs Chromium, and takes a few minutes
 
 The page uses Stet's look, icons, menus, tooltips, toasts and shortcuts, and extra/undo. It leaves
 extra/data_table, since the figures are one sum and not a table, and dialog, since clearing the net
