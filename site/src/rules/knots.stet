@@ -25,6 +25,9 @@ pub fn way_down(threads: [Thread], knot: Point, size: Int) -> Thread? {
   best = try steepest(ways)
   equals = ways.filter(way => not best.is_steeper_than(way))
   chosen = equals[size.floor_mod(equals.size)]
+
+  // The prover finds this by itself, but slowly.
+  prove best.fall() > 0 and ways.has(chosen) and not best.is_steeper_than(chosen)
   prove every way in ways { not way.is_steeper_than(chosen) } by {
     steepness_is_ordered(way, best, chosen)
   }
