@@ -39,8 +39,8 @@ shaking.
   where it stops. It gets all of their water, and the rest stay as they were.
 - **A droplet or a drip that lands joins just the drops that it touches,** where the heaviest of them
   is, and again until it touches none. It's never drawn along its thread past a drop that it leaves.
-- **A drop stays on until** it has more than 130 droplets, or has 56 and can't slide, or is within
-  reach of a shake, or loses its thread. Then it goes.
+- **A drop leaves the net just when** it has more than 130 droplets, or has 56 and can't slide on its
+  turn, or is within reach of a shake, or is left with no thread.
 - **Every drop hangs on a thread that's really in the net.** If its own is cut or knotted, it lands on
   one within 6 mm, which is less than a droplet's width, and falls if there's none.
 - **No two drops on the net ever touch,** even on different threads.
