@@ -1,4 +1,5 @@
 import ./helpers { Spot, line, net_of, point }
+import ./thread { Thread }
 
 fn Collector.soak(edit self, thread: Int, along: Int, droplets: Int) {
   for _ in 0..droplets { @catch_droplet(thread, along) }
@@ -134,4 +135,22 @@ test "a lower thread or knot catches a drip and leads it on, but lets a heavy dr
   collector.soak(0, along, 131)
   collector.run(900)
   expect collector.ledger() == Ledger { caught: 191, in_jars: 60, spilled: 131 }
+}
+
+// The drip starts over the second jar, and the thread below it leads to the third.
+test "a thread catches a drip that has only just let go" {
+  tip = Point { x: 36_000, y: 40_000 - each(300, 1000, 1500, 5000) }
+  upright = Thread.between(point(36, 10), tip) else panic("no length")
+  var collector = Collector(net_of([upright, line(30, 37, 60, 52)]))
+  collector.soak(0, 2000, 60)
+  collector.settle()
+  expect collector.jars.map(jar => jar.water) == [0, 0, 60, 0, 0]
+}
+
+test "an upright thread catches a drip on its top, which then sweeps up the drops on it" {
+  var collector = Collector(net_of([line(36, 0, 36, 20), line(36, 25, 36, 60)]))
+  collector.soak(1, 9000, 5)
+  collector.soak(0, 2000, 60)
+  collector.settle()
+  expect collector.ledger() == Ledger { caught: 65, in_jars: 65 }
 }
