@@ -4,7 +4,7 @@ import ./drop { Drop, heaviest }
 import ./jars { Falling, Jar }
 import ./merges { is_arrival, is_restrung, is_same_place, total_size }
 import ./net { Net }
-import ./thread { Point, squared_gap }
+import ./thread { Point, Thread, squared_gap }
 import ./turns { is_step, was_not_passed }
 
 pub type Collector {
@@ -219,12 +219,30 @@ pub spec fn lands_at(net: Net, drop: Falling, place: Drop) -> Bool {
   landing(net, drop) is some(landed) and is_same_place(landed, place)
 }
 
+// In its next step, the drop falls onto this place on the thread, or past it.
+spec fn comes_down_on(drop: Falling, thread: Thread, along: Int) -> Bool {
+  thread.is_highest_at(along, drop.at.x)
+    and drop.at.y < thread.point_at(along).y <= drop.moved().at.y
+}
+
 // Until a drop is falling this fast, it's still getting clear of the threads that it left.
 const clearing_speed = 280
 
 // The first thread in its way catches a falling drop, unless the drop is too heavy for any.
 fn landing(net: Net, drop: Falling) -> Drop? {
   claim if result is some(landed) { landed.size == drop.size and net.threads.has(landed.thread) }
+  claim if result is some(landed) {
+    drop.size <= heaviest and comes_down_on(drop, landed.thread, landed.along)
+  }
+
+  // No drop that a thread could hold ever falls through one.
+  claim every thread in net.threads {
+    every along in 0..=thread.length {
+      if drop.size <= heaviest and comes_down_on(drop, thread, along) {
+        result is some(landed) and landed.center.y <= thread.point_at(along).y
+      }
+    }
+  }
 
   if drop.size > heaviest or drop.speed < clearing_speed { return none }
   next = drop.moved().at

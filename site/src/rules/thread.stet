@@ -84,6 +84,14 @@ pub fn Thread.nearest_along(self, point: Point) -> Int {
 
 pub fn Thread.nearest_point(self, point: Point) -> Point { @point_at(@nearest_along(point)) }
 
+// Of the thread's places that have this x, the one at `along` is the highest. On an upright thread,
+// that's its top.
+pub spec fn Thread.is_highest_at(self, along: Int, x: Int) -> Bool {
+  0 <= along <= @length
+    and @point_at(along).x == x
+    and every higher in 0..along { @point_at(higher).x != x }
+}
+
 // Where a plumb line meets the thread. It never meets an upright one.
 pub fn Thread.y_at(self, x: Int) -> Int? {
   if @top.x == @bottom.x or not (min(@top.x, @bottom.x) <= x <= max(@top.x, @bottom.x)) {
