@@ -1,5 +1,6 @@
 import test_tabs { BrowserTab, TestColor, becomes_true, css, open_blank_tab, open_tab, wait }
 import ./patterns { Pattern }
+import ./rules/thread { Point }
 import ./scene/spray
 import ./world { World }
 
@@ -93,9 +94,19 @@ fn opening_world() -> World {
   var world = World(Pattern.web.weave())
   world.run_for(head_start)
 
-  // Opening the tab takes three frames, of six steps each.
-  for _ in 0..18 { world.step() }
+  keep_up(edit world)
   world
+}
+
+// Opening the tab takes three frames, of six steps each, and so does watching it for 100 ms.
+fn keep_up(edit world: World) {
+  for _ in 0..18 { world.step() }
+}
+
+// This looks off any thread, in the lower half of the drop, where it gathers the light.
+fn shows_drop(tab: BrowserTab, world: World, center: Point) -> Bool {
+  at = world.breeze().sway(center).to_f64()
+  brightness(tab, at.x, at.y + 0.45) > 130
 }
 
 fn expect_drops_in_their_places(tab: BrowserTab, world: World) {
@@ -103,19 +114,26 @@ fn expect_drops_in_their_places(tab: BrowserTab, world: World) {
     drop => drop.speed == 0 and drop.size > 25 and drop.center.y > 42_000
   )
   expect drops.size >= 3
-  for drop in drops {
-    // This is off the thread, in the lower half of the drop, where it gathers the light.
-    at = world.breeze().sway(drop.center).to_f64()
-    expect brightness(tab, at.x, at.y + 0.45) > 130
-  }
+  for drop in drops { expect shows_drop(tab, world, drop.center) }
 }
 
-fn expect_water_in_the_air(tab: BrowserTab, world: World) {
+fn large_specks(world: World) -> List<spray.Speck> {
+  spray.specks(world).filter(speck => speck.radius > 0.3)
+}
+
+fn expect_water_in_the_air(tab: BrowserTab, edit world: World) {
+  // Spray lasts only a moment, so there may be none in the first frames.
+  while large_specks(world).is_empty() and world.age() < head_start + 3 {
+    watch(tab, 100ms)
+    keep_up(edit world)
+  }
+
   falling = world.collector.falling.filter(drop => drop.at.y > 35_000)
-  specks = spray.specks(world).filter(speck => speck.radius > 0.3)
+  specks = large_specks(world)
   expect not falling.is_empty() and not specks.is_empty()
-  for at in falling.map(drop => world.breeze().sway(drop.at)) + specks.map(speck => speck.at) {
-    expect brightness(tab, F64(at.x), F64(at.y)) > 130
+  for drop in falling { expect shows_drop(tab, world, drop.at) }
+  for speck in specks {
+    expect brightness(tab, F64(speck.at.x), F64(speck.at.y)) > 130
   }
 }
 
@@ -285,10 +303,11 @@ fn expect_to_fit(tab: BrowserTab, width: Int, height: Int) {
 // time out as they load. So all that needs the picture is done in this one visit.
 test "a visitor looks over the first screen, and then tries each tool" {
   set_time_limit(15m)
-  (tab, world) = (open(), opening_world())
+  tab = open()
+  var world = opening_world()
   expect_sunrise_over_the_ridge(tab)
   expect_drops_in_their_places(tab, world)
-  expect_water_in_the_air(tab, world)
+  expect_water_in_the_air(tab, edit world)
   expect_water_levels(tab, world)
   expect petals_seen(tab, 121) <= 1
   clear_the_frame(tab)

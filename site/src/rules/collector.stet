@@ -126,17 +126,17 @@ pub fn Collector.step(edit self) -> Events {
   claim every run in result.runs { run.turned_rightly(old @net.threads) }
   claim @caught == old @caught and @spilled >= old @spilled
 
+  // A drop that lets go in this step begins to fall in the next.
+  airborne = @falling.size
   var fallen = List<Drop>(), splashes = List<Splash>()
   runs = @beads.step(@net.threads, edit fallen)
   let_fall(edit @falling, fallen)
   spec slid = @beads.drops
-  spec aloft = @falling
-  spec count = old @falling.size
 
-  // Going backward means that removing a drop moves only those that have had their turn.
-  for index in reverse 0..@falling.size {
-    invariant index <= @falling.size and every k in 0..index { @falling[k] == aloft[k] }
-    invariant are_landings(@net, slid, (old @falling)[min(index, count)..], @beads.drops)
+  // Going backward means that removing a drop moves none that's still to have its turn.
+  for index in reverse 0..airborne {
+    invariant index <= @falling.size and every k in 0..index { @falling[k] == (old @falling)[k] }
+    invariant are_landings(@net, slid, (old @falling)[index..], @beads.drops)
     invariant every now in @beads.drops {
       was_not_passed(now, runs) or any drip in old @falling { lands_at(@net, drip, now) }
     }
@@ -221,36 +221,29 @@ pub spec fn lands_at(net: Net, drop: Falling, place: Drop) -> Bool {
 
 // In its next step, the drop falls onto this place on the thread, or past it.
 spec fn comes_down_on(drop: Falling, thread: Thread, along: Int) -> Bool {
-  thread.is_highest_at(along, drop.at.x)
-    and drop.at.y < thread.point_at(along).y <= drop.moved().at.y
+  thread.is_highest_at(along, drop.at.x) and drop.at.y < thread.y_at(along) <= drop.moved().at.y
 }
 
-// Until a drop is falling this fast, it's still getting clear of the threads that it left.
-const clearing_speed = 280
+// The drop lands where it comes down on a thread, and falls through none on the way.
+spec fn is_first_stop(net: Net, drop: Falling, stop: Drop?) -> Bool {
+  opaque
+
+  (if stop is some(landed) { comes_down_on(drop, landed.thread, landed.along) })
+    and every thread in net.threads {
+      every along in 0..=thread.length {
+        if comes_down_on(drop, thread, along) {
+          stop is some(landed) and landed.center.y <= thread.y_at(along)
+        }
+      }
+    }
+}
 
 // The first thread in its way catches a falling drop, unless the drop is too heavy for any.
 fn landing(net: Net, drop: Falling) -> Drop? {
   claim if result is some(landed) { landed.size == drop.size and net.threads.has(landed.thread) }
-  claim if result is some(landed) {
-    drop.size <= heaviest and comes_down_on(drop, landed.thread, landed.along)
-  }
+  claim if drop.size > heaviest { result is none } else { is_first_stop(net, drop, result) }
 
-  // No drop that a thread could hold ever falls through one.
-  claim every thread in net.threads {
-    every along in 0..=thread.length {
-      if drop.size <= heaviest and comes_down_on(drop, thread, along) {
-        result is some(landed) and landed.center.y <= thread.point_at(along).y
-      }
-    }
-  }
-
-  if drop.size > heaviest or drop.speed < clearing_speed { return none }
-  next = drop.moved().at
-  crossed = net.threads.filter_map(thread => {
-    y = try thread.y_at(next.x)
-    if drop.at.y < y <= next.y { (thread, y) } else { none }
-  })
-
-  (first, y) = try crossed.min_by(found => found.1)
-  Drop(first, first.nearest_along(Point { x: next.x, y }), drop.size)
+  if drop.size > heaviest { return none }
+  (thread, along) = try net.place_below(drop.at)
+  if thread.point_at(along).y <= drop.moved().at.y { Drop(thread, along, drop.size) } else { none }
 }

@@ -157,6 +157,29 @@ pub fn Net.nearest_thread(self, point: Point, reach: Int) -> Thread? {
   if nearest.nearest_point(point).is_within(reach, point) { nearest } else { none }
 }
 
+// The first thread that's in the way of a drop which falls from this point, and how far along it
+// the drop comes down. One that the point is on, or alongside, isn't in the way.
+pub fn Net.place_below(self, point: Point) -> (Thread, Int)? {
+  claim if result is some((thread, along)) {
+    @threads.has(thread) and thread.is_highest_at(along, point.x) and thread.y_at(along) > point.y
+  }
+
+  claim every thread in @threads {
+    every along in 0..=thread.length {
+      if thread.is_highest_at(along, point.x) and thread.y_at(along) > point.y {
+        result is some((first, at)) and first.y_at(at) <= thread.y_at(along)
+      }
+    }
+  }
+
+  places = @threads.filter_map(thread => {
+    along = try thread.along_at(point.x)
+    if thread.point_at(along).y > point.y { (thread, along) } else { none }
+  })
+
+  places.min_by(((thread, along)) => thread.point_at(along).y)
+}
+
 // Where a thread that's held at this point gets tied: to a knot if one is within reach, or else to
 // the frame, or else to another thread.
 pub fn Net.snap(self, point: Point, reach: Int) -> Point {

@@ -95,6 +95,24 @@ proof fn projection_is_near(x: Int, y: Int, run: Int, fall: Int, length: Int, al
   prove run * along * length <= x * (length + 2) * length
 }
 
+// A thread's places go toward its bottom's x, and reach each x on the way just when they should.
+pub proof fn x_goes_by_along(thread: Thread, along: Int, x: Int) {
+  require 0 <= along <= thread.length
+
+  spec (top, bottom) = (thread.top, thread.bottom)
+  spec (run, aside) = ((bottom.x - top.x).abs(), (x - top.x).abs())
+  claim min(top.x, bottom.x) <= thread.x_at(along) <= max(top.x, bottom.x)
+  claim if min(top.x, bottom.x) <= x <= max(top.x, bottom.x) {
+    (thread.x_at(along) == x)
+      == (aside * thread.length <= run * along < (aside + 1) * thread.length)
+  }
+
+  claim run <= thread.length
+
+  rounds_toward_zero(bottom.x - top.x, along, thread.length)
+  squares_are_ordered(thread.length + 1, run)
+}
+
 proof fn rounds_toward_zero(whole: Int, along: Int, length: Int) {
   require along >= 0 and length >= 1
   claim whole * along / length

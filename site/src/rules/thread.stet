@@ -1,5 +1,6 @@
 // Points and straight threads. The rules measure in whole numbers, with y running down.
 import ./contacts { straddles }
+import ./rounding
 
 pub data Point { x: Int, y: Int }
 
@@ -49,11 +50,13 @@ pub fn Thread.is_steeper_than(self, other: Thread) -> Bool {
 }
 
 // `along` is a distance from the top.
+pub spec fn Thread.x_at(self, along: Int) -> Int { @top.x + (@bottom.x - @top.x) * along / @length }
+pub spec fn Thread.y_at(self, along: Int) -> Int { @top.y + (@bottom.y - @top.y) * along / @length }
+
 pub spec fn Thread.has_point_at(self, along: Int, point: Point) -> Bool {
   opaque
 
-  point.x == @top.x + (@bottom.x - @top.x) * along / @length
-    and point.y == @top.y + (@bottom.y - @top.y) * along / @length
+  point.x == @x_at(along) and point.y == @y_at(along)
 }
 
 pub fn Thread.point_at(self, along: Int) -> Point {
@@ -87,18 +90,35 @@ pub fn Thread.nearest_point(self, point: Point) -> Point { @point_at(@nearest_al
 // Of the thread's places that have this x, the one at `along` is the highest. On an upright thread,
 // that's its top.
 pub spec fn Thread.is_highest_at(self, along: Int, x: Int) -> Bool {
-  0 <= along <= @length
-    and @point_at(along).x == x
-    and every higher in 0..along { @point_at(higher).x != x }
+  opaque
+
+  claim if result { 0 <= along <= @length }
+
+  0 <= along <= @length and @x_at(along) == x and every higher in 0..along { @x_at(higher) != x }
 }
 
-// Where a plumb line meets the thread. It never meets an upright one.
-pub fn Thread.y_at(self, x: Int) -> Int? {
-  if @top.x == @bottom.x or not (min(@top.x, @bottom.x) <= x <= max(@top.x, @bottom.x)) {
-    return none
+// How far from the top a plumb line first meets the thread.
+pub fn Thread.along_at(self, x: Int) -> Int? {
+  claim if result is some(along) { @is_highest_at(along, x) }
+  claim every along in 0..=@length {
+    if @is_highest_at(along, x) { result == along }
   }
 
-  @top.y + @fall() * (x - @top.x) / (@bottom.x - @top.x)
+  prove every along in 0..=@length {
+    min(@top.x, @bottom.x) <= @x_at(along) <= max(@top.x, @bottom.x)
+  } by {
+    rounding.x_goes_by_along(self, along, x)
+  }
+
+  if x < min(@top.x, @bottom.x) or x > max(@top.x, @bottom.x) { return none }
+  if x == @top.x { return 0 }
+  first = ((x - @top.x).abs() * @length).ceil_div(@run())
+  proof rounding.x_goes_by_along(self, first, x)
+  prove every higher in 0..first { @x_at(higher) != x } by {
+    rounding.x_goes_by_along(self, higher, x)
+  }
+
+  first
 }
 
 // This is zero on the thread's line, and its sign says which side of that the point is on.
