@@ -15,3 +15,14 @@ test "a route turns at each knot, and ends where there's no way down" {
   woven = net_of([line(0, 0, 50, 50), line(30, 30, 36, 60), line(36, 60, 70, 60)])
   expect knots_below(woven, line(0, 0, 30, 30)) == [point(30, 30), point(36, 60)]
 }
+
+test "a thread takes the color of the jar that a lower thread carries its drips to" {
+  found = tints(net_of([line(36, 0, 36, 30), line(20, 40, 60, 60)]))
+  expect found.get(line(36, 0, 36, 30)) == jar_tints[2]
+}
+
+test "a route doesn't go down a thread that's too gentle for any drop to slide on" {
+  woven = net_of([line(36, 0, 36, 40), line(36, 40, 60, 41)])
+  expect tints(woven).get(line(36, 0, 36, 40)) == jar_tints[1]
+  expect knots_below(woven, line(36, 0, 36, 40)) == [point(36, 40)]
+}
