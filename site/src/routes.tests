@@ -1,4 +1,4 @@
-import ./rules/helpers { line, net_of, point }
+import ./rules/helpers { Spot, journey, line, net_from, net_of, point }
 
 test "a thread takes the color of the jar that its steepest route ends over" {
   found = tints(net_of([line(0, 0, 50, 50), line(30, 30, 36, 60)]))
@@ -25,4 +25,19 @@ test "a route doesn't go down a thread that's too gentle for any drop to slide o
   woven = net_of([line(36, 0, 36, 40), line(36, 40, 60, 41)])
   expect tints(woven).get(line(36, 0, 36, 40)) == jar_tints[1]
   expect knots_below(woven, line(36, 0, 36, 40)) == [point(36, 40)]
+}
+
+type Sketch = List<(Spot, Spot)> where it.size <= 6
+
+test "a thread has the color of the jar that a real drop gets to from it" (strokes: Sketch) {
+  set_time_limit(2m)
+  woven = net_from(strokes)
+  for thread, tint in tints(woven) {
+    even = journey(woven, thread, thread.length, 56)
+
+    // At an even fork these part ways, and the colors are mixed.
+    if even == journey(woven, thread, thread.length, 57) {
+      expect tint == tint_below(Point { x: even.x, y: 0 })
+    }
+  }
 }

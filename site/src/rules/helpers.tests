@@ -1,4 +1,5 @@
 // Tests give places in spans, which are 1,000 of the rules' units.
+import ./collector { Collector }
 import ./net { Net }
 import ./thread { Point, Thread }
 
@@ -41,6 +42,27 @@ pub fn Spot.point(self) -> Point {
 }
 
 pub fn Spot.peg(self, spacing: Int) -> Point { Point { x: @column * spacing, y: @row * spacing } }
+
+pub fn net_from(strokes: [(Spot, Spot)]) -> Net {
+  var woven = Net()
+  for (from, to) in strokes { _ = woven.string(from.point(), to.point()) }
+  woven
+}
+
+// The threads that a drop slid on, and where it came down in the end.
+pub data Journey { threads: Set<Thread>, x: Int }
+
+// Puts one drop on a dry net, and watches it.
+pub fn journey(woven: Net, thread: Thread, along: Int, droplets: Int) -> Journey {
+  index = woven.threads.find(thread) else panic("the thread isn't in the net")
+  var alone = Collector(woven), threads = Set<Thread>()
+  for _ in 0..droplets { alone.catch_droplet(index, along) }
+  loop {
+    events = alone.step()
+    for run in events.runs { threads.add(run.slide.thread) }
+    if events.splashes is [splash] { return Journey { threads, x: splash.x } }
+  }
+}
 
 // ## A second opinion on geometry
 // This is in floats, and shares nothing with the code that ties the knots.
