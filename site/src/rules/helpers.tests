@@ -43,7 +43,9 @@ pub fn Spot.point(self) -> Point {
 
 pub fn Spot.peg(self, spacing: Int) -> Point { Point { x: @column * spacing, y: @row * spacing } }
 
-pub fn net_from(strokes: [(Spot, Spot)]) -> Net {
+pub type Sketch = List<(Spot, Spot)> where it.size <= 6
+
+pub fn net_from(strokes: Sketch) -> Net {
   var woven = Net()
   for (from, to) in strokes { _ = woven.string(from.point(), to.point()) }
   woven

@@ -49,8 +49,7 @@ fn stringing_marks(loom: Loom, hand: Hand, breeze: Breeze) -> List<Mark> {
 
 fn route_marks(net: Net, hand: Hand, breeze: Breeze) -> List<Mark> {
   thread = net.nearest_thread(hand.at, hand.reach) else return []
-  var path: List<Point> = [thread.nearest_point(hand.at)]
-  if thread.fall() > 0 { path.append(routes.knots_below(net, thread)) }
+  var path = routes.path_from(net, thread, thread.nearest_along(hand.at))
   outlet = path[path.size - 1]
   path.push(Point {
     x: outlet.x,

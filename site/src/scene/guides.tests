@@ -1,7 +1,5 @@
 import ../gust { Gust }
-import ../rules/helpers { Spot, journey, net_from }
-
-type Sketch = List<(Spot, Spot)> where it.size <= 6
+import ../rules/helpers { Sketch, journey, net_from }
 
 test "the route under the pointer ends where a real drop comes down" (strokes: Sketch) {
   set_time_limit(2m)
