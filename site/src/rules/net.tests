@@ -121,6 +121,12 @@ test "a cut removes only the pieces that it crosses" {
   expect woven.threads == [line(20, 0, 10, 10)]
 }
 
+test "a slash that goes exactly through a knot cuts the threads there" {
+  var woven = net_of([line(10, 0, 30, 20), line(30, 0, 10, 20), line(50, 0, 50, 20)])
+  woven.cut(point(0, 10), point(40, 10), 500)
+  expect woven.threads == [line(50, 0, 50, 20)]
+}
+
 test "an end snaps to a knot, the frame or a thread" {
   woven = net_of([line(30, 10, 30, 50)])
   expect woven.snap(point(31, 11), 2000) == point(30, 10)
