@@ -136,8 +136,21 @@ fn is_between_ends(thread: Thread, point: Point) -> Bool {
 pub fn Net.cut(edit self, from: Point, to: Point, reach: Int) {
   claim every thread in @threads { (old @threads).has(thread) }
 
+  // No thread is left where the blade stopped, or anywhere on its way there.
+  claim every thread in @threads { not thread.nearest_point(to).is_within(reach, to) }
+  claim every thread in @threads {
+    if Thread.between(from, to) is some(blade) {
+      thread == blade or meet_only_at_a_knot(blade, thread)
+    }
+  }
+
   stroke = Thread.between(from, to)
   for index in reverse 0..@threads.size {
+    invariant index <= @threads.size and every left in @threads[index..] {
+      not left.nearest_point(to).is_within(reach, to)
+        and if stroke is some(blade) { left == blade or meet_only_at_a_knot(blade, left) }
+    }
+
     thread = @threads[index]
     is_crossed = stroke is some(blade) and blade.crossing(thread) is not none
     if is_crossed or thread.nearest_point(to).is_within(reach, to) { @threads.remove(index) }
