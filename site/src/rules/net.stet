@@ -132,7 +132,7 @@ fn is_between_ends(thread: Thread, point: Point) -> Bool {
   point.distance_squared(thread.top) < whole and point.distance_squared(thread.bottom) < whole
 }
 
-// Removes each thread that a blade crosses on its way between two points, or ends up beside.
+// Removes each thread that a blade meets on its way between two points, or ends up beside.
 pub fn Net.cut(edit self, from: Point, to: Point, reach: Int) {
   claim every thread in @threads { (old @threads).has(thread) }
 
@@ -152,8 +152,8 @@ pub fn Net.cut(edit self, from: Point, to: Point, reach: Int) {
     }
 
     thread = @threads[index]
-    is_crossed = stroke is some(blade) and blade.crossing(thread) is not none
-    if is_crossed or thread.nearest_point(to).is_within(reach, to) { @threads.remove(index) }
+    is_met = stroke is some(blade) and meeting(blade, thread) is not none
+    if is_met or thread.nearest_point(to).is_within(reach, to) { @threads.remove(index) }
   }
 }
 
