@@ -294,7 +294,7 @@ fn lose_the_gpu(tab: BrowserTab) {
 fn expect_to_fit(tab: BrowserTab, width: Int, height: Int) {
   tab.resize(width, height)
   toolbar = tab.bounding_box(css(".toolbar"))
-  for box in tab.bounding_boxes(css(".jars li, .masthead dl")) {
+  for box in tab.bounding_boxes(css(".jars li, .masthead dl, .masthead dl > div")) {
     expect box.x >= 0 and box.x + box.width <= F64(width) and not box.overlaps(toolbar)
   }
 }
@@ -320,4 +320,12 @@ test "a visitor looks over the first screen, and then tries each tool" {
   expect petals_seen(tab, 121) >= 5
   lose_the_gpu(tab)
   for (width, height) in [(390, 800), (844, 390), (1366, 650)] { expect_to_fit(tab, width, height) }
+}
+
+test "every figure can be read in a small window" {
+  set_time_limit(5m)
+  tab = open_tab("/")
+  wait(100ms)
+  (width, height) = each((800, 480), (600, 400), (568, 320))
+  expect_to_fit(tab, width, height)
 }
