@@ -294,8 +294,11 @@ fn lose_the_gpu(tab: BrowserTab) {
 fn expect_to_fit(tab: BrowserTab, width: Int, height: Int) {
   tab.resize(width, height)
   toolbar = tab.bounding_box(css(".toolbar"))
-  for box in tab.bounding_boxes(css(".jars li, .masthead dl, .masthead dl > div")) {
-    expect box.x >= 0 and box.x + box.width <= F64(width) and not box.overlaps(toolbar)
+  boxes = tab.bounding_boxes(css(".jars li, .masthead dl, .masthead dl > div"))
+  expect boxes.all(box => not box.overlaps(toolbar))
+  for box in boxes + [toolbar] {
+    expect box.x >= 0 and box.x + box.width <= F64(width)
+    expect box.y >= 0 and box.y + box.height <= F64(height)
   }
 }
 
@@ -322,10 +325,11 @@ test "a visitor looks over the first screen, and then tries each tool" {
   for (width, height) in [(390, 800), (844, 390), (1366, 650)] { expect_to_fit(tab, width, height) }
 }
 
-test "every figure can be read in a small window" {
-  set_time_limit(5m)
+test "every figure can be read, and every control reached, in a window of any size" {
+  set_time_limit(10m)
   tab = open_tab("/")
   wait(100ms)
-  (width, height) = each((800, 480), (600, 400), (568, 320))
-  expect_to_fit(tab, width, height)
+  for width in [320, 390, 480, 568, 600, 640, 800, 1000, 1024, 1920] {
+    for height in [320, 400, 480, 560, 600, 800, 1080] { expect_to_fit(tab, width, height) }
+  }
 }
