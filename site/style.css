@@ -33,26 +33,35 @@ h1 { margin: 0; font: 400 clamp(1.1rem, 3.2vh, 2rem) / 1.15 Georgia, serif; }
 .score { justify-content: end; color: #ffe2b0; }
 .notice { position: fixed; inset: 45% 0 auto; text-align: center; }
 
-/* Each label is as wide as the gap between jars, and lies in the grass below them. */
-.jars { position: fixed; inset: calc(50% + 44 * var(--span)) 0 auto; display: flex; justify-content: center; margin: 0; padding: 0; pointer-events: none; }
+/* This is the grass below the jars. Where it's too shallow, the toolbar pushes their labels up. */
+.foreground {
+  position: fixed;
+  inset: calc(50% + 44 * var(--span)) 0 clamp(0.2rem, 0.9vh, 0.75rem);
+  display: flex;
+  flex-direction: column;
+  align-items: center;
+  justify-content: flex-end;
+  pointer-events: none;
+}
+
+/* Each label is as wide as the gap between jars. */
+.jars { display: flex; margin: 0 0 auto; padding: 0; }
 .jars li { display: grid; width: calc(24 * var(--span)); margin: 0; font-size: max(12px, 2.1 * var(--span)); line-height: 1.15; text-align: center; font-variant-numeric: tabular-nums; text-shadow: 0 0 5px black; }
 .jars b { font-weight: 500; }
 .jars small { color: #bccdc8; font-size: 0.78em; }
 
 .toolbar {
-  position: fixed;
-  inset: auto 0.5rem clamp(0.2rem, 0.9vh, 0.75rem);
   display: flex;
   flex-wrap: wrap;
   align-items: center;
   justify-content: center;
   gap: 0.25rem;
-  width: fit-content;
-  margin: auto;
+  margin-inline: 0.5rem;
   padding: 0.2rem;
   border: 1px solid #ffffff1c;
   border-radius: 14px;
   background: #0b151bdd;
+  pointer-events: auto;
 }
 .toolbar [aria-pressed="true"] { color: #0b151b; background: #bfe6f2; }
 .fog { display: flex; align-items: center; gap: 0.5rem; padding-inline: 0.6rem; }
@@ -60,7 +69,7 @@ h1 { margin: 0; font: 400 clamp(1.1rem, 3.2vh, 2rem) / 1.15 Georgia, serif; }
 .toasts { --toasts-inset: auto 1rem 6rem auto; }
 
 @media (max-width: 1000px) and (min-aspect-ratio: 4 / 5) {
-  .masthead { flex-wrap: nowrap; column-gap: 1rem; padding-inline: 0.75rem; font-size: 11px; }
+  .masthead { column-gap: 1rem; padding-inline: 0.75rem; font-size: 11px; }
   .masthead hgroup { min-width: 8.5rem; }
 }
 
@@ -71,7 +80,7 @@ h1 { margin: 0; font: 400 clamp(1.1rem, 3.2vh, 2rem) / 1.15 Georgia, serif; }
 
 /* A low window has no room under the jars, so the toolbar goes beside the net. */
 @media (max-height: 560px) and (min-aspect-ratio: 7 / 4) {
-  .toolbar { inset: auto auto 0.4rem 0.4rem; width: 7rem; }
+  .toolbar { position: fixed; inset: auto auto 0.4rem 0.4rem; width: 7rem; margin: 0; }
   .toolbar .segmented { flex-direction: column; width: 100%; height: auto; }
   .fog input { width: 3.2rem; }
 }

@@ -77,9 +77,8 @@ view Page() {
       <readout.Account/>
       <readout.Score/>
     </header>
-    <readout.JarLabels/>
     if @has_gpu == false { <p class="notice">"This page needs WebGPU."</p> }
-    <controls.Toolbar/>
+    <div class="foreground"><readout.JarLabels/><controls.Toolbar/></div>
     <toasts.ToastList/>
     <tooltips.Tooltips/>
   </main>
