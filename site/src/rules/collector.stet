@@ -44,6 +44,8 @@ pub data Ledger {
 
 pub fn Collector.ledger(self) -> Ledger {
   claim result.caught == result.on_threads + result.falling + result.in_jars + result.spilled
+  claim result.caught == @caught and result.on_threads == @beads.water()
+  claim result.falling == in_air(@falling) and result.in_jars == in_jars(@jars)
 
   Ledger {
     caught: @caught,
@@ -58,6 +60,7 @@ pub fn Collector.ledger(self) -> Ledger {
 pub fn Collector.catch_droplet(edit self, index: Int, along: Int) {
   require 0 <= index < @net.threads.size and 0 <= along <= @net.threads[index].length
   claim @caught == old @caught + 1 and @net == old @net
+  claim @spilled == old @spilled and @jars == old @jars
   claim is_arrival(old @beads.drops, Drop(old @net.threads[index], along, 1), @beads.drops)
 
   var fallen = List<Drop>()
@@ -69,7 +72,7 @@ pub fn Collector.catch_droplet(edit self, index: Int, along: Int) {
 // Puts another net in place of this one. Drops stay wherever there's still a thread to hold them.
 pub fn Collector.restring(edit self, take net: Net) {
   claim @net == old net and is_restrung(@net, old @beads.drops, @beads.drops)
-  claim @caught == old @caught and @spilled == old @spilled
+  claim @caught == old @caught and @spilled == old @spilled and @jars == old @jars
 
   var fallen = List<Drop>()
   @beads.move_to(net, edit fallen)
@@ -83,7 +86,7 @@ pub fn Collector.shake(edit self, center: Point, reach: Int) {
       == ((old @beads.drops).has(drop) and squared_gap(drop.center, center) > reach * reach)
   }
 
-  claim @caught == old @caught and @spilled == old @spilled
+  claim @caught == old @caught and @spilled == old @spilled and @jars == old @jars
 
   let_fall(edit @falling, @beads.release(drop => drop.center.is_within(reach, center)))
 }
