@@ -35,12 +35,11 @@ pub fn Traces.new(net: Net) -> Traces {
 
 pub fn Traces.record(edit self, run: Run, time: F32) {
   thread = run.slide.thread
-  if edit @by_thread.get(thread) is some(trace) {
-    count = trace.patches.size
-    share = F32((run.slide.to - run.slide.from) * count) / F32(thread.length)
-    edit patch = trace.patches[run.slide.from * count / thread.length]
-    patch = Patch { traffic: patch.traffic_at(time) + F32(run.drop.size) * share, wetted_at: time }
-  }
+  edit trace = @by_thread.get(thread) else panic("each thread of the net has a trace")
+  count = trace.patches.size
+  share = F32((run.slide.to - run.slide.from) * count) / F32(thread.length)
+  edit patch = trace.patches[run.slide.from * count / thread.length]
+  patch = Patch { traffic: patch.traffic_at(time) + F32(run.drop.size) * share, wetted_at: time }
 }
 
 // When a thread is knotted, its pieces keep their parts of its trace.
