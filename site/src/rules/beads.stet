@@ -182,7 +182,11 @@ fn Beads.halt(edit self, index: Int, edit fallen: List<Drop>) {
 
   drop = @lift(index)
   still = Drop(drop.thread, drop.along, drop.size)
+
+  // The prover finds these two steps by itself only after a long search.
+  prove has_stayed(drop, still) and still.speed == 0
   if still.size >= drip_size { fallen.push(still) } else { @hang(still, edit fallen) }
+  prove if still.size < drip_size { @drops.has(still) }
 }
 
 // Each drop whose thread isn't in this net moves to one that's in the same place, or else falls.
