@@ -76,6 +76,8 @@ pub proof fn nearest_point_is_near(thread: Thread, point: Point, along: Int, nea
     projection_is_near(x, y, run, fall, length, along)
     projection_is_near(y, x, fall, run, length, along)
     rounds_toward_zero(bottom.x - top.x, along, length)
+
+    // This is where the 18 comes from.
     prove (nearest.x - point.x).abs() <= 3 and (nearest.y - point.y).abs() <= 3
     squares_are_ordered((nearest.x - point.x).abs(), 3)
     squares_are_ordered((nearest.y - point.y).abs(), 3)
@@ -108,9 +110,6 @@ pub proof fn x_goes_by_along(thread: Thread, along: Int, x: Int) {
   }
 
   claim run <= thread.length
-
-  rounds_toward_zero(bottom.x - top.x, along, thread.length)
-  squares_are_ordered(thread.length + 1, run)
 }
 
 proof fn rounds_toward_zero(whole: Int, along: Int, length: Int) {
