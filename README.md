@@ -18,11 +18,28 @@ pass every five minutes. It's drawn by WebGPU.
 Try to get more of the water on target than the spider's web does, which is about two thirds. Long,
 gentle threads grow drops so heavy that they fall before they arrive.
 
+## Questions for the owner
+
+- **Should a falling drop sweep up those that it goes by?** It doesn't. One that grows too heavy on an
+  upright thread falls straight down it, through the drops below. The brief forbids that only to a
+  sliding drop.
+- **Should a design outlast a reload?** Nothing is saved, which gives each visitor a fresh start, but
+  loses a net to a slip of the finger.
+- **Does it have to work without a pointer?** The keys choose a tool, but can't use one or show a
+  route.
+- **Does a full net have to run smoothly in the thickest fog?** With 79 meters of thread, a step took
+  19 ms on a slow machine, and a frame has 17. It took 10 ms in ordinary fog, and the opening web took
+  4 in the thickest. The cure is to index the drops by place, or else to shorten the spool.
+- **May a tangle bend a thread by more than 6 mm?** With 30 or more strokes in a patch the size of a
+  hand, about one in 14,000 does, and the most that's been seen is 8 mm. A firm limit would mean leaving
+  some near misses unknotted.
+
 ## The rules
 
 These are **proved**, of the code in site/src/rules, which counts in whole numbers. They cover the
 four calls by which the page changes the water: catching a droplet, stepping, restringing and
-shaking.
+shaking. The claims take their limits, such as 130 droplets, from the code, so those numbers are only
+tested.
 
 - **No droplet is lost or made up.** Those caught always equal those on threads, falling, in jars and
   spilled. No jar holds more than 6,000.
@@ -39,44 +56,52 @@ shaking.
   where it stops. It gets all of their water, and the rest stay as they were.
 - **A droplet or a drip that lands joins just the drops that it touches,** where the heaviest of them
   is, and again until it touches none. It's never drawn along its thread past a drop that it leaves.
+- **A falling drop lands on the first thread in its way,** however near that is, unless it has more
+  than 130 droplets. An upright thread catches only those that come down on its top.
 - **A drop leaves the net just when** it has more than 130 droplets, or has 56 and can't slide on its
   turn, or is within reach of a shake, or is left with no thread.
 - **Every drop hangs on a thread that's really in the net.** If its own is cut or knotted, it lands on
   one within 6 mm, which is less than a droplet's width, and falls if there's none.
 - **No two drops on the net ever touch,** even on different threads.
+- **A slash leaves no thread across its path,** even if it goes through a knot.
 
 **Where the proofs stop.** They say nothing of a call that panics or never ends, and overflows and
-indexes are checked at run time. Touching is judged between moves, so a runner may graze the edge of a
-drop on a neighboring thread. The claims take the code's word for a drop's radius, for the nearest
-place on a thread, and for where a drip lands. A net that refused every stroke would satisfy them too.
+indexes are checked at run time. Touching is judged between moves, so a runner may graze a drop on a
+neighboring thread, by up to about 0.4 mm. The claims take the code's word for a drop's radius, for
+the nearest place on a thread, and for how a drop moves through the air. A net that refused every
+stroke would satisfy them too, and so would a slash that cut everything.
 
 These are **only tested**:
 
-- A stroke that has room is strung. It and the old threads stay unbroken and within 6 mm of where they
-  were, and nothing else is added. An end that misses a thread by up to 3 mm is knotted to it.
-- Snapping, cutting, undo and redo work.
-- Each falling drop comes down in the right place.
+- A stroke that has room is strung. It and the old threads stay unbroken, and nothing else is added.
+  Except in a tangle, they stay within 6 mm of where they were. An end that misses a thread by up to
+  3 mm is knotted to it.
+- Snapping, undo and redo work, and a slash spares the threads that it doesn't meet.
+- A drop falls straight down, and one that misses the net ends in the jar below or on the ground.
+- The route under the pointer, and the color of a trace, lead where a real drop goes.
 - Water runs over a net of exactly 80 meters in 1,500 pieces, in the thickest fog, and comes to rest.
 - The catch goes up with the fog and the length of thread. Traces, flowers and the rates follow the
   water.
 - The page follows a mouse, a finger and the keys, ignores a second finger, strings nothing after
   Escape or a canceled touch, and says when the net is full.
-- The page shows the right figures, and the picture has the threads, drops, traces, fog, jars, spray
-  and flowers in their places. The shaders have only been run on a software GPU.
+- The page shows the right figures, in windows as small as 320 pixels either way. The picture has the
+  threads, drops, traces, fog, jars, spray and flowers in their places. The shaders have only been
+  run on a software GPU.
 
 The glints, the specks on the wind and the changes of light were only checked by eye.
 
 ## What the brief left open
 
 - Where several ways down are equally steep, a drop's size picks one, so an even fork shares its
-  water. The route that's shown under the pointer is one of them.
-- A falling drop lands on the next thread below, unless it's too heavy for any. Falling drops don't
-  merge in the air.
+  water.
+- Routes and colors follow a drop of 56 droplets that doesn't grow. It drips from any thread that's
+  gentler than about 9°, though a heavier one may slide on. At an even fork, the route shows one way.
+- Falling drops don't merge in the air.
 - What a full jar pours out counts as spilled, and so does what falls while it's tipped. "On target"
   and the jars' rates count all that falls in line with a jar, mostly over the last half minute.
 - Wet traces and spray hold no droplets, and the breeze sways only the picture.
 - A thread may end in midair, and bends by a few millimeters to take in a knot that it nearly meets.
-- The weather starts over each hour, and nothing is saved between visits.
+- The weather starts over each hour.
 
 ## The code
 
