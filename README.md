@@ -31,8 +31,8 @@ gentle threads grow drops so heavy that they fall before they arrive.
   19 ms on a slow machine, and a frame has 17. It took 10 ms in ordinary fog, and the opening web took
   4 in the thickest. The cure is to index the drops by place, or else to shorten the spool.
 - **May a tangle bend a thread by more than 6 mm?** With 30 or more strokes in a patch the size of a
-  hand, about one in 14,000 does, and the most that's been seen is 8 mm. A firm limit would mean leaving
-  some near misses unknotted.
+  hand, about one in 14,000 does, and the most that's been seen is 8 mm. A firm limit would mean
+  leaving some near misses unknotted.
 
 ## The rules
 
