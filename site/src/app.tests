@@ -305,7 +305,7 @@ fn expect_to_fit(tab: BrowserTab, width: Int, height: Int) {
 // A GPU that's run in software keeps every core busy compiling shaders, so that other tabs can
 // time out as they load. So all that needs the picture is done in this one visit.
 test "a visitor looks over the first screen, and then tries each tool" {
-  set_time_limit(15m)
+  set_time_limit(60m)
   tab = open()
   var world = opening_world()
   expect_sunrise_over_the_ridge(tab)
