@@ -154,3 +154,84 @@ test "an upright thread catches a drip on its top, which then sweeps up the drop
   collector.settle()
   expect collector.ledger() == Ledger { caught: 65, in_jars: 65 }
 }
+
+fn Collector.levels(self) -> List<Int> { @jars.map(jar => jar.water) }
+
+// The drop of 125 slides into the 8, which makes it too heavy for the thread.
+fn overload_an_upright(x: Int) -> Collector {
+  var collector = Collector(net_of([line(x, 0, x, 62)]))
+  for (centimeters, droplets) in [(10, 125), (20, 8), (50, 3), (80, 5), (120, 9)] {
+    collector.soak(0, centimeters * 500, droplets)
+  }
+
+  collector.settle()
+  collector
+}
+
+test "a drop that gets too heavy for an upright thread sweeps it dry, into the jar below" {
+  collector = overload_an_upright(60)
+  expect collector.ledger() == Ledger { caught: 150, in_jars: 150 }
+  expect collector.levels() == [0, 0, 150, 0, 0]
+}
+
+test "what a heavy drop sweeps up between two jars is spilled" {
+  expect overload_an_upright(48).ledger() == Ledger { caught: 150, spilled: 150 }
+}
+
+// One drop falls from the top of the frame, over the center of the middle jar. The other hangs on a
+// level thread a meter below, `aside` units from its line. A millimeter is 50 units.
+fn fall_toward(falling: Int, hanging: Int, aside: Int) -> Collector {
+  var collector = Collector(net_of([line(58, 0, 62, 0), line(50, 50, 70, 50)]))
+  collector.soak(1, 10_000 + aside, hanging)
+  collector.soak(0, 2000, falling)
+  collector.shake(point(60, 0), 0)
+  collector.settle()
+  collector
+}
+
+fn Collector.hanging(self) -> List<(Int, Int, Int)> {
+  @beads.drops.map(drop => (drop.center.x, drop.center.y, Int(drop.size)))
+}
+
+test "a heavy drop swallows one that's narrower than a step of its fall" {
+  collector = fall_toward(131, 1, 0)
+  expect collector.ledger() == Ledger { caught: 132, in_jars: 132 }
+  expect collector.levels() == [0, 0, 132, 0, 0]
+}
+
+// The radius of 4 droplets is 309 units.
+test "a heavy drop swallows one that its center goes through, even at the very edge" {
+  collector = fall_toward(131, 4, each(300, -300, 309, -309))
+  expect collector.levels() == [0, 0, 135, 0, 0] and collector.hanging().is_empty()
+}
+
+test "a heavy drop leaves one that it only brushes" {
+  aside = each(350, -350, 310, -310)
+  collector = fall_toward(131, 4, aside)
+  expect collector.levels() == [0, 0, 131, 0, 0]
+  expect collector.hanging() == [(60_000 + aside, 50_000, 4)]
+}
+
+test "a light drop joins the one that it lands on, which stays in its place" {
+  collector = fall_toward(10, 40, 200)
+  expect collector.ledger() == Ledger { caught: 50, on_threads: 50 }
+  expect collector.hanging() == [(60_200, 50_000, 50)]
+}
+
+test "a falling drop of 130 swallows none that it passes beside a thread" {
+  var collector = Collector(net_of([line(58, 0, 62, 0), line(50, 50, 60, 50)]))
+  collector.soak(1, 10_000, 4)
+  collector.soak(0, 2100, 130)
+  collector.settle()
+  expect collector.levels() == [0, 0, 130, 0, 0] and collector.hanging() == [(60_000, 50_000, 4)]
+}
+
+test "a heavy drop and a light one that fall together don't merge in the air" {
+  var collector = Collector(net_of([line(58, 0, 62, 0)]))
+  collector.soak(0, 2000, 131)
+  collector.soak(0, 2000, 10)
+  collector.shake(point(60, 0), 0)
+  collector.run(60)
+  expect collector.falling.map(drop => Int(drop.size)).sorted() == [10, 131]
+  expect collector.falling[0].at == collector.falling[1].at
+}
