@@ -125,6 +125,11 @@ pub fn Collector.step(edit self) -> Events {
     was_not_passed(now, result.runs) or any drip in old @falling { lands_at(@net, drip, now) }
   }
 
+  // No drop is left where the center of a heavy one went through it.
+  claim every now in @beads.drops {
+    every drop in old @falling { not sweeps(drop, now) }
+  }
+
   claim @net == old @net
   claim every run in result.runs { run.turned_rightly(old @net.threads) }
   claim @caught == old @caught and @spilled >= old @spilled
@@ -174,6 +179,19 @@ fn Collector.fall(edit self, index: Int) -> Splash? {
       or any was in old @beads.drops { is_same_place(now, was) }
   }
 
+  // A drop that doesn't land keeps its line and its speed, and has all that's gone from the net.
+  spec was = old @falling[index]
+  claim if landing(@net, was) is none {
+    size = was.size + old @beads.water() - @beads.water()
+    match result {
+      some(splash) => splash.x == was.at.x and splash.size == size
+      none => @falling.last() is some(now)
+        and now.at == was.moved().at
+        and now.speed == was.moved().speed
+        and now.size == size
+    }
+  }
+
   claim @net == old @net
   claim index <= @falling.size and every k in 0..index { @falling[k] == (old @falling)[k] }
   claim @caught == old @caught and @spilled >= old @spilled
@@ -201,7 +219,8 @@ fn Collector.fall(edit self, index: Int) -> Splash? {
   none
 }
 
-// Each of these drops, from the last to the first, arrives on the net or leaves it as it was.
+// Each of these drops, from the last to the first, arrives on the net or else goes by. If it goes
+// by, it takes just those that it sweeps, and the rest stay as they were.
 pub spec fn are_landings(net: Net, before: [Drop], falling: [Falling], after: [Drop]) -> Bool {
   drop = falling.first() else return after == before
   any middle: List<Drop> {
@@ -214,7 +233,20 @@ spec fn is_landing(net: Net, before: [Drop], drop: Falling, after: [Drop]) -> Bo
 
   match landing(net, drop) {
     some(landed) => is_arrival(before, landed, after)
-    none => after == before
+    none if drop.size <= heaviest => after == before
+    none => every bead: Drop {
+      after.has(bead) == (before.has(bead) and not sweeps(drop, bead))
+    }
+  }
+}
+
+// The drop is too heavy for the net, and in its next step its center goes through the bead.
+spec fn sweeps(drop: Falling, bead: Drop) -> Bool {
+  opaque
+
+  aside = bead.center.x - drop.at.x
+  drop.size > heaviest and any y in drop.at.y..=drop.at.y + drop.speed + jars.gravity {
+    aside * aside + (bead.center.y - y) * (bead.center.y - y) <= bead.radius * bead.radius
   }
 }
 
