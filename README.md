@@ -20,9 +20,6 @@ gentle threads grow drops so heavy that they fall before they arrive.
 
 ## Questions for the owner
 
-- **Should a falling drop sweep up those that it goes by?** It doesn't. One that grows too heavy on an
-  upright thread falls straight down it, through the drops below. The brief forbids that only to a
-  sliding drop.
 - **Should a design outlast a reload?** Nothing is saved, which gives each visitor a fresh start, but
   loses a net to a slip of the finger.
 - **Does it have to work without a pointer?** The keys choose a tool, but can't use one or show a
@@ -58,8 +55,12 @@ tested.
   is, and again until it touches none. It's never drawn along its thread past a drop that it leaves.
 - **A falling drop lands on the first thread in its way,** however near that is, unless it has more
   than 130 droplets. An upright thread catches only those that come down on its top.
+- **A falling drop of more than 130 droplets swallows each hanging drop that its center goes through,**
+  on any thread and at any speed, and takes no other. The edge of the hanging drop counts. The falling
+  one gets all of their water, and keeps its line and its speed. After a step, none is left on the
+  stretch that it fell, even one that landed there in that step.
 - **A drop leaves the net just when** it has more than 130 droplets, or has 56 and can't slide on its
-  turn, or is within reach of a shake, or is left with no thread.
+  turn, or is within reach of a shake, or is left with no thread, or is swallowed by a falling one.
 - **Every drop hangs on a thread that's really in the net.** If its own is cut or knotted, it lands on
   one within 6 mm, which is less than a droplet's width, and falls if there's none.
 - **No two drops on the net ever touch,** even on different threads.

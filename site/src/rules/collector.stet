@@ -114,10 +114,11 @@ pub data Events { runs: List<Run>, splashes: List<Splash>, pours: List<Splash> }
 
 // Moves the water on by a sixtieth of a second.
 pub fn Collector.step(edit self) -> Events {
-  // The drops take their turns, and then those in the air may land. Nothing else moves them.
+  // The drops take their turns, and then those in the air have theirs. Nothing else moves them.
   claim any slid: List<Drop> {
-    is_step(@net.threads, old @beads.drops, result.runs, slid)
-      and are_landings(@net, slid, old @falling, @beads.drops)
+    is_step(@net.threads, old @beads.drops, result.runs, slid) and any queue: List<Falling> {
+      is_permutation(queue, old @falling) and are_landings(@net, slid, queue, @beads.drops)
+    }
   }
 
   // No drop is left where a run went by, unless it came there afterward.
@@ -134,6 +135,10 @@ pub fn Collector.step(edit self) -> Events {
   claim every run in result.runs { run.turned_rightly(old @net.threads) }
   claim @caught == old @caught and @spilled >= old @spilled
 
+  // The heavy drops have the last turns, so that a drip can't land in the path that one has swept.
+  @falling.sort_by(drop => drop.size <= heaviest)
+  spec queue = @falling
+
   // A drop that lets go in this step begins to fall in the next.
   airborne = @falling.size
   var fallen = List<Drop>(), splashes = List<Splash>()
@@ -143,8 +148,12 @@ pub fn Collector.step(edit self) -> Events {
 
   // Going backward means that removing a drop moves none that's still to have its turn.
   for index in reverse 0..airborne {
-    invariant index <= @falling.size and every k in 0..index { @falling[k] == (old @falling)[k] }
-    invariant are_landings(@net, slid, (old @falling)[index..], @beads.drops)
+    invariant index <= @falling.size and every k in 0..index { @falling[k] == queue[k] }
+    invariant are_landings(@net, slid, queue[index..], @beads.drops)
+    invariant every now in @beads.drops {
+      every k in index..airborne { not sweeps(queue[k], now) }
+    }
+
     invariant every now in @beads.drops {
       was_not_passed(now, runs) or any drip in old @falling { lands_at(@net, drip, now) }
     }
@@ -197,7 +206,6 @@ fn Collector.fall(edit self, index: Int) -> Splash? {
   claim @caught == old @caught and @spilled >= old @spilled
 
   before = @falling.swap_remove(index)
-  drop = before.moved()
   if landing(@net, before) is some(landed) {
     var fallen = List<Drop>()
     @beads.attach(landed, edit fallen)
@@ -205,6 +213,7 @@ fn Collector.fall(edit self, index: Int) -> Splash? {
     return none
   }
 
+  drop = Falling { ..before.moved(), size: before.size + sweep(edit @beads, before) }
   if jars.under(drop.at.x) is some(jar) and @jars[jar].stops(before.at.y, drop.at.y) {
     @spilled += @jars[jar].fill(drop.size)
     return Splash { x: drop.at.x, size: drop.size, jar }
@@ -217,6 +226,22 @@ fn Collector.fall(edit self, index: Int) -> Splash? {
 
   @falling.push(drop)
   none
+}
+
+// Takes the drops that a falling one swallows in its next step, and returns their droplets.
+fn sweep(edit beads: Beads, drop: Falling) -> Int {
+  claim result >= 0 and beads.water() + result == old beads.water()
+  claim if drop.size <= heaviest { beads == old beads }
+  claim every bead: Drop {
+    beads.drops.has(bead) == ((old beads.drops).has(bead) and not sweeps(drop, bead))
+  }
+
+  if drop.size <= heaviest { return 0 }
+  to_y = drop.moved().at.y
+  swept = beads.release(bead => bead.is_pierced(drop.at, to_y))
+  prove every bead in beads.drops { not bead.is_on_path(drop.at, to_y) }
+  prove every bead in swept { bead.is_on_path(drop.at, to_y) }
+  swept.sum(bead => bead.size)
 }
 
 // Each of these drops, from the last to the first, arrives on the net or else goes by. If it goes
@@ -244,10 +269,7 @@ spec fn is_landing(net: Net, before: [Drop], drop: Falling, after: [Drop]) -> Bo
 spec fn sweeps(drop: Falling, bead: Drop) -> Bool {
   opaque
 
-  aside = bead.center.x - drop.at.x
-  drop.size > heaviest and any y in drop.at.y..=drop.at.y + drop.speed + jars.gravity {
-    aside * aside + (bead.center.y - y) * (bead.center.y - y) <= bead.radius * bead.radius
-  }
+  drop.size > heaviest and bead.is_on_path(drop.at, drop.at.y + drop.speed + jars.gravity)
 }
 
 pub spec fn lands_at(net: Net, drop: Falling, place: Drop) -> Bool {

@@ -235,3 +235,15 @@ test "a heavy drop and a light one that fall together don't merge in the air" {
   expect collector.falling.map(drop => Int(drop.size)).sorted() == [10, 131]
   expect collector.falling[0].at == collector.falling[1].at
 }
+
+// The two fall side by side, so the light one lands in the step in which the heavy one goes by.
+test "a heavy drop sweeps up a drip that has only just landed, whichever let go first" {
+  var collector = Collector(net_of([line(58, 0, 62, 0), line(50, 50, 70, 50)]))
+  for droplets in each([1, 131], [131, 1]) {
+    collector.soak(0, 2000, droplets)
+    collector.shake(point(60, 0), 0)
+  }
+
+  collector.settle()
+  expect collector.ledger() == Ledger { caught: 132, in_jars: 132 }
+}

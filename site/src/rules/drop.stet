@@ -63,6 +63,33 @@ pub fn Drop.touches(self, other: Drop) -> Bool {
   -apart <= @center.x - other.center.x <= apart and @center.is_within(apart, other.center)
 }
 
+// Some place on the way straight down from this point to this height is in the drop, or on its
+// edge.
+pub spec fn Drop.is_on_path(self, from: Point, to_y: Int) -> Bool {
+  opaque
+
+  any y in from.y..=to_y { @covers(from.x, y) }
+}
+
+spec fn Drop.covers(self, x: Int, y: Int) -> Bool {
+  opaque
+
+  (@center.x - x) * (@center.x - x) + (@center.y - y) * (@center.y - y) <= @radius * @radius
+}
+
+pub fn Drop.is_pierced(self, from: Point, to_y: Int) -> Bool {
+  claim result == @is_on_path(from, to_y)
+
+  nearest = Point { x: from.x, y: min(max(@center.y, from.y), to_y) }
+  prove every y in from.y..=to_y {
+    if @covers(from.x, y) { @covers(from.x, nearest.y) }
+  }
+
+  is_inside = @center.is_within(@radius, nearest)
+  prove is_inside == @covers(from.x, nearest.y)
+  from.y <= to_y and is_inside
+}
+
 pub fn Drop.is_too_heavy(self) -> Bool { @size > heaviest }
 
 pub fn Drop.is_at_knot(self) -> Bool { @along == 0 or @along == @thread.length }
