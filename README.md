@@ -39,7 +39,7 @@ shaking. The claims take their limits, such as 130 droplets, from the code, so t
 tested.
 
 - **No droplet is lost or made up.** Those caught always equal those on threads, falling, in jars and
-  spilled. No jar holds more than 6,000.
+  spilled. No jar holds more than 6,000, and one that isn't upright gains none.
 - **In each step, every drop slides if it's heavy enough for the slope, and not otherwise,** unless
   another swallows it first. That takes 10 droplets on an upright thread and 17 at 45°, and nothing
   slides on a level one. A step reports just the slides that it made.

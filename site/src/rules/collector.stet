@@ -131,6 +131,11 @@ pub fn Collector.step(edit self) -> Events {
     every drop in old @falling { not sweeps(drop, now) }
   }
 
+  // A jar that isn't upright gains nothing, whichever way it's swinging.
+  claim every k, jar in old @jars {
+    if jar.tilt > 0 { @jars[k].water <= jar.water }
+  }
+
   claim @net == old @net
   claim every run in result.runs { run.turned_rightly(old @net.threads) }
   claim @caught == old @caught and @spilled >= old @spilled
@@ -149,6 +154,7 @@ pub fn Collector.step(edit self) -> Events {
   // Going backward means that removing a drop moves none that's still to have its turn.
   for index in reverse 0..airborne {
     invariant index <= @falling.size and every k in 0..index { @falling[k] == queue[k] }
+    invariant are_tipped_jars_unchanged(old @jars, @jars)
     invariant are_landings(@net, slid, queue[index..], @beads.drops)
     invariant every now in @beads.drops {
       every k in index..airborne { not sweeps(queue[k], now) }
@@ -165,6 +171,7 @@ pub fn Collector.step(edit self) -> Events {
 }
 
 fn Collector.tip_jars(edit self) -> List<Splash> {
+  claim @jars.size == old @jars.size and every k, jar in old @jars { @jars[k].water <= jar.water }
   claim @net == old @net and @beads == old @beads
   claim @caught == old @caught and @spilled >= old @spilled
 
@@ -201,6 +208,7 @@ fn Collector.fall(edit self, index: Int) -> Splash? {
     }
   }
 
+  claim are_tipped_jars_unchanged(old @jars, @jars)
   claim @net == old @net
   claim index <= @falling.size and every k in 0..index { @falling[k] == (old @falling)[k] }
   claim @caught == old @caught and @spilled >= old @spilled
@@ -226,6 +234,10 @@ fn Collector.fall(edit self, index: Int) -> Splash? {
 
   @falling.push(drop)
   none
+}
+
+spec fn are_tipped_jars_unchanged(before: [Jar], after: [Jar]) -> Bool {
+  after.size == before.size and every k, jar in before { jar.tilt == 0 or after[k] == jar }
 }
 
 // Takes the drops that a falling one swallows in its next step, and returns their droplets.

@@ -247,3 +247,17 @@ test "a heavy drop sweeps up a drip that has only just landed, whichever let go 
   collector.settle()
   expect collector.ledger() == Ledger { caught: 132, in_jars: 132 }
 }
+
+test "a drop that passes the bottom of a jar which is swinging back is spilled" {
+  var collector = Collector(net_of([line(56, 60, 64, 60)]))
+  collector.soak(0, 6000, 20)
+  collector.drip(60)
+  while collector.jars[2].tilt < jars.full_tilt { collector.run(1) }
+  expect collector.ledger() == Ledger { caught: 6020, on_threads: 20, spilled: 6000 }
+
+  collector.shake(point(60, 60), 9000)
+  while collector.falling.any(drop => drop.at.y <= jars.base_y) { collector.run(1) }
+  expect collector.jars[2].tilt > 0 and not collector.jars[2].is_pouring
+  collector.settle()
+  expect collector.ledger() == Ledger { caught: 6020, spilled: 6020 }
+}
