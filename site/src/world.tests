@@ -1,5 +1,6 @@
+import tasks
 import ./patterns { Pattern }
-import ./rules/helpers { full_net, line, net_of, point }
+import ./rules/helpers { full_net, line, net_of, point, uprights }
 
 fn catch_in_a_minute(woven: Net, thickness: F32) -> Int {
   var world = World(woven)
@@ -107,4 +108,35 @@ test "a net at both limits that's put straight back catches most of its own drop
   for _ in 0..30 { world.step() }
   expect_sound_water(world)
   expect world.collector.ledger().on_threads > dropped / 2 > 1000
+}
+
+// Runs the world for a minute, and fails if its steps take more than this on average. A test
+// measures that by counting calls and passes of loops, so it's the same on any machine.
+fn expect_quick_steps(woven: Net, thickness: F32, step_time: Duration) {
+  steps = 60 * steps_a_second
+  _ = tasks.isolated(limits: tasks.Limits { cpu: :total(step_time * steps) }, () => {
+    var world = World(woven)
+    world.thickness = thickness
+    for _ in 0..steps { world.step() }
+    world.collector.caught
+  })
+}
+
+// Before the drops were found by their place, a step came to 11.4 ms by this measure.
+test "64 upright threads stand in the thickest fog for a minute, at under 5.7 ms a step" {
+  set_time_limit(10m)
+  expect_quick_steps(uprights(), 2.5, 5.7ms)
+}
+
+test "on 64 upright threads in the thickest fog, the account adds up after every step" {
+  set_time_limit(10m)
+  var world = World(uprights())
+  world.thickness = 2.5
+  for _ in 0..60 * steps_a_second {
+    world.step()
+    ledger = world.collector.ledger()
+    expect ledger.caught == ledger.on_threads + ledger.falling + ledger.in_jars + ledger.spilled
+  }
+
+  expect world.collector.caught > 160_000
 }
