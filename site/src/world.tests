@@ -1,6 +1,6 @@
 import tasks
 import ./patterns { Pattern }
-import ./rules/helpers { full_net, line, net_of, point, uprights }
+import ./rules/helpers { full_net, line, net_of, point, scribble, uprights }
 
 fn catch_in_a_minute(woven: Net, thickness: F32) -> Int {
   var world = World(woven)
@@ -139,4 +139,27 @@ test "on 64 upright threads in the thickest fog, the account adds up after every
   }
 
   expect world.collector.caught > 160_000
+}
+
+type Width = Int where 10 <= it <= 120
+type Height = Int where 10 <= it <= 62
+
+test "no scribble that fills the net takes a millisecond a step" (
+  seed: u8,
+  width: Width,
+  height: Height,
+) {
+  set_time_limit(10m)
+  expect_quick_steps(scribble(seed, width, height), 2.5, 1ms)
+}
+
+test "nor does a net at both limits, or one of long threads that are upright or level" {
+  set_time_limit(10m)
+  rows = List.filled_by(31, k => line(0, 2 * k, 120, 2 * k))
+  expect_quick_steps(each(full_net(), uprights(), net_of(rows)), 2.5, 1ms)
+}
+
+test "the opening web takes under a fifth of a millisecond a step" {
+  set_time_limit(10m)
+  expect_quick_steps(Pattern.web.weave(), 1, 0.2ms)
 }

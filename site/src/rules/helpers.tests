@@ -1,4 +1,5 @@
 // Tests give places in spans, which are 1,000 of the rules' units.
+import random
 import ./collector { Collector }
 import ./net { Net }
 import ./thread { Point, Thread }
@@ -37,6 +38,17 @@ pub fn uprights() -> Net {
   var woven = Net()
   for x in 900..120_000 by 1875 { expect woven.string(Point { x, y: 0 }, Point { x, y: 62_000 }) }
   expect woven.threads.size == 64
+  woven
+}
+
+// One line that wanders over this much of the frame, until the net has refused ten strokes.
+pub fn scribble(seed: u8, width: Int, height: Int) -> Net {
+  var woven = Net(), rng = random.new(seed), at = point(0, 0), refusals = 0
+  while refusals < 10 {
+    to = Point { x: rng.below(width * 1000), y: rng.below(height * 1000) }
+    if woven.string(at, to) { at = to } else { refusals += 1 }
+  }
+
   woven
 }
 
