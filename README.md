@@ -24,9 +24,6 @@ gentle threads grow drops so heavy that they fall before they arrive.
   loses a net to a slip of the finger.
 - **Does it have to work without a pointer?** The keys choose a tool, but can't use one or show a
   route.
-- **Does a full net have to run smoothly in the thickest fog?** With 79 meters of thread, a step took
-  19 ms on a slow machine, and a frame has 17. It took 10 ms in ordinary fog, and the opening web took
-  4 in the thickest. The cure is to index the drops by place, or else to shorten the spool.
 - **May a tangle bend a thread by more than 6 mm?** With 30 or more strokes in a patch the size of a
   hand, about one in 14,000 does, and the most that's been seen is 8 mm. A firm limit would mean
   leaving some near misses unknotted.
@@ -81,6 +78,8 @@ These are **only tested**:
 - A drop falls straight down, and one that misses the net ends in the jar below or on the ground.
 - The route under the pointer, and the color of a trace, lead where a real drop goes.
 - Water runs over a net of exactly 80 meters in 1,500 pieces, in the thickest fog, and comes to rest.
+- A step on a full net in the thickest fog takes under a millisecond, as a test counts the work. That's
+  tried on long threads, and on scribbles of many shapes.
 - The catch goes up with the fog and the length of thread. Traces, flowers and the rates follow the
   water.
 - The page follows a mouse, a finger and the keys, ignores a second finger, strings nothing after
@@ -90,6 +89,25 @@ These are **only tested**:
   run on a software GPU.
 
 The glints, the specks on the wind and the changes of light were only checked by eye.
+
+## Speed
+
+These are the milliseconds that a step takes in Chromium, without drawing, on average over a net's
+first minute. A frame has 17. Both columns are from one machine, before and after the drops were
+found by their place.
+
+| Net | Fog | Before | After |
+|-|-|-:|-:|
+| 64 upright threads, 79 m | thickest | 13.7 | 0.5 |
+| A slanted grid of 1,500 pieces, 80 m | thickest | 9.7 | 0.8 |
+| A scribble over the whole frame, 1,468 pieces, 79 m | thickest | 8.3 | 0.6 |
+| A scribble over a third of it, 1,500 pieces, 58 m | thickest | 3.8 | 0.5 |
+| A scribble the size of a hand, 1,500 pieces, 12 m | thickest | 0.17 | 0.14 |
+| The opening web | thickest | 1.9 | 0.2 |
+| The opening web | ordinary | 0.8 | 0.1 |
+
+The smallest scribble holds few drops, so it had little to gain. Threads aren't found by their place,
+so putting a full net back under its 3,000 falling drops still takes about 60 ms a step until they land.
 
 ## What the brief left open
 
@@ -107,7 +125,7 @@ The glints, the specks on the wind and the changes of light were only checked by
 ## The code
 
 It's all in site/src. Start with rules/collector.stet, which keeps the account, and rules/beads.stet,
-which moves the drops. world.stet adds the fog, the traces and the meadow. loom.stet is the visitor's
+which moves the drops and finds their neighbors by rules/grid.stet. world.stet adds the fog, the traces and the meadow. loom.stet is the visitor's
 design, and scene/picture.stet draws everything from far to near. app.stet, controls.stet and
 readout.stet are the page.
 

@@ -1,10 +1,12 @@
 // All the drops that hang on the net. They move one at a time, and merge whenever they meet.
-import ./drop { Drop, Slide, are_touching, drip_size, grip, heaviest }
+import ./drop { Drop, Slide, are_touching, drip_size, grip, heaviest, widest }
+import ./grid { Area, Grid }
 import ./knots { is_steepest_way }
 import ./merges {
   are_rehung, is_arrival, is_drawn_together, is_rehung, is_restrung, is_same_place, total_size,
 }
 import ./net { Net }
+import ./rounding
 import ./thread { Thread }
 import ./turns {
   are_turns, has_stayed, is_clear_of, is_halt, is_run, is_step, is_turn, may_let_go, was_not_passed,
@@ -14,14 +16,15 @@ import ./turns {
 // on.
 pub const slack = 300
 
-pub type Beads { pub readonly drops: List<Drop> }
+pub type Beads { pub readonly drops: List<Drop>, grid: Grid }
   // No two drops ever touch, whether they're on the same thread or not.
   claim every i, a in @drops {
     every j, b in @drops { i == j or not are_touching(a, b) }
   }
   claim every drop in @drops { drop.size <= heaviest }
+  claim every index, drop in @drops { @grid.lists(index, drop.center) }
 
-pub fn Beads.new() -> Beads { Beads { drops: [] } }
+pub fn Beads.new() -> Beads { Beads { drops: [], grid: Grid() } }
 
 pub spec fn Beads.water(self) -> Int { total_size(@drops) }
 
@@ -51,7 +54,8 @@ fn Beads.draw_together(edit self, drop: Drop) -> Drop? {
   claim if result is none { @drops == old @drops } else { @drops.size < old @drops.size }
   claim if result is some(grown) { is_drawn_together(old @drops, drop, grown, @drops) }
 
-  touched = @release(other => other.touches(drop))
+  area = Area.around(drop.center, drop.center, drop.radius + widest)
+  touched = @release_in(area, other => other.touches(drop))
   prove every other in @drops { not are_touching(other, drop) }
   prove every other in touched { are_touching(other, drop) }
   largest = try touched.max_by(other => other.size)
@@ -78,7 +82,7 @@ fn Beads.slide(edit self, index: Int, slide: Slide, edit fallen: List<Drop>) -> 
   claim @water() + total_size(fallen) == old (@water() + total_size(fallen))
 
   var runner = Drop(slide.thread, slide.to, @lift(index).size, speed: slide.speed)
-  while @drops.find_where(other => other.touches(runner) or slide.passes(other)) is some(met) {
+  while @find_met(runner, slide) is some(met) {
     invariant @water() + runner.size == old @water()
     invariant every other in @drops { (old @drops).has(other) and other != old @drops[index] }
     invariant runner.thread == slide.thread and runner.along == slide.to
@@ -94,6 +98,31 @@ fn Beads.slide(edit self, index: Int, slide: Slide, edit fallen: List<Drop>) -> 
 
   @hang(runner, edit fallen)
   runner
+}
+
+// A drop that the runner touches, or has passed on its slide.
+fn Beads.find_met(self, runner: Drop, slide: Slide) -> Int? {
+  proved require runner.thread == slide.thread and runner.along == slide.to
+  claim match result {
+    some(index) => 0 <= index < @drops.size
+      and (are_touching(@drops[index], runner) or not is_clear_of(slide, @drops[index]))
+    none => every other in @drops {
+      not are_touching(other, runner) and is_clear_of(slide, other)
+    }
+  }
+
+  area = Area.around(slide.thread.point_at(slide.from), runner.center, runner.radius + widest)
+  prove every other in @drops {
+    if not is_clear_of(slide, other) { area.has(other.center) }
+  } by {
+    rounding.places_go_in_order(slide.thread, slide.from, other.along, slide.to)
+  }
+
+  prove every other in @drops {
+    if are_touching(other, runner) { area.has(other.center) }
+  }
+
+  @find_in(area, other => other.touches(runner) or slide.passes(other))
 }
 
 // A drop that has just slid, and the stretch that it covered.
@@ -160,7 +189,7 @@ fn Beads.take_turn(edit self, drop: Drop, threads: [Thread], edit fallen: List<D
   if next is none and drop.speed == 0 and drop.size < drip_size { return none }
 
   // Another drop may have swallowed this one earlier in the step.
-  index = try @drops.find(drop)
+  index = try @find_in(Area.around(drop.center, drop.center, 0), other => other == drop)
   if next is some(slide) {
     return Run { drop: @slide(index, slide, edit fallen), slide }
   }
@@ -255,11 +284,54 @@ pub fn Beads.release(edit self, is_released: pure fn(Drop) -> Bool) -> List<Drop
   released
 }
 
+// The same, but quicker, for drops that are all known to have their centers in one area.
+pub fn Beads.release_in(edit self, area: Area, is_released: pure fn(Drop) -> Bool) -> List<Drop> {
+  claim @water() + total_size(result) == old @water()
+  claim every drop in old @drops { result.has(drop) or @drops.has(drop) }
+  claim every drop in result { (old @drops).has(drop) and is_released(drop) }
+  claim every drop in @drops {
+    (old @drops).has(drop) and if area.has(drop.center) { not is_released(drop) }
+  }
+
+  claim @drops.size + result.size == old @drops.size
+  claim if result.is_empty() { @drops == old @drops }
+
+  var released = List<Drop>()
+  while @find_in(area, is_released) is some(index) {
+    invariant every drop in old @drops { released.has(drop) or @drops.has(drop) }
+    invariant every drop in released { (old @drops).has(drop) and is_released(drop) }
+    invariant every drop in @drops { (old @drops).has(drop) }
+
+    released.push(@lift(index))
+  }
+
+  released
+}
+
+fn Beads.find_in(self, area: Area, is_wanted: pure fn(Drop) -> Bool) -> Int? {
+  claim match result {
+    some(index) => 0 <= index < @drops.size and is_wanted(@drops[index])
+    none => every drop in @drops {
+      if area.has(drop.center) { not is_wanted(drop) }
+    }
+  }
+
+  @grid.find(area, index => is_wanted(@drops[index]))
+}
+
 fn Beads.lift(edit self, index: Int) -> Drop {
   require 0 <= index < @drops.size
   claim result == old @drops[index] and @water() + result.size == old @water()
   claim every other in @drops { (old @drops).has(other) and other != result }
   claim every other in old @drops { @drops.has(other) or other == result }
+
+  // The last drop takes this one's number.
+  last = @drops.size - 1
+  @grid.remove(index, @drops[index].center)
+  if index < last {
+    @grid.remove(last, @drops[last].center)
+    @grid.add(index, @drops[last].center)
+  }
 
   @drops.swap_remove(index)
 }
@@ -267,5 +339,10 @@ fn Beads.lift(edit self, index: Int) -> Drop {
 fn Beads.hang(edit self, drop: Drop, edit fallen: List<Drop>) {
   proved require every other in @drops { not are_touching(other, drop) }
 
-  if drop.is_too_heavy() { fallen.push(drop) } else { @drops.push(drop) }
+  if drop.is_too_heavy() {
+    fallen.push(drop)
+  } else {
+    @grid.add(@drops.size, drop.center)
+    @drops.push(drop)
+  }
 }

@@ -1,6 +1,7 @@
 // The net with its water and its jars. Every droplet that's caught is accounted for here.
 import ./beads { Beads, Run }
-import ./drop { Drop, heaviest }
+import ./drop { Drop, heaviest, widest }
+import ./grid { Area }
 import ./jars { Falling, Jar }
 import ./merges { is_arrival, is_restrung, is_same_place, total_size }
 import ./net { Net }
@@ -249,10 +250,15 @@ fn sweep(edit beads: Beads, drop: Falling) -> Int {
   }
 
   if drop.size <= heaviest { return 0 }
-  to_y = drop.moved().at.y
-  swept = beads.release(bead => bead.is_pierced(drop.at, to_y))
-  prove every bead in beads.drops { not bead.is_on_path(drop.at, to_y) }
-  prove every bead in swept { bead.is_on_path(drop.at, to_y) }
+  to = drop.moved().at
+  area = Area.around(drop.at, to, widest)
+  swept = beads.release_in(area, bead => bead.is_pierced(drop.at, to.y))
+  prove every bead in beads.drops {
+    if bead.is_on_path(drop.at, to.y) { area.has(bead.center) }
+  }
+
+  prove every bead in beads.drops { not bead.is_on_path(drop.at, to.y) }
+  prove every bead in swept { bead.is_on_path(drop.at, to.y) }
   swept.sum(bead => bead.size)
 }
 

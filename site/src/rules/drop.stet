@@ -1,6 +1,7 @@
 // One drop on a thread: when it slides, which way, and when it lets go. Its size is a number of
 // droplets.
 import ./knots { is_steepest_way, leads_down_from, way_down }
+import ./rounding
 import ./thread { Point, Thread, squared_gap }
 
 // A drop this size just slides down an upright thread. It needs `slope_grip` more for each step
@@ -22,6 +23,9 @@ pub fn radius_of(size: Droplets) -> Int {
   (size * 24_000).isqrt()
 }
 
+// No drop that hangs on the net has a larger radius.
+pub const widest = radius_of(heaviest)
+
 // `along` is its distance from the top of its thread, and `speed` is in units a step.
 pub type Drop {
   pub readonly center: Point,
@@ -34,6 +38,7 @@ pub type Drop {
   claim 0 <= @along <= @thread.length and @center == @thread.point_at(@along)
   claim @thread.has_point_at(@along, @center)
   claim @radius >= 154 and @radius == radius_of(@size)
+  claim if @size <= heaviest { @radius <= widest }
 
 pub fn Drop.new(thread: Thread, along: Int, size: Droplets, speed: Int = 0) -> Drop {
   require 0 <= along <= thread.length
@@ -46,11 +51,25 @@ pub fn Drop.plus(self, droplets: Droplets) -> Drop {
     if are_touching(other, self) { are_touching(other, result) }
   }
 
-  Drop(@thread, @along, @size + droplets, speed: @speed)
+  grown = Drop(@thread, @along, @size + droplets, speed: @speed)
+
+  // The prover finds these two steps by itself only after a long search.
+  prove grown.center == @center and grown.radius >= @radius
+  prove every other: Drop {
+    if are_touching(other, self) { are_touching(other, grown) }
+  } by {
+    rounding.squares_are_ordered(other.radius + @radius, other.radius + grown.radius)
+  }
+
+  grown
 }
 
 pub spec fn are_touching(a: Drop, b: Drop) -> Bool {
   opaque
+
+  claim if result {
+    max((a.center.x - b.center.x).abs(), (a.center.y - b.center.y).abs()) <= a.radius + b.radius
+  }
 
   squared_gap(a.center, b.center) <= (a.radius + b.radius) * (a.radius + b.radius)
 }
@@ -68,11 +87,17 @@ pub fn Drop.touches(self, other: Drop) -> Bool {
 pub spec fn Drop.is_on_path(self, from: Point, to_y: Int) -> Bool {
   opaque
 
+  claim if result {
+    (@center.x - from.x).abs() <= @radius and from.y - @radius <= @center.y <= to_y + @radius
+  }
+
   any y in from.y..=to_y { @covers(from.x, y) }
 }
 
 spec fn Drop.covers(self, x: Int, y: Int) -> Bool {
   opaque
+
+  claim if result { max((@center.x - x).abs(), (@center.y - y).abs()) <= @radius }
 
   (@center.x - x) * (@center.x - x) + (@center.y - y) * (@center.y - y) <= @radius * @radius
 }

@@ -36,7 +36,10 @@ pub fn full_net() -> Net {
 // Sixty-four threads, each the full height of the frame, which come to 79 meters.
 pub fn uprights() -> Net {
   var woven = Net()
-  for x in 900..120_000 by 1875 { expect woven.string(Point { x, y: 0 }, Point { x, y: 62_000 }) }
+  for x in 900..120_000 by 1875 {
+    expect woven.string(Point { x, y: 0 }, Point { x, y: 62_000 })
+  }
+
   expect woven.threads.size == 64
   woven
 }

@@ -112,6 +112,15 @@ pub proof fn x_goes_by_along(thread: Thread, along: Int, x: Int) {
   claim run <= thread.length
 }
 
+// A place between two others on a thread is between them across the frame, and down it too.
+pub proof fn places_go_in_order(thread: Thread, from: Int, along: Int, to: Int) {
+  require 0 <= from <= along <= to
+  claim thread.y_at(from) <= thread.y_at(along) <= thread.y_at(to)
+  claim min(thread.x_at(from), thread.x_at(to))
+    <= thread.x_at(along)
+    <= max(thread.x_at(from), thread.x_at(to))
+}
+
 proof fn rounds_toward_zero(whole: Int, along: Int, length: Int) {
   require along >= 0 and length >= 1
   claim whole * along / length
@@ -135,7 +144,7 @@ proof fn nudge(x: Int, y: Int, reach: Int) {
   squares_are_ordered(x, reach)
 }
 
-proof fn squares_are_ordered(a: Int, b: Int) {
+pub proof fn squares_are_ordered(a: Int, b: Int) {
   require a >= 0 and b >= 0
   claim (a <= b) == (a * a <= b * b)
 }
