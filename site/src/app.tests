@@ -1,5 +1,6 @@
 import test_tabs { BrowserTab, TestColor, becomes_true, css, open_blank_tab, open_tab, wait }
 import ./patterns { Pattern }
+import ./rules/jars { Falling }
 import ./rules/thread { Point }
 import ./scene/spray
 import ./world { World }
@@ -121,14 +122,19 @@ fn large_specks(world: World) -> List<spray.Speck> {
   spray.specks(world).filter(speck => speck.radius > 0.3)
 }
 
+fn low_falling_drops(world: World) -> List<Falling> {
+  world.collector.falling.filter(drop => drop.at.y > 35_000)
+}
+
 fn expect_water_in_the_air(tab: BrowserTab, edit world: World) {
-  // Spray lasts only a moment, so there may be none in the first frames.
-  while large_specks(world).is_empty() and world.age() < head_start + 3 {
+  // Spray and falls last only a moment, so there may be none in the first frames.
+  while (large_specks(world).is_empty() or low_falling_drops(world).is_empty())
+      and world.age() < head_start + 3 {
     watch(tab, 100ms)
     keep_up(edit world)
   }
 
-  falling = world.collector.falling.filter(drop => drop.at.y > 35_000)
+  falling = low_falling_drops(world)
   specks = large_specks(world)
   expect not falling.is_empty() and not specks.is_empty()
   for drop in falling { expect shows_drop(tab, world, drop.at) }
