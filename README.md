@@ -8,7 +8,8 @@ pass every five minutes. It's drawn by WebGPU.
     stet run    # serves it on port 8080
 
 - **String** (key 1): drag out a thread, which is knotted to all that it crosses. Point at a thread
-  to see where it leads.
+  to see where it leads. Threads snap to the dashed line above the jars and stop there, but the line
+  is only a mark, and holds no water.
 - **Cut** (2): slash across threads.
 - **Mist** (3): hold to breathe thick fog on one place.
 - **Shake** (4): knock drops loose.
@@ -84,11 +85,12 @@ These are **only tested**:
   water.
 - The page follows a mouse, a finger and the keys, ignores a second finger, strings nothing after
   Escape or a canceled touch, and says when the net is full.
-- The page shows the right figures, in windows as small as 320 pixels either way. The picture has the
-  threads, drops, traces, fog, jars, spray and flowers in their places. The shaders have only been
-  run on a software GPU.
+- The page shows the right figures, and marks where the weaving ends, in windows as small as 320
+  pixels either way. The picture has the threads, drops, traces, fog, jars, spray and flowers in their
+  places. The shaders have only been run on a software GPU.
 
-The glints, the specks on the wind and the changes of light were only checked by eye.
+The glints, the specks on the wind, the changes of light and how that mark looks by day and by night
+were only checked by eye.
 
 ## Speed
 

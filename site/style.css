@@ -33,6 +33,25 @@ h1 { margin: 0; font: 400 clamp(1.1rem, 3.2vh, 2rem) / 1.15 Georgia, serif; }
 .score { justify-content: end; color: #ffe2b0; }
 .notice { position: fixed; inset: 45% 0 auto; text-align: center; }
 
+/* The bottom of the frame is only a mark on the picture. It has gaps, and the daylight doesn't change it. */
+.boundary {
+  position: fixed;
+  top: calc(50% + 18 * var(--span));
+  left: calc(50% - 60 * var(--span));
+  width: calc(120 * var(--span));
+  max-width: none;
+  margin: 0;
+  padding-top: calc(0.8 * var(--span));
+  background: linear-gradient(90deg, transparent 30%, #f3f7fa99 0 70%, transparent 0) 0 0 / calc(4 * var(--span)) 2px repeat-x;
+  color: #e2eaf2;
+  font-size: max(11px, 1.9 * var(--span));
+  line-height: 1.15;
+  letter-spacing: 0.08em;
+  text-align: center;
+  filter: drop-shadow(0 0 2px #0a1424);
+  pointer-events: none;
+}
+
 /* This is the grass below the jars. Where it's too shallow, the toolbar pushes their labels up. */
 .foreground {
   position: fixed;

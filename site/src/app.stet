@@ -72,6 +72,7 @@ view Page() {
       on.pointercancel={controls.leave(event)}
       on.pointerleave={controls.leave(event)}
     ></canvas>
+    <p class="boundary">"Weaving ends here"</p>
     <header class="masthead">
       <hgroup><h1>"Weave a Fog Net"</h1><p>{controls.hint(controls.loom.tool)}</p></hgroup>
       <readout.Account/>

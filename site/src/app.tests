@@ -1,8 +1,10 @@
+import shading { vec2 }
 import test_tabs { BrowserTab, TestColor, becomes_true, css, open_blank_tab, open_tab, wait }
 import ./patterns { Pattern }
 import ./rules/jars { Falling }
 import ./rules/thread { Point }
 import ./scene/spray
+import ./stage
 import ./world { World }
 
 with test_tabs
@@ -170,6 +172,13 @@ fn clear_the_frame(tab: BrowserTab) {
   watch(tab, 2s)
 }
 
+// The mountains behind the bottom of the frame are blue, and a rope across them wouldn't be.
+fn expect_no_cord(tab: BrowserTab) {
+  for x in 5..120 by 10 {
+    expect color(tab, F64(x), 62).r < color(tab, F64(x), 62).b - 10
+  }
+}
+
 // Whether something bright runs down the dark mountains at this x.
 fn shows_upright(tab: BrowserTab, x: F64) -> Bool {
   [51.0, 54, 57, 59].all(
@@ -320,6 +329,7 @@ test "a visitor looks over the first screen, and then tries each tool" {
   expect_water_levels(tab, world)
   expect petals_seen(tab, 121) <= 1
   clear_the_frame(tab)
+  expect_no_cord(tab)
   string_cut_and_undo(tab)
   clear_the_fog(tab)
   mist_and_shake(tab)
@@ -337,5 +347,24 @@ test "every figure can be read, and every control reached, in a window of any si
   wait(100ms)
   for width in [320, 390, 480, 568, 600, 640, 800, 1000, 1024, 1920] {
     for height in [320, 400, 480, 560, 600, 800, 1080] { expect_to_fit(tab, width, height) }
+  }
+}
+
+test "a caption and its dashes mark the bottom of the frame, in a window of any shape" {
+  set_time_limit(5m)
+  tab = open_tab("/")
+  wait(100ms)
+  expect tab.texts(css(".boundary")) == ["Weaving ends here"]
+  for (width, height) in [(660, 580), (320, 560), (568, 320), (1920, 1080)] {
+    tab.resize(width, height)
+    view = stage.camera_for(vec2(F32(width), F32(height)))
+    span = F32(width) / view.size.x
+    corner = ((vec2(0, 62) - view.top_left) * span).to_f64()
+    mark = tab.bounding_box(css(".boundary"))
+    expect (mark.x - corner.x).abs() < 1 and (mark.y - corner.y).abs() < 1
+    expect (mark.width - F64(span) * 120).abs() < 1
+
+    // The jars' mouths are six spans below.
+    expect mark.height < F64(span) * 6 + 1
   }
 }

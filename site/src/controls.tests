@@ -69,6 +69,15 @@ test "a finger strings and cuts, and snaps from farther away than a mouse" {
   expect thread_used(tab) == "1.5 m"
 }
 
+test "a thread that's drawn from the caption under the frame, or past it, stops at the dashes" {
+  set_time_limit(5m)
+  tab = open_bare_frame()
+  drag(tab, 60, 64, 60, 12)
+  expect thread_used(tab) == "1.0 m"
+  drag(tab, 30, 12, 30, 80)
+  expect thread_used(tab) == "2.0 m"
+}
+
 test "a second finger is ignored, whether it lifts before the first or after it" {
   set_time_limit(5m)
   tab = open_bare_frame()

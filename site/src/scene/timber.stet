@@ -11,14 +11,13 @@ data Pole { from: Vec2, to: Vec2, radius: F32, is_rope: Bool = false }
 const poles = build_poles()
 
 fn build_poles() -> List<Pole> {
-  (right, bottom) = (frame_size.x, frame_size.y)
+  right = frame_size.x
   var built: List<Pole> = [
-    Pole { from: vec2(0, bottom), to: vec2(right, bottom), radius: 0.16, is_rope: true },
     Pole { from: vec2(-4.5, -0.6), to: vec2(right + 4.5, -0.6), radius: 0.7 },
   ]
   for x in [-0.8, right + 0.8] {
     built.push(Pole { from: vec2(x, -3.6), to: vec2(x, ground_y + 2), radius: 0.9 })
-    for y in [-1.2, -0.6, 0, bottom - 0.3, bottom + 0.3] {
+    for y in [F32(-1.2), -0.6, 0] {
       built.push(Pole {
         from: vec2(x - 0.9, y - 0.2),
         to: vec2(x + 0.9, y + 0.2),
