@@ -19,15 +19,12 @@ pass every five minutes. It's drawn by WebGPU.
 Try to get more of the water on target than the spider's web does, which is about two thirds. Long,
 gentle threads grow drops so heavy that they fall before they arrive.
 
-## Questions for the owner
+## Limits
 
-- **Should a design outlast a reload?** Nothing is saved, which gives each visitor a fresh start, but
-  loses a net to a slip of the finger.
-- **Does it have to work without a pointer?** The keys choose a tool, but can't use one or show a
-  route.
-- **May a tangle bend a thread by more than 6 mm?** With 30 or more strokes in a patch the size of a
-  hand, about one in 14,000 does, and the most that's been seen is 8 mm. A firm limit would mean
-  leaving some near misses unknotted.
+- **A tangle may bend a thread by about 8 mm.** With 30 or more strokes in a patch the size of a hand,
+  about one in 14,000 bends one by more than the usual 6.
+- **A reload starts afresh.** Nothing is saved.
+- **The tools need a pointer.** The keys choose a tool, but can't use one or show a route.
 
 ## The rules
 
