@@ -3,7 +3,8 @@ import ./drop { Drop, Slide, are_touching, drip_size, grip, heaviest, widest }
 import ./grid { Area, Grid }
 import ./knots { is_steepest_way }
 import ./merges {
-  are_rehung, is_arrival, is_drawn_together, is_rehung, is_restrung, is_same_place, total_size,
+  are_rehung, is_arrival, is_drawn_together, is_hung, is_rehung, is_restrung, is_same_place,
+  total_size,
 }
 import ./net { Net }
 import ./rounding
@@ -96,7 +97,21 @@ fn Beads.slide(edit self, index: Int, slide: Slide, edit fallen: List<Drop>) -> 
     runner = runner.plus(@lift(met).size)
   }
 
+  // The prover finds these steps by itself only after a long search.
+  spec rest = @drops
+  prove are_touching(runner, runner) and not rest.has(runner)
+  prove every other in old @drops {
+    rest.has(other)
+      == (other != old @drops[index]
+        and is_clear_of(slide, other)
+        and not are_touching(other, runner))
+  }
+
   @hang(runner, edit fallen)
+  prove every other: Drop {
+    @drops.has(other) == (rest.has(other) or (other == runner and runner.size <= heaviest))
+  }
+
   runner
 }
 
@@ -338,6 +353,8 @@ fn Beads.lift(edit self, index: Int) -> Drop {
 
 fn Beads.hang(edit self, drop: Drop, edit fallen: List<Drop>) {
   proved require every other in @drops { not are_touching(other, drop) }
+  claim is_hung(old @drops, drop, @drops)
+  claim fallen == if drop.size > heaviest { old fallen + [drop] } else { old fallen }
 
   if drop.is_too_heavy() {
     fallen.push(drop)
