@@ -133,10 +133,6 @@ fn Beads.find_met(self, runner: Drop, slide: Slide) -> Int? {
     rounding.places_go_in_order(slide.thread, slide.from, other.along, slide.to)
   }
 
-  prove every other in @drops {
-    if are_touching(other, runner) { area.has(other.center) }
-  }
-
   @find_in(area, other => other.touches(runner) or slide.passes(other))
 }
 
@@ -287,7 +283,6 @@ pub fn Beads.release(edit self, is_released: pure fn(Drop) -> Bool) -> List<Drop
 
   var released = List<Drop>()
   for index in reverse 0..@drops.size {
-    invariant index <= @drops.size
     invariant every k in index..@drops.size { not is_released(@drops[k]) }
     invariant every drop in old @drops { released.has(drop) or @drops.has(drop) }
     invariant every drop in released { (old @drops).has(drop) and is_released(drop) }

@@ -155,7 +155,6 @@ pub fn Collector.step(edit self) -> Events {
   // Going backward means that removing a drop moves none that's still to have its turn.
   for index in reverse 0..airborne {
     invariant index <= @falling.size and every k in 0..index { @falling[k] == queue[k] }
-    invariant are_tipped_jars_unchanged(old @jars, @jars)
     invariant are_landings(@net, slid, queue[index..], @beads.drops)
     invariant every now in @beads.drops {
       every k in index..airborne { not sweeps(queue[k], now) }

@@ -1,7 +1,6 @@
 // One drop on a thread: when it slides, which way, and when it lets go. Its size is a number of
 // droplets.
 import ./knots { is_steepest_way, leads_down_from, way_down }
-import ./rounding
 import ./thread { Point, Thread, squared_gap }
 
 // A drop this size just slides down an upright thread. It needs `slope_grip` more for each step
@@ -53,14 +52,8 @@ pub fn Drop.plus(self, droplets: Droplets) -> Drop {
 
   grown = Drop(@thread, @along, @size + droplets, speed: @speed)
 
-  // The prover finds these two steps by itself only after a long search.
+  // The prover finds this step by itself only after a long search.
   prove grown.center == @center and grown.radius >= @radius
-  prove every other: Drop {
-    if are_touching(other, self) { are_touching(other, grown) }
-  } by {
-    rounding.squares_are_ordered(other.radius + @radius, other.radius + grown.radius)
-  }
-
   grown
 }
 
@@ -106,10 +99,6 @@ pub fn Drop.is_pierced(self, from: Point, to_y: Int) -> Bool {
   claim result == @is_on_path(from, to_y)
 
   nearest = Point { x: from.x, y: min(max(@center.y, from.y), to_y) }
-  prove every y in from.y..=to_y {
-    if @covers(from.x, y) { @covers(from.x, nearest.y) }
-  }
-
   is_inside = @center.is_within(@radius, nearest)
   prove is_inside == @covers(from.x, nearest.y)
   from.y <= to_y and is_inside

@@ -144,7 +144,7 @@ proof fn nudge(x: Int, y: Int, reach: Int) {
   squares_are_ordered(x, reach)
 }
 
-pub proof fn squares_are_ordered(a: Int, b: Int) {
+proof fn squares_are_ordered(a: Int, b: Int) {
   require a >= 0 and b >= 0
   claim (a <= b) == (a * a <= b * b)
 }
