@@ -105,8 +105,9 @@ found by their place.
 | The opening web | thickest | 1.9 | 0.2 |
 | The opening web | ordinary | 0.8 | 0.1 |
 
-The smallest scribble holds few drops, so it had little to gain. Threads aren't found by their place,
-so putting a full net back under its 3,000 falling drops still takes about 60 ms a step until they land.
+The smallest scribble holds few drops, so it had little to gain. Threads aren't found by their
+place, so if a full net is cleared and put straight back, its thousands of falling drops take about
+60 ms a step until they land.
 
 ## What the brief left open
 
@@ -124,9 +125,9 @@ so putting a full net back under its 3,000 falling drops still takes about 60 ms
 ## The code
 
 It's all in site/src. Start with rules/collector.stet, which keeps the account, and rules/beads.stet,
-which moves the drops and finds their neighbors by rules/grid.stet. world.stet adds the fog, the traces and the meadow. loom.stet is the visitor's
-design, and scene/picture.stet draws everything from far to near. app.stet, controls.stet and
-readout.stet are the page.
+which moves the drops and finds their neighbors by rules/grid.stet. world.stet adds the fog, the
+traces and the meadow. loom.stet is the visitor's design, and scene/picture.stet draws everything
+from far to near. app.stet, controls.stet and readout.stet are the page.
 
 What the claims mean is spelled out in rules/turns.stet, merges.stet and contacts.stet, and
 rounding.stet has their lemmas. None of those is ever run.

@@ -236,10 +236,6 @@ fn Collector.fall(edit self, index: Int) -> Splash? {
   none
 }
 
-spec fn are_tipped_jars_unchanged(before: [Jar], after: [Jar]) -> Bool {
-  after.size == before.size and every k, jar in before { jar.tilt == 0 or after[k] == jar }
-}
-
 // Takes the drops that a falling one swallows in its next step, and returns their droplets.
 fn sweep(edit beads: Beads, drop: Falling) -> Int {
   claim result >= 0 and beads.water() + result == old beads.water()
@@ -259,6 +255,10 @@ fn sweep(edit beads: Beads, drop: Falling) -> Int {
   prove every bead in beads.drops { not bead.is_on_path(drop.at, to.y) }
   prove every bead in swept { bead.is_on_path(drop.at, to.y) }
   swept.sum(bead => bead.size)
+}
+
+spec fn are_tipped_jars_unchanged(before: [Jar], after: [Jar]) -> Bool {
+  after.size == before.size and every k, jar in before { jar.tilt == 0 or after[k] == jar }
 }
 
 // Each of these drops, from the last to the first, arrives on the net or else goes by. If it goes
