@@ -19,6 +19,25 @@ pass every five minutes. It's drawn by WebGPU.
 Try to get more of the water on target than the spider's web does, which is about two thirds. Long,
 gentle threads grow drops so heavy that they fall before they arrive.
 
+## Trials
+
+**Trial** puts the net that's up through a minute of ordinary fog, or 3,600 steps, with the same banks
+every time. It starts with no water anywhere and the account at zero, and plays at four times the usual
+speed. Meanwhile you can point to see a route, but can't change the net, the tool or the fog. Stop or
+Escape ends it with no result. Either way, play goes on with the water where it is.
+
+- **The result** splits the droplets caught into the *harvest*, which a jar kept even if it poured them
+  out later, those *turned away* by a jar that was full or tipped, those that *missed* every jar, and
+  those still *on threads* or *falling*. It also gives the length, the harvest per meter, and the place
+  on the board.
+- **Leaks** are marked where missed drops last let go of the net, more boldly where more was lost. What
+  a heavy drop swept up counts where that drop let go. The marks go when the net changes or another
+  trial starts.
+- **The board** keeps each net that has finished a trial, once, and shows the best eight by harvest or
+  by harvest per meter. A tie goes to the shorter net, and then to the one tried first. Two nets are the
+  same if they have the same pieces, in whatever order they were strung. A ready-made net has its own
+  name, and the rest are numbered. Choose a row to put its net back.
+
 ## Limits
 
 - **A tangle may bend a thread by about 8 mm.** With 30 or more strokes in a patch the size of a hand,
