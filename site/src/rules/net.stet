@@ -28,6 +28,28 @@ pub fn Net.new() -> Net { Net { threads: [] } }
 
 pub fn Net.length(self) -> Int { @threads.sum(thread => thread.length) }
 
+// The order of the pieces decides where each droplet of fog lands, and the way at an even fork.
+// This puts them in an order that doesn't depend on how they were strung.
+pub fn Net.in_order(self) -> Net {
+  claim is_permutation(result.threads, @threads)
+
+  Net { threads: @threads.sorted_by(ends_of) }
+}
+
+fn ends_of(thread: Thread) -> (Int, Int, Int, Int) {
+  (thread.top.y, thread.top.x, thread.bottom.y, thread.bottom.x)
+}
+
+pub spec fn have_same_pieces(a: Net, b: Net) -> Bool {
+  every thread: Thread { a.threads.has(thread) == b.threads.has(thread) }
+}
+
+pub fn Net.is_same_as(self, other: Net) -> Bool {
+  claim result == have_same_pieces(self, other)
+
+  @in_order() == other.in_order()
+}
+
 // Strings a thread, and knots it to all that it meets. If the net has no room for that, this
 // returns false and changes nothing.
 pub fn Net.string(edit self, from: Point, to: Point) -> Bool {

@@ -1,5 +1,7 @@
 import random
-import ./helpers { Spot, full_net, line, missing_knot, net_of, point, string_faithfully }
+import ./helpers {
+  Sketch, Spot, full_net, line, missing_knot, net_from, net_of, point, string_faithfully,
+}
 
 test "crossing threads are knotted together" {
   woven = net_of([line(0, 0, 20, 20), line(20, 0, 0, 20)])
@@ -135,4 +137,22 @@ test "an end snaps to a knot, the frame or a thread" {
   expect woven.snap(point(70, 1), 2000) == point(70, 0)
   expect woven.snap(point(70, 61), 2000) == point(70, 62)
   expect woven.snap(point(70, 30), 2000) == point(70, 30)
+}
+
+test "nets are the same if they have the same pieces, in whatever order they were strung" {
+  (left, right, across) = (line(10, 0, 10, 60), line(30, 0, 30, 60), line(0, 20, 40, 20))
+  (woven, backward) = (net_of([left, right, across]), net_of([across, right, left]))
+  expect woven != backward and woven.in_order() == backward.in_order()
+  expect woven.is_same_as(backward) and not woven.is_same_as(net_of([left, right]))
+
+  // These look alike, but one has a knot in the middle.
+  expect not net_of([left]).is_same_as(net_of([line(10, 0, 10, 30), line(10, 30, 10, 60)]))
+}
+
+test "any shuffle of a net's pieces is put in the same order" (strokes: Sketch, seed: u8) {
+  woven = net_from(strokes)
+  var shuffled = copy woven, rng = random.new(seed)
+  rng.shuffle(edit shuffled.threads)
+  expect shuffled.in_order() == woven.in_order()
+  expect Set.of(woven.in_order().threads) == Set.of(woven.threads)
 }
