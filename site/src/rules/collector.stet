@@ -21,9 +21,14 @@ pub type Collector {
   claim every drop in @beads.drops { @net.threads.has(drop.thread) }
 
 spec fn in_air(falling: [Falling]) -> Int { falling.sum(drop => drop.size) }
-spec fn in_jars(row: [Jar]) -> Int { row.sum(jar => jar.water) }
+pub spec fn in_jars(row: [Jar]) -> Int { row.sum(jar => jar.water) }
+
+// All that has come down, whether it's in a jar now or not.
+pub spec fn Collector.landed(self) -> Int { in_jars(@jars) + @spilled }
 
 pub fn Collector.new(take net: Net) -> Collector {
+  claim result.net == old net and result.caught == 0 and result.landed() == 0
+
   Collector {
     net,
     beads: Beads(),
@@ -107,8 +112,9 @@ fn let_fall(edit falling: List<Falling>, fallen: [Drop]) {
   for drop in fallen { falling.push(Falling.from(drop)) }
 }
 
-// A drop that has come down in a jar, or else on the ground.
-pub data Splash { x: Int, size: Int, jar: Int? }
+// A drop that has come down in a jar, or else on the ground. It fell from the height `from_y`, and
+// `kept` is how many of its droplets the jar had room for.
+pub data Splash { x: Int, from_y: Int, size: Int, jar: Int?, kept: Int = 0 }
 
 // What there was to see in a step.
 pub data Events { runs: List<Run>, splashes: List<Splash>, pours: List<Splash> }
@@ -136,6 +142,12 @@ pub fn Collector.step(edit self) -> Events {
   claim every k, jar in old @jars {
     if jar.tilt > 0 { @jars[k].water <= jar.water }
   }
+
+  // The splashes are just the water that came down, and the jars gained just what they say was
+  // kept.
+  claim @landed() == old @landed() + result.splashes.sum(splash => splash.size)
+  claim in_jars(@jars) + result.pours.sum(pour => pour.size)
+    == old in_jars(@jars) + result.splashes.sum(splash => splash.kept)
 
   claim @net == old @net
   claim every run in result.runs { run.turned_rightly(old @net.threads) }
@@ -180,7 +192,7 @@ fn Collector.tip_jars(edit self) -> List<Splash> {
     size = @jars[index].step()
     @spilled += size
     if size > 0 {
-      pours.push(Splash { x: jars.puddle_x(index), size, jar: none })
+      pours.push(Splash { x: jars.puddle_x(index), from_y: jars.mouth_y, size, jar: none })
     }
   }
 
@@ -200,9 +212,10 @@ fn Collector.fall(edit self, index: Int) -> Splash? {
   claim if landing(@net, was) is none {
     size = was.size + old @beads.water() - @beads.water()
     match result {
-      some(splash) => splash.x == was.at.x and splash.size == size
+      some(splash) => splash.x == was.at.x and splash.from_y == was.from_y and splash.size == size
       none => @falling.last() is some(now)
         and now.at == was.moved().at
+        and now.from_y == was.from_y
         and now.speed == was.moved().speed
         and now.size == size
     }
@@ -222,14 +235,16 @@ fn Collector.fall(edit self, index: Int) -> Splash? {
   }
 
   drop = Falling { ..before.moved(), size: before.size + sweep(edit @beads, before) }
+  splash = Splash { x: drop.at.x, from_y: drop.from_y, size: drop.size, jar: none }
   if jars.under(drop.at.x) is some(jar) and @jars[jar].stops(before.at.y, drop.at.y) {
-    @spilled += @jars[jar].fill(drop.size)
-    return Splash { x: drop.at.x, size: drop.size, jar }
+    overflow = @jars[jar].fill(drop.size)
+    @spilled += overflow
+    return Splash { ..splash, jar, kept: drop.size - overflow }
   }
 
   if drop.at.y >= jars.ground_y {
     @spilled += drop.size
-    return Splash { x: drop.at.x, size: drop.size, jar: none }
+    return splash
   }
 
   @falling.push(drop)

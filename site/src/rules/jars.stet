@@ -18,10 +18,11 @@ pub fn center_x(index: Int) -> Int { spacing / 2 + index * spacing }
 // A jar pours into the gap on its right.
 pub fn puddle_x(index: Int) -> Int { center_x(index) + spacing / 2 - 1000 }
 
-pub data Falling { at: Point, size: Droplets, speed: Int = 0 }
+// A drop falls straight down, from the height `from_y` where it last let go of the net.
+pub data Falling { at: Point, from_y: Int, size: Droplets, speed: Int = 0 }
 
 pub fn Falling.from(drop: Drop) -> Falling {
-  Falling { at: drop.center, size: drop.size, speed: drop.speed / 2 }
+  Falling { at: drop.center, from_y: drop.center.y, size: drop.size, speed: drop.speed / 2 }
 }
 
 pub fn Falling.moved(self) -> Falling {
