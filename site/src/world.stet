@@ -9,6 +9,7 @@ import ./meadow { Meadow }
 import ./rules/collector { Collector, Splash }
 import ./rules/net { Net }
 import ./rules/thread { Point }
+import ./rules/trial { Outcome, Trial }
 import ./stage { spans, to_place, units }
 import ./traces { Traces }
 
@@ -24,7 +25,10 @@ const puff_thickness = 14
 pub const splash_seconds: F32 = 0.6
 pub data RecentSplash { splash: Splash, seed: Int, age: F32 = 0 }
 
-// `thickness` scales the fog, and is 1 on an ordinary day.
+const fog_seed = 1
+
+// `thickness` scales the fog in free play, and is 1 on an ordinary day. `fog_began` is the step at
+// which the banks of fog last started over.
 pub type World {
   pub readonly collector: Collector,
   pub readonly traces: Traces,
@@ -33,46 +37,83 @@ pub type World {
   pub readonly splashes: List<RecentSplash> = [],
   pub thickness: F32 = 1,
   pub readonly puff: Gust = Gust {},
+  pub readonly trial: Trial? = none,
   tremor: Gust = Gust {},
   steps: Int = 0,
+  fog_began: Int = 0,
   rng: random.Rng,
 }
+  // A trial has counted all the water that has come down, and no other.
+  claim if @trial is some(trial) { trial.landed() == @collector.landed() }
 
 pub fn World.new(take net: Net) -> World {
-  World { traces: Traces(net), collector: Collector(net), rng: random.new(1) }
+  World { traces: Traces(net), collector: Collector(net), rng: random.new(fog_seed) }
 }
 
 pub fn World.age(self) -> F32 { F32(@steps) / steps_a_second }
 
 // The weather starts over each hour, since a shader's F32s would be too coarse by the end of a
 // fair.
-pub fn World.time(self) -> F32 { F32(@steps % (3600 * steps_a_second)) / steps_a_second }
+fn weather_time(steps: Int) -> F32 { F32(steps % (3600 * steps_a_second)) / steps_a_second }
+
+pub fn World.time(self) -> F32 { weather_time(@steps) }
+pub fn World.fog_time(self) -> F32 { weather_time(@steps - @fog_began) }
+
+pub fn World.fog_thickness(self) -> F32 {
+  if @trial is none { @thickness } else { 1 }
+}
 
 pub fn World.breeze(self) -> Breeze { Breeze { time: @time(), tremor: @tremor } }
 
+// The water and the fog start afresh. The day and the meadow go on, as they don't affect the water.
+pub fn World.begin_trial(edit self, net: Net) {
+  self = World {
+    ..World(net.in_order()),
+    trial: Trial(),
+    meadow: @meadow,
+    thickness: @thickness,
+    steps: @steps,
+    fog_began: @steps,
+  }
+}
+
+pub fn World.stop_trial(edit self) { @trial = none }
+
 pub fn World.restring(edit self, net: Net) {
-  if net == @collector.net { return }
+  claim if old @trial is not none { identical(self, old self) }
+
+  if @trial is not none or net == @collector.net { return }
   @traces.move_to(net)
   @collector.restring(net)
 }
 
 pub fn World.breathe_on(edit self, point: Point) {
+  claim if old @trial is not none { identical(self, old self) }
+
+  if @trial is not none { return }
   @puff = Gust { at: to_place(point), strength: 1 }
 }
 
 pub fn World.shake(edit self, point: Point) {
+  claim if old @trial is not none { identical(self, old self) }
+
+  if @trial is not none { return }
   @tremor = Gust { at: to_place(point), strength: 1 }
   @collector.shake(point, units(gust.radius))
 }
 
-pub fn World.step(edit self) {
+// The last step of a trial returns its outcome, and free play goes on from there.
+pub fn World.step(edit self) -> ignorable Outcome? {
   @steps += 1
   @catch_fog()
   events = @collector.step()
+  if edit @trial is some(trial) { trial.record(events.splashes) }
   for run in events.runs { @traces.record(run, @age()) }
   for splash in events.splashes { @gauge.record(splash.x, splash.size) }
   for splash in events.splashes + events.pours { @splash(splash) }
   @age_by(1.0 / steps_a_second)
+  if @trial?.steps_left != 0 { return none }
+  @trial.take()?.outcome(@collector)
 }
 
 fn World.age_by(edit self, seconds: F32) {
@@ -96,8 +137,8 @@ pub fn World.run_for(edit self, seconds: Int) {
 }
 
 fn World.catch_fog(edit self) {
-  (time, puff) = (@time(), @puff)
-  if @thickness > 0 { @sprinkle(@thickness, at => fog.density(at, time)) }
+  (time, thickness, puff) = (@fog_time(), @fog_thickness(), @puff)
+  if thickness > 0 { @sprinkle(thickness, at => fog.density(at, time)) }
   if puff.strength > 0 { @sprinkle(puff_thickness, at => puff.strength_at(at)) }
 }
 

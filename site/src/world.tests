@@ -1,6 +1,7 @@
+import random
 import tasks
 import ./patterns { Pattern }
-import ./rules/helpers { full_net, line, net_of, point, scribble, uprights }
+import ./rules/helpers { Sketch, full_net, line, net_from, net_of, point, scribble, uprights }
 
 fn catch_in_a_minute(woven: Net, thickness: F32) -> Int {
   var world = World(woven)
@@ -162,4 +163,126 @@ test "nor does a net at both limits, or one of long threads that are upright or 
 test "the opening web takes under a fifth of a millisecond a step" {
   set_time_limit(10m)
   expect_quick_steps(Pattern.web.weave(), 1, 0.2ms)
+}
+
+// ## Trials
+
+fn World.finish_trial(edit self) -> Outcome {
+  for _ in 1..3600 { expect @step() is none }
+  outcome = @step() else panic("a trial lasts 3,600 steps")
+  expect @trial is none and outcome.leaks.values().sum() == outcome.missed
+  expect outcome.caught
+    == outcome.harvest + outcome.turned_away + outcome.missed + outcome.on_threads + outcome.falling
+  outcome
+}
+
+fn tried(woven: Net) -> (World, Outcome) {
+  var world = World(Net())
+  world.begin_trial(woven)
+  outcome = world.finish_trial()
+  (world, outcome)
+}
+
+test "an upright thread over a jar harvests what the jar holds, and loses nothing" {
+  (world, outcome) = tried(net_of([line(60, 0, 60, 62)]))
+  expect outcome.missed == 0 and outcome.turned_away == 0 and outcome.leaks.is_empty()
+  expect outcome.harvest == world.collector.jars[2].water and 850 < outcome.harvest < 1150
+}
+
+test "an upright thread between two jars harvests nothing, and all its leaks are on it" {
+  (world, outcome) = tried(net_of([line(48, 0, 48, 62)]))
+  expect outcome.harvest == 0 and outcome.missed == world.collector.ledger().spilled > 0
+  expect outcome.leaks.all((place, _) => place.x == 48_000 and 0 <= place.y <= 62_000)
+}
+
+test "eleven threads over one jar fill it and tip it, so that it turns some water away" {
+  (world, outcome) = tried(net_of(List.filled_by(11, k => line(55 + k, 0, 55 + k, 62))))
+  expect outcome.harvest > 6000 and outcome.turned_away > 0 and outcome.missed == 0
+
+  // The page's own account still counts what was poured out as spilled.
+  ledger = world.collector.ledger()
+  expect ledger.spilled == outcome.harvest - ledger.in_jars + outcome.turned_away
+}
+
+// Its jars, its threads and the air are all wet, and a breath and a shake have yet to die away.
+fn busy_world(woven: Net, seconds: Int) -> World {
+  var world = World(woven)
+  world.thickness = 2.5
+  world.run_for(seconds)
+  world.breathe_on(point(60, 30))
+  world.shake(point(30, 30))
+  world
+}
+
+test "a trial starts with no water anywhere, but leaves the time of day and the flowers" {
+  woven = Pattern.web.weave()
+  var world = busy_world(woven, 30)
+  (time, meadow) = (world.time(), copy world.meadow)
+  world.begin_trial(woven)
+  expect world.collector == Collector(woven.in_order()) and world.gauge == Gauge()
+  expect world.traces == Traces(woven.in_order()) and world.splashes.is_empty()
+  expect world.puff.strength == 0 and world.fog_thickness() == 1 and world.fog_time() == 0
+  expect world.time() == time and world.meadow == meadow
+}
+
+test "a net gets the same result however it was strung, and whatever is done before or during" (
+  strokes: Sketch,
+  seed: u8,
+) {
+  set_time_limit(10m)
+
+  // The even fork sends a drop by the order of its threads.
+  var woven = net_from(strokes)
+  for (x, y) in [(60, 0), (48, 60), (72, 60)] { expect woven.string(point(60, 40), point(x, y)) }
+  var rng = random.new(seed), pieces = copy woven.threads
+  rng.shuffle(edit pieces)
+  restrung = net_of(pieces)
+  expect restrung.is_same_as(woven)
+
+  var world = busy_world(woven, rng.below(5))
+  world.begin_trial(woven)
+  world.run_for(rng.below(3))
+  world.begin_trial(restrung)
+  for _ in 1..3600 {
+    match rng.below(50) {
+      0 => world.breathe_on(point(60, 30))
+      1 => world.shake(point(60, 30))
+      2 => world.restring(Net())
+      3 => world.thickness = F32(rng.below(3))
+      else => {}
+    }
+
+    world.step()
+  }
+
+  expect world.step() == tried(woven).1
+}
+
+test "water in a trial goes just as it does in free play" {
+  set_time_limit(10m)
+  woven = each(Pattern.web, Pattern.mesh).weave()
+  var free = World(woven.in_order())
+  free.run_for(60)
+  (world, outcome) = tried(woven)
+  expect world.collector == free.collector and world.gauge == free.gauge
+  expect outcome.leaks.all((place, _) => woven.nearest_thread(place, 3) is not none)
+}
+
+test "after a trial, finished or stopped, the water stays and the slider's fog is back" {
+  woven = net_of([line(84, 0, 84, 62), line(36, 0, 36, 62)])
+  var world = World(woven)
+  world.thickness = 0
+  world.begin_trial(woven)
+  if each(true, false) {
+    _ = world.finish_trial()
+  } else {
+    world.run_for(20)
+    world.stop_trial()
+  }
+
+  ledger = world.collector.ledger()
+  world.restring(woven)
+  expect world.collector.ledger() == ledger and ledger.on_threads > 0
+  for _ in 0..3600 { expect world.step() is none }
+  expect world.collector.caught == ledger.caught
 }

@@ -11,7 +11,7 @@ pub fn color_at(at: Vec2, sky: Sky) -> Rgb {
 
   wisps = billows(vec2(at.x - fog.wind * sky.time, at.y) / vec2(24, 6) + vec2(0, sin(at.x / 25)))
   veil =
-    fog.density(at, sky.time) * (0.1 + wisps * 0.55) * smoothstep(-25, 20, at.y) * sky.thickness
+    fog.density(at, sky.fog_time) * (0.1 + wisps * 0.55) * smoothstep(-25, 20, at.y) * sky.thickness
   color.mix(sky.haze(at), 1 - exp(-veil))
 }
 

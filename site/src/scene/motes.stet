@@ -49,7 +49,7 @@ fn blown(seed: Int, sky: Sky) -> Mote {
   carried =
     sky.view.top_left + vec2(fract(random(seed +% 1) + traveled), random(seed +% 2)) * sky.view.size
   at = carried + vec2(0, noise(carried / 17 + nearness * 9) * 7 - 3.5)
-  density = fog.density(at, sky.time).powi(2) * sky.thickness * smoothstep(-20, 5, at.y)
+  density = fog.density(at, sky.fog_time).powi(2) * sky.thickness * smoothstep(-20, 5, at.y)
     * smoothstep(92, 60, at.y)
   Mote {
     at,

@@ -21,7 +21,7 @@ pub fn draw(canvas: HTMLCanvasElement, world: World, loom: Loom) {
   var frame = Frame.new(canvas)
   (width, height) = (frame.width, frame.height)
   view = stage.camera_for(vec2(F32(width), F32(height)))
-  sky = Sky(world.time(), world.thickness, view, view.size.y / F32(height))
+  sky = Sky(world.time(), world.fog_time(), world.fog_thickness(), view, view.size.y / F32(height))
 
   // The distance is drawn at half size, which is quicker, and leaves it a little out of focus.
   distance = frame.render_to_texture(

@@ -41,8 +41,10 @@ const night = Palette {
 
 // `view` is the part of the world that the window shows, and `pixel` is how many spans one pixel
 // covers. `sun_at` is the moon's place at night, and `sunlight` is what it gives at this height.
+// The banks of fog go by `fog_time`, since they start over for a trial.
 pub data Sky {
   time: F32,
+  fog_time: F32,
   view: Camera2d,
   pixel: F32,
   thickness: F32,
@@ -52,7 +54,7 @@ pub data Sky {
   sunlight: Rgb,
 }
 
-pub fn Sky.new(time: F32, thickness: F32, view: Camera2d, pixel: F32) -> Sky {
+pub fn Sky.new(time: F32, fog_time: F32, thickness: F32, view: Camera2d, pixel: F32) -> Sky {
   hour = fract(time / day_seconds - 0.03)
   darkness = smoothstep(0.6, 0.68, hour) * smoothstep(1, 0.93, hour)
   by_day = blend(blend(dawn, noon, smoothstep(0.12, 0.28, hour)), dusk, smoothstep(0.4, 0.56, hour))
@@ -62,7 +64,7 @@ pub fn Sky.new(time: F32, thickness: F32, view: Camera2d, pixel: F32) -> Sky {
   height = sin(crossed * pi)
   sun_at = vec2(mix(12, 108, crossed), 28 - height * 23.5)
   sunlight = colors.light * smoothstep(0, 0.35, height)
-  Sky { time, view, pixel, thickness, colors, darkness, sun_at, sunlight }
+  Sky { time, fog_time, view, pixel, thickness, colors, darkness, sun_at, sunlight }
 }
 
 fn blend(a: Palette, b: Palette, amount: F32) -> Palette { a + (b - a) * amount }
