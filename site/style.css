@@ -22,6 +22,7 @@ canvas { position: fixed; inset: 0; width: 100%; height: 100%; touch-action: non
 }
 h1 { margin: 0; font: 400 clamp(1.1rem, 3.2vh, 2rem) / 1.15 Georgia, serif; }
 .masthead p { margin: 0; color: #e2eaf2; }
+.masthead p b { color: #ffe2b0; font-variant-numeric: tabular-nums; }
 .masthead hgroup, .score { flex: 1 1 0; }
 .masthead hgroup { min-width: 19rem; }
 .masthead dl { display: flex; align-items: start; margin: 0; gap: 0 1.4em; }
@@ -85,6 +86,7 @@ h1 { margin: 0; font: 400 clamp(1.1rem, 3.2vh, 2rem) / 1.15 Georgia, serif; }
 .toolbar [aria-pressed="true"] { color: #0b151b; background: #bfe6f2; }
 .fog { display: flex; align-items: center; gap: 0.5rem; padding-inline: 0.6rem; }
 .fog input { width: 5.5rem; }
+.trial { min-width: 5.2em; }
 .toasts { --toasts-inset: auto 1rem 6rem auto; }
 
 @media (max-width: 1000px) and (min-aspect-ratio: 4 / 5) {
@@ -95,6 +97,15 @@ h1 { margin: 0; font: 400 clamp(1.1rem, 3.2vh, 2rem) / 1.15 Georgia, serif; }
 @media (max-aspect-ratio: 4 / 5) {
   .masthead { flex-direction: column; align-items: center; padding-inline: 0.25rem; font-size: min(14px, 3.3vw); text-align: center; }
   .masthead hgroup, .score { flex: none; }
+}
+
+/* The toolbar gives up its icons before it takes another row from the picture. */
+@media (max-width: 400px), (600px <= width <= 760px), (max-height: 560px) and (min-aspect-ratio: 7 / 4) {
+  .toolbar { gap: 0.25rem 0.1rem; }
+  .toolbar > button:not(.icon) { min-width: 3.5em; padding-inline: 0.4rem; }
+  .toolbar > button:not(.icon) svg { display: none; }
+  .fog { padding-inline: 0.3rem; }
+  .fog input { width: 3.6rem; }
 }
 
 /* A low window has no room under the jars, so the toolbar goes beside the net. */

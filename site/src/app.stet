@@ -7,6 +7,7 @@ import widgets/tooltips
 import ./controls
 import ./readout
 import ./scene/picture
+import ./trials
 import ./world { World, steps_a_second }
 
 // The net has been out in the fog for this many seconds when the visitor arrives.
@@ -39,12 +40,18 @@ task play {
     now = await Window.next_frame()
 
     // Steps are all the same length. A hidden tab gets no frames, so the gap is limited.
-    steps_due = min(steps_due + (now - last_frame) / 1000 * steps_a_second, 6.25)
+    speed = F64(if trials.is_running { trials.speed } else { 1 })
+    steps_due =
+      min(steps_due + (now - last_frame) / 1000 * steps_a_second * speed, 6 * speed + 0.25)
     last_frame = now
     controls.apply_to(edit world)
     while steps_due >= 1 {
-      world.step()
       steps_due -= 1
+      if world.step() is not none {
+        // The rest of this frame's steps were due at a trial's speed, so they aren't taken.
+        trials.stop()
+        (steps_due, next_reading) = (0.25, now)
+      }
     }
 
     // Figures that changed on every frame would be a blur.
@@ -74,13 +81,23 @@ view Page() {
     ></canvas>
     <p class="boundary">"Weaving ends here"</p>
     <header class="masthead">
-      <hgroup><h1>"Weave a Fog Net"</h1><p>{controls.hint(controls.loom.tool)}</p></hgroup>
+      <hgroup>
+        <h1>"Weave a Fog Net"</h1>
+        if trials.is_running {
+          <p role="timer">
+            "On trial: " <b>"{trials.seconds_left.with_noun("second", "seconds")} left"</b>
+          </p>
+        } else {
+          <p>{controls.hint(controls.loom.tool)}</p>
+        }
+      </hgroup>
       <readout.Account/>
       <readout.Score/>
     </header>
     if @has_gpu == false { <p class="notice">"This page needs WebGPU."</p> }
     <div class="foreground"><readout.JarLabels/><controls.Toolbar/></div>
     <toasts.ToastList/>
-    <tooltips.Tooltips/>
+    // A tooltip would take the Escape that's meant to stop a trial.
+    if not trials.is_running { <tooltips.Tooltips/> }
   </main>
 }

@@ -7,6 +7,7 @@ import widgets/toasts
 import ./loom { Hand, Loom, Tool }
 import ./patterns { Pattern }
 import ./stage
+import ./trials
 import ./world { World }
 
 pub var loom = Loom(Pattern.web.weave())
@@ -14,6 +15,7 @@ var fog_percent = 100
 
 // Brings the world up to date with all that the visitor has done since the last frame.
 pub fn apply_to(edit world: World) {
+  trials.apply_to(edit world, @loom.net)
   world.restring(@loom.net)
   world.thickness = F32(@fog_percent) / 100
   touch = @loom.take_touch() else return
@@ -22,6 +24,11 @@ pub fn apply_to(edit world: World) {
     :shake => world.shake(touch)
     :string | :cut => {}
   }
+}
+
+fn start_trial() {
+  @loom.let_go()
+  trials.start()
 }
 
 // ## The pointer
@@ -42,7 +49,7 @@ fn hand_for(event: PointerEvent) -> Hand {
 pub fn press(event: PointerEvent) {
   if event.button != 0 or (@pressed_by else event.id) != event.id { return }
   @pressed_by = event.id
-  @loom.press(hand_for(event))
+  if trials.is_running { @loom.move(hand_for(event)) } else { @loom.press(hand_for(event)) }
 }
 
 pub fn move(event: PointerEvent) {
@@ -74,13 +81,18 @@ const commands: List<Command<Order>> = [
   Command { id: :choose(:shake), label: "Shake", keys: "4" },
   Command { id: :undo, label: "Undo", keys: "mod+z" },
   Command { id: :redo, label: "Redo", keys: "mod+shift+z" },
-  Command { id: :cancel, label: "Drop the thread", keys: "escape" },
+  Command { id: :cancel, label: "Drop the thread, or stop the trial", keys: "escape" },
 ]
 
 var listener = shortcuts.Listener()
 
 pub fn press_key(event: KeyEvent) {
   order = @listener.press(event, commands) else return
+  if trials.is_running {
+    if order == :cancel { trials.stop() }
+    return
+  }
+
   match order {
     :choose(tool) => @loom.choose(tool)
     :undo => @loom.undo()
@@ -107,9 +119,17 @@ pub view Toolbar() {
       <ToolButton tool={:shake} keys="4"><Icon name={icons.hand}/>"Shake"</ToolButton>
     </div>
     <label class="fog">
-      "Fog"<input type="range" min="0" max="250" step="10" value={edit @fog_percent}/>
+      "Fog"
+      <input
+        type="range"
+        min="0"
+        max="250"
+        step="10"
+        disabled={trials.is_running}
+        value={edit @fog_percent}
+      />
     </label>
-    <menus.Menu class="ghost">
+    <menus.Menu class="ghost" disabled={trials.is_running}>
       view label() { <Icon name={icons.waypoints}/>"Nets" }
       for pattern in Pattern.all {
         <menus.MenuItem on.click={@loom.start_from(pattern.weave())}>
@@ -117,11 +137,25 @@ pub view Toolbar() {
         </menus.MenuItem>
       }
     </menus.Menu>
+    if trials.is_running {
+      <button class="trial" autofocus on.click={trials.stop()}>
+        <Icon name={icons.square}/>"Stop"
+      </button>
+    } else {
+      <button
+        class="trial primary"
+        data-tip="Try this net in a minute of ordinary fog."
+        disabled={@loom.net.threads.is_empty()}
+        on.click={start_trial()}
+      >
+        <Icon name={icons.timer}/>"Trial"
+      </button>
+    }
     <button
       class="ghost icon"
       aria-label="Undo"
       data-tip="Undo"
-      disabled={not @loom.history.can_undo()}
+      disabled={trials.is_running or not @loom.history.can_undo()}
       on.click={@loom.undo()}
     >
       <Icon name={icons.undo_2}/>
@@ -130,7 +164,7 @@ pub view Toolbar() {
       class="ghost icon"
       aria-label="Redo"
       data-tip="Redo"
-      disabled={not @loom.history.can_redo()}
+      disabled={trials.is_running or not @loom.history.can_redo()}
       on.click={@loom.redo()}
     >
       <Icon name={icons.redo_2}/>
@@ -143,6 +177,7 @@ view ToolButton(tool: Tool, keys: Str, children: view()) {
     aria-pressed={@loom.tool == tool}
     data-tip={hint(tool)}
     data-tip-keys={keys}
+    disabled={trials.is_running}
     on.click={@loom.choose(tool)}
   >
     children()

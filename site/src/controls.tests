@@ -1,39 +1,9 @@
-// These tabs have no GPU, so they judge the net by how much thread the page says that it has. The
-// notice about that covers the net from about y = 38 to 43, so no stroke starts there.
-import test_tabs { BrowserTab, css, open_blank_tab, wait }
+import test_tabs { BrowserTab, css, wait }
+import ./helpers { begin_drag, caught, drag, open_bare_frame, point_at, thread_used }
 
 with test_tabs
 
 const full_message = "The net is full. Cut some threads to make room."
-
-// In this window a span is five pixels, and the frame's corner is at (30, 70). A meter is 50 spans.
-fn open_bare_frame() -> BrowserTab {
-  tab = open_blank_tab()
-  tab.resize(660, 580)
-  tab.set_frame_rate(5)
-  tab.visit("/")
-  tab.click("Nets")
-  tab.click("Bare frame")
-  tab
-}
-
-fn thread_used(tab: BrowserTab) -> Text {
-  wait(400ms)
-  tab.texts(css(".score dd"))[1]
-}
-
-fn point_at(tab: BrowserTab, x: F64, y: F64) { tab.point_at(css("canvas"), 30 + x * 5, 70 + y * 5) }
-
-fn begin_drag(tab: BrowserTab, x1: F64, y1: F64, x2: F64, y2: F64) {
-  point_at(tab, x1, y1)
-  tab.pointer_down()
-  point_at(tab, x2, y2)
-}
-
-fn drag(tab: BrowserTab, x1: F64, y1: F64, x2: F64, y2: F64) {
-  begin_drag(tab, x1, y1, x2, y2)
-  tab.pointer_up()
-}
 
 fn touch(tab: BrowserTab, x: F64, y: F64, finger: Int = 1) {
   tab.finger_down(css("canvas"), 30 + x * 5, 70 + y * 5, finger: finger)
@@ -98,8 +68,6 @@ test "a second finger is ignored, whether it lifts before the first or after it"
   swipe(tab, 100, 20, 100, 55, finger: 2)
   expect thread_used(tab) == "1.7 m"
 }
-
-fn caught(tab: BrowserTab) -> Text { tab.texts(css(".account dd"))[0] }
 
 test "a canceled touch strings nothing, stops the mist, and leaves the next touch working" {
   set_time_limit(5m)

@@ -10,6 +10,7 @@ import ../rules/jars
 import ../rules/net { Net }
 import ../rules/thread { Point }
 import ../stage { spans, to_place }
+import ../world { World }
 import ./sky { Sky }
 
 const gold = rgb(2.6, 2, 1)
@@ -21,20 +22,27 @@ data Mark { from: Vec2, to: Vec2, color: Rgb, radius: F32 = 0, is_dashed: Bool =
 
 fn ring(at: Vec2, radius: F32, color: Rgb) -> Mark { Mark { from: at, to: at, color, radius } }
 
-pub fn draw(edit pass: RenderPass, sky: Sky, loom: Loom, breeze: Breeze) {
+pub fn draw(edit pass: RenderPass, sky: Sky, loom: Loom, world: World) {
   hand = loom.hand else return
-  marks: List<Mark> = match loom.tool {
-    :string => stringing_marks(loom, hand, breeze)
-    :cut => [ring(to_place(hand.at), spans(hand.reach) / 2, red)]
-    :mist | :shake => [ring(to_place(hand.at), gust.radius, sky.ambient() * 0.7)]
-  }
-
   pass.draw_quads(
-    gpu.Buffer.of(marks),
+    gpu.Buffer.of(marks_for(hand, loom, world, sky)),
     :alpha,
     mark => Quad.stroke(mark.from, mark.to, mark.radius + 0.3 + sky.pixel),
     (pixel, mark) => mark.color_at(pixel.position_2d(), sky),
   )
+}
+
+// No tool works in a trial, so there the hand shows a route whichever it holds.
+fn marks_for(hand: Hand, loom: Loom, world: World, sky: Sky) -> List<Mark> {
+  if world.trial is not none {
+    return route_marks(world.collector.net, hand, world.breeze())
+  }
+
+  match loom.tool {
+    :string => stringing_marks(loom, hand, world.breeze())
+    :cut => [ring(to_place(hand.at), spans(hand.reach) / 2, red)]
+    :mist | :shake => [ring(to_place(hand.at), gust.radius, sky.ambient() * 0.7)]
+  }
 }
 
 fn stringing_marks(loom: Loom, hand: Hand, breeze: Breeze) -> List<Mark> {

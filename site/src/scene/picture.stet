@@ -36,7 +36,7 @@ pub fn draw(canvas: HTMLCanvasElement, world: World, loom: Loom) {
 
   scene = frame.render_to_texture(width, height, transparent, (edit pass) => {
     draw_scene(edit pass, world, sky, distance)
-    guides.draw(edit pass, sky, loom, world.breeze())
+    guides.draw(edit pass, sky, loom, world)
   })
 
   glow = glow_of(edit frame, scene, sky)
