@@ -28,6 +28,11 @@ pub fn Pattern.weave(self) -> Net {
   woven
 }
 
+// The ready-made net that this is, if it's one of them and unchanged.
+pub fn Pattern.matching(woven: Net) -> Pattern? {
+  Pattern.all.first_where(pattern => pattern.weave().is_same_as(woven))
+}
+
 fn string(edit woven: Net, path: [Vec2]) {
   for k in 1..path.size {
     if not woven.string(to_point(path[k - 1]), to_point(path[k])) {

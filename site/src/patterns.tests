@@ -32,3 +32,12 @@ test "strokes lie where they were drawn, and leave a pattern whole" (pattern: Pa
     string_faithfully(edit woven, from, to)
   }
 }
+
+test "a pattern is known in any order, but not once a piece is cut" {
+  pattern = each(Pattern.web, Pattern.feathers, Pattern.harp, Pattern.mesh, Pattern.river)
+  var woven = pattern.weave().in_order()
+  expect Pattern.matching(woven) == pattern
+  middle = woven.threads[0].point_at(woven.threads[0].length / 2)
+  woven.cut(middle, middle, 5)
+  expect Pattern.matching(woven) is none
+}
