@@ -89,6 +89,35 @@ h1 { margin: 0; font: 400 clamp(1.1rem, 3.2vh, 2rem) / 1.15 Georgia, serif; }
 .trial { min-width: 5.2em; }
 .toasts { --toasts-inset: auto 1rem 6rem auto; }
 
+/* The panels stand on the toolbar, however many rows it has. They're nearly opaque, so that the daylight doesn't matter. */
+.dock { position: relative; display: flex; justify-content: center; width: 100%; }
+.panels {
+  position: absolute;
+  inset: auto 0.5rem calc(100% + 0.3rem) auto;
+  display: flex;
+  flex-direction: column;
+  gap: 0.3rem;
+  width: min(21rem, 100% - 1rem);
+  max-height: calc(100dvh - 100% - 1.4rem);
+  overflow-y: auto;
+  border-radius: 14px;
+  font-size: 13px;
+  font-variant-numeric: tabular-nums;
+  pointer-events: auto;
+}
+.panels section { flex: none; padding: 0.35rem 0.75rem 0.6rem; border: 1px solid #ffffff1c; border-radius: 14px; background: #0b151bf5; }
+.panels header { display: flex; align-items: center; justify-content: space-between; margin-right: -0.4rem; }
+.panels h2 { margin: 0; font: 400 1.1rem / 1.2 Georgia, serif; }
+.panels dl, .panels dd { margin: 0; }
+.panels dt { color: #c3d0dc; font-size: 1em; }
+.figures { display: grid; grid-template-columns: 1fr auto; gap: 1rem; }
+.parts, .standing { display: flex; flex-direction: column; justify-content: space-between; gap: 0; }
+.parts > div { display: flex; justify-content: space-between; gap: 0.5rem; }
+.parts > div:first-child > * { color: #ffe2b0; font-weight: 600; }
+.parts > div:last-child { margin-top: 2px; padding-top: 2px; border-top: 1px solid #ffffff55; }
+.standing > div { display: flex; flex-direction: column-reverse; gap: 0; line-height: 1.2; text-align: right; }
+.standing dd { color: #ffe2b0; font-size: 1.25em; }
+
 @media (max-width: 1000px) and (min-aspect-ratio: 4 / 5) {
   .masthead { column-gap: 1rem; padding-inline: 0.75rem; font-size: 11px; }
   .masthead hgroup { min-width: 8.5rem; }

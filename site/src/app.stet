@@ -5,6 +5,7 @@ import graphics
 import widgets/toasts
 import widgets/tooltips
 import ./controls
+import ./panels
 import ./readout
 import ./scene/picture
 import ./trials
@@ -47,9 +48,9 @@ task play {
     controls.apply_to(edit world)
     while steps_due >= 1 {
       steps_due -= 1
-      if world.step() is not none {
+      if world.step() is some(outcome) {
         // The rest of this frame's steps were due at a trial's speed, so they aren't taken.
-        trials.stop()
+        trials.finish(outcome)
         (steps_due, next_reading) = (0.25, now)
       }
     }
@@ -95,7 +96,10 @@ view Page() {
       <readout.Score/>
     </header>
     if @has_gpu == false { <p class="notice">"This page needs WebGPU."</p> }
-    <div class="foreground"><readout.JarLabels/><controls.Toolbar/></div>
+    <div class="foreground">
+      <readout.JarLabels/>
+      <div class="dock"><panels.Panels/><controls.Toolbar/></div>
+    </div>
     <toasts.ToastList/>
     // A tooltip would take the Escape that's meant to stop a trial.
     if not trials.is_running { <tooltips.Tooltips/> }

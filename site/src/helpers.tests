@@ -31,4 +31,16 @@ pub fn drag(tab: BrowserTab, x1: F64, y1: F64, x2: F64, y2: F64) {
   tab.pointer_up()
 }
 
+pub fn run_trial(tab: BrowserTab) {
+  tab.set_frame_rate(10)
+  tab.click("Trial")
+  wait(15.3s)
+}
+
+// The harvest, what was turned away, missed, on threads and falling, and then their sum.
+pub fn parts(tab: BrowserTab) -> List<Text> { tab.texts(css(".parts dd")) }
+
+// The length, the harvest per meter and the place.
+pub fn standing(tab: BrowserTab) -> List<Text> { tab.texts(css(".standing dd")) }
+
 pub fn caught(tab: BrowserTab) -> Text { tab.texts(css(".account dd"))[0] }

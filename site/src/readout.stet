@@ -42,7 +42,7 @@ pub view Score() {
   </dl>
 }
 
-view Figure(label: Str, value: Str) {
+pub view Figure(label: Str, value: Str) {
   <div><dt>{label}</dt><dd>{value}</dd></div>
 }
 

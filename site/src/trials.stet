@@ -1,6 +1,8 @@
 // The visitor's trials: the one that's under way, and what came of those that finished.
+import ./patterns { Pattern }
+import ./rules/board { Board, Measure }
 import ./rules/net { Net }
-import ./rules/trial
+import ./rules/trial { Outcome }
 import ./world { World, steps_a_second }
 
 // A trial plays this many times as fast as free play.
@@ -15,7 +17,17 @@ var steps_left = 0
 pub live is_running = @phase != :idle
 pub live seconds_left = @steps_left.ceil_div(speed * steps_a_second)
 
-pub fn start() { (@phase, @steps_left) = (:asked_for, trial.steps) }
+// `entry` is the net's index on the board.
+pub data Finish { outcome: Outcome, entry: Int }
+
+pub var shown_result: Finish? = none
+pub var board = Board()
+pub var measure = Measure.harvest
+
+pub fn start() {
+  (@phase, @steps_left) = (:asked_for, trial.steps)
+  @shown_result = none
+}
 
 pub fn stop() { @phase = :idle }
 
@@ -29,3 +41,11 @@ pub fn apply_to(edit world: World, woven: Net) {
     :under_way => @steps_left = world.trial?.steps_left else panic("the trial hasn't finished")
   }
 }
+
+pub fn finish(outcome: Outcome) {
+  @phase = :idle
+  entry = @board.enter(outcome.net, outcome.harvest, Pattern.matching(outcome.net)?.label)
+  @shown_result = Finish { outcome, entry }
+}
+
+pub fn close_result() { @shown_result = none }
