@@ -2,7 +2,7 @@
 @palette { color: #6cc7e0 }
 
 /* A span is the world's unit. This is the size that stage.camera_for gives it. */
-:root { --span: min(100vw / 132, 100dvh / 116); --radius: 10px; --spacing: 3.5px; }
+:root { --span: min(100vw / 132, 100dvh / 116); --radius: 10px; --spacing: 3.5px; --leak: #f5281e; }
 
 html, body { height: 100%; margin: 0; overflow: hidden; background: #101c26; }
 main { color: #f3f7fa; user-select: none; -webkit-user-select: none; }
@@ -52,6 +52,22 @@ h1 { margin: 0; font: 400 clamp(1.1rem, 3.2vh, 2rem) / 1.15 Georgia, serif; }
   filter: drop-shadow(0 0 2px #0a1424);
   pointer-events: none;
 }
+
+.leaks {
+  position: fixed;
+  top: calc(50% - 44 * var(--span));
+  left: calc(50% - 60 * var(--span));
+  width: calc(120 * var(--span));
+  max-width: none;
+  height: calc(62 * var(--span));
+  overflow: visible;
+  fill: var(--leak);
+  stroke: #fff;
+  stroke-width: 1px;
+  pointer-events: none;
+}
+.leaks circle { vector-effect: non-scaling-stroke; }
+.leak-key::before { content: ""; display: inline-block; width: 0.8em; height: 0.8em; margin-right: 0.4em; border: 1px solid #fff; border-radius: 50%; background: var(--leak); vertical-align: -0.05em; }
 
 /* This is the grass below the jars. Where it's too shallow, the toolbar pushes their labels up. */
 .foreground {
@@ -110,6 +126,7 @@ h1 { margin: 0; font: 400 clamp(1.1rem, 3.2vh, 2rem) / 1.15 Georgia, serif; }
 .panels h2 { margin: 0; font: 400 1.1rem / 1.2 Georgia, serif; }
 .panels dl, .panels dd { margin: 0; }
 .panels dt { color: #c3d0dc; font-size: 1em; }
+.panels p { margin: 0.4rem 0 0; font-size: 12px; }
 .figures { display: grid; grid-template-columns: 1fr auto; gap: 1rem; }
 .parts, .standing { display: flex; flex-direction: column; justify-content: space-between; gap: 0; }
 .parts > div { display: flex; justify-content: space-between; gap: 0.5rem; }

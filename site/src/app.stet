@@ -5,6 +5,7 @@ import graphics
 import widgets/toasts
 import widgets/tooltips
 import ./controls
+import ./leaks
 import ./panels
 import ./readout
 import ./scene/picture
@@ -81,6 +82,7 @@ view Page() {
       on.pointerleave={controls.leave(event)}
     ></canvas>
     <p class="boundary">"Weaving ends here"</p>
+    <leaks.LeakMarks/>
     <header class="masthead">
       <hgroup>
         <h1>"Weave a Fog Net"</h1>
@@ -91,6 +93,7 @@ view Page() {
         } else {
           <p>{controls.hint(controls.loom.tool)}</p>
         }
+        if trials.shown_result is none { <leaks.LeakKey/> }
       </hgroup>
       <readout.Account/>
       <readout.Score/>

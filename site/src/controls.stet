@@ -26,6 +26,12 @@ pub fn apply_to(edit world: World) {
   }
 }
 
+task follow_the_net {
+  restart on @loom.net
+
+  trials.follow(@loom.net)
+}
+
 fn start_trial() {
   @loom.let_go()
   trials.start()

@@ -78,7 +78,7 @@ pub fn Loom.choose(edit self, tool: Tool) {
 
 pub fn Loom.start_from(edit self, take net: Net) {
   @let_go()
-  if net != @net { @history.record(replace(edit @net, net)) }
+  if not net.is_same_as(@net) { @history.record(replace(edit @net, net)) }
 }
 
 pub fn Loom.undo(edit self) {

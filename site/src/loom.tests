@@ -54,3 +54,10 @@ test "a tap counts once, and a held press counts every time" {
   loom.press(hand_at(30, 30))
   for _ in 0..2 { expect loom.take_touch() == point(30, 30) }
 }
+
+test "starting from the net that's up is no step to undo, even if it was strung in another order" {
+  (left, right) = (line(10, 0, 10, 60), line(20, 0, 20, 60))
+  var loom = Loom(net_of([left, right]))
+  loom.start_from(net_of([right, left]))
+  expect not loom.history.can_undo()
+}

@@ -1,5 +1,6 @@
 // The result of a trial and the board, which lie over the picture until they're closed.
 import icons { Icon }
+import ./leaks { LeakKey }
 import ./readout { Figure }
 import ./rules/net
 import ./trials { Finish }
@@ -54,5 +55,6 @@ view TrialResult(finish: Finish) {
         />
       </dl>
     </div>
+    <LeakKey/>
   </Panel>
 }

@@ -2,6 +2,7 @@
 import ./patterns { Pattern }
 import ./rules/board { Board, Measure }
 import ./rules/net { Net }
+import ./rules/thread { Point }
 import ./rules/trial { Outcome }
 import ./world { World, steps_a_second }
 
@@ -20,13 +21,17 @@ pub live seconds_left = @steps_left.ceil_div(speed * steps_a_second)
 // `entry` is the net's index on the board.
 pub data Finish { outcome: Outcome, entry: Int }
 
+pub data Leak { at: Point, droplets: Int }
+
 pub var shown_result: Finish? = none
+pub var leaks: List<Leak> = []
+var leaky_net = Net()
 pub var board = Board()
 pub var measure = Measure.harvest
 
 pub fn start() {
   (@phase, @steps_left) = (:asked_for, trial.steps)
-  @shown_result = none
+  (@shown_result, @leaks) = (none, [])
 }
 
 pub fn stop() { @phase = :idle }
@@ -46,6 +51,13 @@ pub fn finish(outcome: Outcome) {
   @phase = :idle
   entry = @board.enter(outcome.net, outcome.harvest, Pattern.matching(outcome.net)?.label)
   @shown_result = Finish { outcome, entry }
+  @leaks = outcome.leaks.map((at, droplets) => Leak { at, droplets })
+  @leaky_net = outcome.net
+}
+
+// The marks go as soon as the net changes, and an undo doesn't bring them back.
+pub fn follow(woven: Net) {
+  if not @leaks.is_empty() and not woven.is_same_as(@leaky_net) { @leaks = [] }
 }
 
 pub fn close_result() { @shown_result = none }

@@ -1,0 +1,73 @@
+import test_tabs { BrowserTab, becomes_true, css, wait }
+import ./helpers { drag, open_bare_frame, parts, run_trial, standing }
+
+with test_tabs
+
+const key = "Missed drops let go here. Bolder marks lost more."
+const marks = ".leaks circle"
+
+// The center and the radius of each mark, in spans, as they lie in the window.
+fn marks_seen(tab: BrowserTab) -> List<(F64, F64, F64)> {
+  tab.bounding_boxes(css(marks)).map(
+    box => ((box.x + box.width / 2 - 30) / 5, (box.y + box.height / 2 - 70) / 5, box.width / 10)
+  )
+}
+
+fn try_a_leaky_thread() -> BrowserTab {
+  tab = open_bare_frame()
+  drag(tab, 48, 0, 48, 62)
+  tab.set_frame_rate(10)
+  tab.click("Trial")
+  expect becomes_true(16s, () => tab.count(css(marks)) > 0)
+  tab
+}
+
+test "a thread between two jars has all of its marks on it, and the page says what they mean" {
+  set_time_limit(5m)
+  tab = try_a_leaky_thread()
+  expect parts(tab)[0] == "0" and standing(tab)[1] == "0"
+  expect parts(tab)[2] == tab.texts(css(".account dd"))[4]
+  expect marks_seen(tab).all(((x, y, _)) => (x - 48).abs() < 0.2 and -0.2 < y < 62.2)
+  expect tab.texts(css(".leak-key")) == [key]
+  tab.click("Close the result")
+  expect tab.count(css(marks)) > 0 and tab.texts(css(".leak-key")) == [key]
+}
+
+test "a long thread's leak is bolder than a short one's, and a thread over a jar has none" {
+  set_time_limit(5m)
+  tab = open_bare_frame()
+  for (x, bottom) in [(24.0, 15.0), (60, 62), (72, 55)] { drag(tab, x, 0, x, bottom) }
+  run_trial(tab)
+  seen = marks_seen(tab)
+  [short, long] = [(24.0, 15.0), (72, 55)].filter_map(
+    ((x, y)) => seen.first_where(mark => (mark.0 - x).hypot(mark.1 - y) < 0.2)
+  ) else panic("each loose end is marked")
+  expect long.2 > short.2 * 1.2 and seen.all(mark => (mark.0 - 60).abs() > 10)
+}
+
+test "the marks stay until the net changes, and an undo doesn't bring them back" {
+  set_time_limit(5m)
+  tab = try_a_leaky_thread()
+  tab.click("Close the result")
+  tab.click("Shake")
+  drag(tab, 48, 20, 48, 30)
+  wait(1s)
+  expect tab.count(css(marks)) > 0
+
+  // There's no frame between these two.
+  tab.press("ctrl+z")
+  tab.press("ctrl+shift+z")
+  expect tab.count(css(marks)) == 0 and not tab.is_visible(key)
+}
+
+test "the marks and the result go when another trial starts, even one that's stopped" {
+  set_time_limit(5m)
+  tab = try_a_leaky_thread()
+  wait(1s)
+  tab.click("Trial")
+  expect tab.count(css(marks)) == 0
+  wait(1s)
+  tab.click("Stop")
+  wait(20s)
+  expect tab.count(css(marks)) == 0 and parts(tab).is_empty()
+}
