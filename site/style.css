@@ -105,7 +105,7 @@ h1 { margin: 0; font: 400 clamp(1.1rem, 3.2vh, 2rem) / 1.15 Georgia, serif; }
 .trial { min-width: 5.2em; }
 .toasts { --toasts-inset: auto 1rem 6rem auto; }
 
-/* The panels stand on the toolbar, however many rows it has. They're nearly opaque, so that the daylight doesn't matter. */
+/* The panels stand on the toolbar, however many rows it has. They're opaque, so that the daylight doesn't matter. */
 .dock { position: relative; display: flex; justify-content: center; width: 100%; }
 .panels {
   position: absolute;
@@ -121,7 +121,7 @@ h1 { margin: 0; font: 400 clamp(1.1rem, 3.2vh, 2rem) / 1.15 Georgia, serif; }
   font-variant-numeric: tabular-nums;
   pointer-events: auto;
 }
-.panels section { flex: none; padding: 0.35rem 0.75rem 0.6rem; border: 1px solid #ffffff1c; border-radius: 14px; background: #0b151bf5; }
+.panels section { flex: none; padding: 0.35rem 0.75rem 0.6rem; border: 1px solid #ffffff1c; border-radius: 14px; background: #0b151b; }
 .panels header { display: flex; align-items: center; justify-content: space-between; margin-right: -0.4rem; }
 .panels h2 { margin: 0; font: 400 1.1rem / 1.2 Georgia, serif; }
 .panels dl, .panels dd { margin: 0; }
@@ -135,6 +135,23 @@ h1 { margin: 0; font: 400 clamp(1.1rem, 3.2vh, 2rem) / 1.15 Georgia, serif; }
 .standing > div { display: flex; flex-direction: column-reverse; gap: 0; line-height: 1.2; text-align: right; }
 .standing dd { color: #ffe2b0; font-size: 1.25em; }
 
+.board tr { --row-background: #0b151b; }
+.board tbody tr:has(.row-link:enabled):hover { --row-background: #1a2c38; }
+.board [role="tab"] { font-size: 1em; }
+.board [role="tabpanel"] { padding: 0; }
+.board :is(th, td) { height: auto; padding: 0.2rem 0 0.2rem 0.4rem; font-size: 12px; white-space: nowrap; }
+.board :is(th, td):first-child { padding-left: 0; }
+.board .row-link { display: flex; align-items: center; gap: 0.3rem; font-size: inherit; white-space: normal; }
+.board .row-link svg { flex: none; width: 2.9rem; height: 1.5rem; overflow: visible; background: #22394a; stroke: #d9f1fa; stroke-width: 0.5px; }
+.board .row-link path { vector-effect: non-scaling-stroke; }
+
+/* A wide window has room for a panel on each side of the net. */
+@media (min-width: 800px) and (min-aspect-ratio: 3 / 2) {
+  .panels { left: 0.5rem; flex-direction: row; align-items: end; width: auto; height: 100dvh; overflow: visible; pointer-events: none; }
+  .panels section { width: 19rem; max-height: 100%; overflow-y: auto; pointer-events: auto; }
+  .panels .board { width: 21rem; margin-left: auto; }
+}
+
 @media (max-width: 1000px) and (min-aspect-ratio: 4 / 5) {
   .masthead { column-gap: 1rem; padding-inline: 0.75rem; font-size: 11px; }
   .masthead hgroup { min-width: 8.5rem; }
@@ -146,17 +163,23 @@ h1 { margin: 0; font: 400 clamp(1.1rem, 3.2vh, 2rem) / 1.15 Georgia, serif; }
 }
 
 /* The toolbar gives up its icons before it takes another row from the picture. */
-@media (max-width: 400px), (600px <= width <= 760px), (max-height: 560px) and (min-aspect-ratio: 7 / 4) {
+@media (max-width: 860px), (max-height: 560px) and (min-aspect-ratio: 7 / 4) {
   .toolbar { gap: 0.25rem 0.1rem; }
-  .toolbar > button:not(.icon) { min-width: 3.5em; padding-inline: 0.4rem; }
+  .toolbar > button:not(.icon) { min-width: 2.9rem; padding-inline: 0.3rem; }
   .toolbar > button:not(.icon) svg { display: none; }
+  .toolbar > .icon { width: 2rem; min-width: 0; }
   .fog { padding-inline: 0.3rem; }
-  .fog input { width: 3.6rem; }
+  .fog input { width: 3.2rem; }
 }
 
 /* A low window has no room under the jars, so the toolbar goes beside the net. */
 @media (max-height: 560px) and (min-aspect-ratio: 7 / 4) {
   .toolbar { position: fixed; inset: auto auto 0.4rem 0.4rem; width: 7rem; margin: 0; }
+  .panels { margin-left: 7.3rem; }
   .toolbar .segmented { flex-direction: column; width: 100%; height: auto; }
-  .fog input { width: 3.2rem; }
+}
+
+/* With buttons for a finger, that toolbar reaches up over the line where these are. */
+@media (max-height: 400px) and (min-aspect-ratio: 7 / 4) and (pointer: coarse) {
+  .masthead :is([role="timer"], .leak-key) { margin-left: 7rem; }
 }

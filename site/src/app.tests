@@ -368,3 +368,17 @@ test "a caption and its dashes mark the bottom of the frame, in a window of any 
     expect mark.height < F64(span) * 6 + 1
   }
 }
+
+// A finger gets larger buttons than a mouse does.
+test "on a touch screen, the toolbar takes two rows at most, or else fits beside the net" {
+  set_time_limit(5m)
+  tab = open_blank_tab()
+  tab.add_touch_screen()
+  tab.visit("/")
+  for (width, height, most) in [
+    (320, 560, 104.0), (410, 800, 104), (768, 1024, 56), (568, 320, 300),
+  ] {
+    tab.resize(width, height)
+    expect tab.bounding_box(css(".toolbar")).height <= most
+  }
+}

@@ -6,6 +6,7 @@ import widgets/shortcuts { Command }
 import widgets/toasts
 import ./loom { Hand, Loom, Tool }
 import ./patterns { Pattern }
+import ./rules/net { Net }
 import ./stage
 import ./trials
 import ./world { World }
@@ -35,6 +36,16 @@ task follow_the_net {
 fn start_trial() {
   @loom.let_go()
   trials.start()
+}
+
+pub fn start_from(woven: Net) {
+  if not trials.is_running { @loom.start_from(woven) }
+}
+
+// In a small window, the board may open below the result and out of sight. The focus scrolls to it.
+fn toggle_board() {
+  trials.toggle_board()
+  if trials.shows_board { Window.focus("board") }
 }
 
 // ## The pointer
@@ -138,9 +149,7 @@ pub view Toolbar() {
     <menus.Menu class="ghost" disabled={trials.is_running}>
       view label() { <Icon name={icons.waypoints}/>"Nets" }
       for pattern in Pattern.all {
-        <menus.MenuItem on.click={@loom.start_from(pattern.weave())}>
-          {pattern.label}
-        </menus.MenuItem>
+        <menus.MenuItem on.click={start_from(pattern.weave())}>{pattern.label}</menus.MenuItem>
       }
     </menus.Menu>
     if trials.is_running {
@@ -150,13 +159,21 @@ pub view Toolbar() {
     } else {
       <button
         class="trial primary"
-        data-tip="Try this net in a minute of ordinary fog."
         disabled={@loom.net.threads.is_empty()}
         on.click={start_trial()}
       >
         <Icon name={icons.timer}/>"Trial"
       </button>
     }
+    <button
+      class="ghost icon"
+      aria-label="Board"
+      data-tip="Board of the best nets"
+      aria-pressed={trials.shows_board}
+      on.click={toggle_board()}
+    >
+      <Icon name={icons.trophy}/>
+    </button>
     <button
       class="ghost icon"
       aria-label="Undo"

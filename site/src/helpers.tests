@@ -18,7 +18,9 @@ pub fn thread_used(tab: BrowserTab) -> Text {
   tab.texts(css(".score dd"))[1]
 }
 
-pub fn point_at(tab: BrowserTab, x: F64, y: F64) { tab.point_at(css("canvas"), 30 + x * 5, 70 + y * 5) }
+pub fn point_at(tab: BrowserTab, x: F64, y: F64) {
+  tab.point_at(css("canvas"), 30 + x * 5, 70 + y * 5)
+}
 
 pub fn begin_drag(tab: BrowserTab, x1: F64, y1: F64, x2: F64, y2: F64) {
   point_at(tab, x1, y1)

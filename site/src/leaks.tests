@@ -71,3 +71,15 @@ test "the marks and the result go when another trial starts, even one that's sto
   wait(20s)
   expect tab.count(css(marks)) == 0 and parts(tab).is_empty()
 }
+
+test "a row of the board takes the marks away, unless its net is the one that's up" {
+  set_time_limit(5m)
+  tab = try_a_leaky_thread()
+  for label in ["Close the result", "Close the board"] { tab.click(label) }
+  drag(tab, 24, 0, 24, 62)
+  run_trial(tab)
+  tab.click("Put back Design 2")
+  expect tab.count(css(marks)) > 0
+  tab.click("Put back Design 1")
+  expect tab.count(css(marks)) == 0
+}

@@ -1,5 +1,7 @@
 import test_tabs { BrowserTab, becomes_true, css, open_tab, wait }
-import ./helpers { drag, open_bare_frame, parts, run_trial, standing }
+import ./helpers {
+  caught, drag, open_bare_frame, parts, point_at, run_trial, standing, thread_used,
+}
 import ./patterns { Pattern }
 import ./rules/trial { Outcome }
 import ./world { World }
@@ -21,6 +23,11 @@ test "the result of an upright thread over a jar is the same at any frame rate" 
 
   tab.click("Close the result")
   expect parts(tab).is_empty()
+}
+
+fn choose_net(tab: BrowserTab, name: Str) {
+  tab.click("Nets")
+  tab.click(css("[role=menuitem]", text: name))
 }
 
 fn outcome_of(pattern: Pattern) -> Outcome {
@@ -45,8 +52,7 @@ test "a ready-made net's result has its name, and each part in its place" {
   expect Set.of(expected).size == 6
 
   tab = open_tab("/")
-  tab.click("Nets")
-  tab.click("Harp")
+  choose_net(tab, "Harp")
   run_trial(tab)
   expect tab.is_visible("Result: Harp") and parts(tab) == expected.map(n => n.with_commas())
 }
@@ -59,6 +65,177 @@ test "after a trial, play goes on from its water at the usual speed" {
   wait(15s)
 
   // A minute of ordinary fog brought 1,033, so a quarter of one brings about 260 more.
-  caught = tab.texts(css(".account dd"))[0].replace(",", "").to_int() else 0
-  expect 1150 < caught < 1500
+  expect 1150 < count_in(caught(tab)) < 1500
+}
+
+// ## The board
+
+fn names(tab: BrowserTab) -> List<Text> { tab.texts(css(".board .row-link span")) }
+
+fn close_both(tab: BrowserTab) {
+  for label in ["Close the result", "Close the board"] { tab.click(label) }
+  expect tab.count(css(".panels section")) == 0
+}
+
+test "the board starts empty, and a row has its net's picture, name, length and figures" {
+  set_time_limit(5m)
+  tab = open_bare_frame()
+  tab.click("Board")
+  expect tab.is_visible("No net has finished a trial yet.")
+  tab.click("Close the board")
+  drag(tab, 60, 0, 60, 62)
+  run_trial(tab)
+  close_both(tab)
+  tab.click("Board")
+  expect tab.texts(css(".board th")) == ["Net", "Length", "Harvest", "Per meter"]
+  expect names(tab) == ["Design 1"] and tab.texts(css(".board td"))[1..] == ["1.24 m", "942", "760"]
+  expect tab.attribute(css(".row-link path"), "d") == "M60000 0L60000 62000"
+
+  tab.reload()
+  tab.click("Board")
+  expect names(tab).is_empty()
+}
+
+test "five threads get the same result and one row, however they're strung and meddled with" {
+  set_time_limit(5m)
+  tab = open_bare_frame()
+  for x in 12..=108 by 24 { drag(tab, F64(x), 0, F64(x), 62) }
+  run_trial(tab)
+  first = parts(tab) + standing(tab)
+  expect first.size == 9
+  close_both(tab)
+
+  choose_net(tab, "Bare frame")
+  for x in [108.0, 84, 60, 36, 12] { drag(tab, x, 62, x, 0) }
+  tab.type("Fog", "250")
+  tab.click("Mist")
+  point_at(tab, 60, 30)
+  tab.pointer_down()
+  wait(2s)
+  tab.pointer_up()
+  wait(3s)
+
+  tab.click("Trial")
+  for key in ["2", "4", "ctrl+z"] {
+    drag(tab, 5, 30, 115, 30)
+    tab.press(key)
+    wait(1s)
+  }
+
+  wait(13s)
+  expect parts(tab) + standing(tab) == first and names(tab) == ["Design 1"]
+  expect thread_used(tab) == "6.2 m"
+}
+
+test "a row brings its net back, one undo takes that back, and a stopped trial adds no row" {
+  set_time_limit(10m)
+  tab = open_bare_frame()
+  choose_net(tab, "Feathers")
+  run_trial(tab)
+  close_both(tab)
+  expect thread_used(tab) == "27.0 m"
+
+  // This cuts off the top barb of the last feather.
+  tab.click("Cut")
+  drag(tab, 108.2, 7, 112, 9)
+  cut_once = thread_used(tab)
+  expect cut_once != "27.0 m"
+  run_trial(tab)
+  expect names(tab).sorted() == ["Design 1", "Feathers"]
+
+  tab.click("Put back Feathers")
+  expect thread_used(tab) == "27.0 m" and tab.count(css(".leaks circle")) == 0
+  tab.press("ctrl+z")
+  expect thread_used(tab) == cut_once
+  close_both(tab)
+
+  drag(tab, 38, 20, 38, 30)
+  cut_twice = thread_used(tab)
+  expect cut_twice != cut_once
+  tab.click("Trial")
+  tab.click("Board")
+  expect tab.is_disabled("Put back Feathers")
+  click_last_figure(tab)
+  tab.press("escape")
+  wait(16s)
+  expect names(tab).size == 2 and parts(tab).is_empty() and tab.count(css(".leaks circle")) == 0
+  expect thread_used(tab) == cut_twice
+
+  // The tools work again, and so does any part of a row.
+  drag(tab, 14, 20, 14, 30)
+  expect thread_used(tab) != cut_twice
+  click_last_figure(tab)
+  expect thread_used(tab) == if names(tab)[1] == "Feathers" { "27.0 m" } else { cut_once }
+}
+
+fn click_last_figure(tab: BrowserTab) {
+  cell = tab.bounding_box(css(".board tbody tr:last-child td:last-child"))
+  board = tab.bounding_box(css(".board"))
+  tab.point_at(css(".board"), cell.x - board.x + 20, cell.y - board.y + 10)
+  tab.pointer_down()
+  tab.pointer_up()
+}
+
+// The panels may have to be scrolled, but only up and down, and they never cover the toolbar.
+fn expect_panels_to_fit(tab: BrowserTab, width: Int, height: Int) {
+  tab.resize(width, height)
+  toolbar = tab.bounding_box(css(".toolbar"))
+  expect not tab.overflows_horizontally(css(".panels"))
+  for panel in [".result", ".board"] {
+    outer = tab.bounding_box(css(panel))
+    expect outer.x >= 0 and outer.x + outer.width <= F64(width)
+    for box in tab.bounding_boxes(css("{panel} :is(h2, dt, dd, p, th, td, button)")) {
+      expect box.x >= outer.x and box.x + box.width <= outer.x + outer.width
+    }
+  }
+
+  expect not tab.bounding_box(css(".result")).overlaps(tab.bounding_box(css(".board")))
+  for control in ["Close the result", "Close the board", css("tr:last-child .row-link")] {
+    tab.focus(control)
+    box = tab.bounding_box(control)
+    expect box.y >= 0 and box.y + box.height <= F64(height) and not box.overlaps(toolbar)
+  }
+}
+
+test "the board shows the best eight by either figure, and can be read in a window of any size" {
+  set_time_limit(20m)
+  tab = open_bare_frame()
+
+  // The first is short, and has the least harvest but the most for its length.
+  drag(tab, 60, 0, 60, 62)
+  run_trial(tab)
+  for k in 1..=8 {
+    close_both(tab)
+    drag(tab, 24, F64(k * 3), 24, F64(k * 3 + 3))
+    if k <= 4 {
+      drag(tab, [12.0, 36, 84, 108][k - 1], 0, [12.0, 36, 84, 108][k - 1], 62)
+    }
+
+    run_trial(tab)
+  }
+
+  harvests = tab.texts(css(".board td:nth-child(3)")).map(count_in)
+  expect names(tab).size == 8 and not names(tab).has("Design 1")
+  expect harvests == harvests.sorted().reversed()
+  expect standing(tab)[2] == "No. {1 + (names(tab).find("Design 9") else 8)} of 9"
+
+  tab.click("By harvest per meter")
+  rates = tab.texts(css(".board td:nth-child(4)")).map(count_in)
+  expect names(tab).size == 8 and names(tab).has("Design 1") and rates == rates.sorted().reversed()
+  expect standing(tab)[2] == "No. {1 + (names(tab).find("Design 9") else 8)} of 9"
+  expect tab.texts(css(".standing dt"))[2] == "by harvest per meter"
+
+  for name in ["Feathers", "Diamond mesh", "Spider's web"] {
+    choose_net(tab, name)
+    run_trial(tab)
+  }
+
+  tab.click("By harvest")
+  for width in [320, 390, 480, 568, 640, 800, 1024, 1920] {
+    for height in [320, 400, 560, 600, 1080] { expect_panels_to_fit(tab, width, height) }
+  }
+}
+
+fn count_in(text: Str) -> Int {
+  text.replace(",", "").to_int() else panic("that isn't a count")
 }

@@ -28,10 +28,11 @@ pub var leaks: List<Leak> = []
 var leaky_net = Net()
 pub var board = Board()
 pub var measure = Measure.harvest
+pub var shows_board = false
 
 pub fn start() {
   (@phase, @steps_left) = (:asked_for, trial.steps)
-  (@shown_result, @leaks) = (none, [])
+  (@shown_result, @shows_board, @leaks) = (none, false, [])
 }
 
 pub fn stop() { @phase = :idle }
@@ -50,7 +51,7 @@ pub fn apply_to(edit world: World, woven: Net) {
 pub fn finish(outcome: Outcome) {
   @phase = :idle
   entry = @board.enter(outcome.net, outcome.harvest, Pattern.matching(outcome.net)?.label)
-  @shown_result = Finish { outcome, entry }
+  (@shown_result, @shows_board) = (Finish { outcome, entry }, true)
   @leaks = outcome.leaks.map((at, droplets) => Leak { at, droplets })
   @leaky_net = outcome.net
 }
@@ -61,3 +62,5 @@ pub fn follow(woven: Net) {
 }
 
 pub fn close_result() { @shown_result = none }
+pub fn toggle_board() { @shows_board = not @shows_board }
+pub fn rank_by(chosen: Measure) { @measure = chosen }
