@@ -2,8 +2,7 @@
 import ./patterns { Pattern }
 import ./rules/board { Board, Measure }
 import ./rules/net { Net }
-import ./rules/thread { Point }
-import ./rules/trial { Outcome }
+import ./rules/trial { Leak, Outcome }
 import ./world { World, steps_a_second }
 
 // A trial plays this many times as fast as free play.
@@ -20,8 +19,6 @@ pub live seconds_left = @steps_left.ceil_div(speed * steps_a_second)
 
 // `entry` is the net's index on the board.
 pub data Finish { outcome: Outcome, entry: Int }
-
-pub data Leak { at: Point, droplets: Int }
 
 pub var shown_result: Finish? = none
 pub var leaks: List<Leak> = []
@@ -52,8 +49,7 @@ pub fn finish(outcome: Outcome) {
   @phase = :idle
   entry = @board.enter(outcome.net, outcome.harvest, Pattern.matching(outcome.net)?.label)
   (@shown_result, @shows_board) = (Finish { outcome, entry }, true)
-  @leaks = outcome.leaks.map((at, droplets) => Leak { at, droplets })
-  @leaky_net = outcome.net
+  (@leaks, @leaky_net) = (outcome.places(), outcome.net)
 }
 
 // The marks go as soon as the net changes, and an undo doesn't bring them back.

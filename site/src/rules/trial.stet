@@ -73,3 +73,25 @@ pub fn Trial.outcome(self, collector: Collector) -> Outcome {
     leaks: @leaks,
   }
 }
+
+pub data Leak { at: Point, droplets: Int }
+
+// Leaks that are no farther apart than this would hide each other's marks. It's 1.5 cm.
+const leak_reach = 750
+
+// The places to mark. Heavy drops seldom let go at the very same point, so each leak is counted
+// with a larger one if there's one within reach.
+pub fn Outcome.places(self) -> List<Leak> {
+  claim result.sum(place => place.droplets) == @missed
+  claim every place in result { @leaks.has(place.at) }
+
+  var places = List<Leak>()
+  for leak in @leaks.map((at, droplets) => Leak { at, droplets }).sorted_by(it => -it.droplets) {
+    match places.find_where(place => place.at.is_within(leak_reach, leak.at)) {
+      some(index) => places[index].droplets += leak.droplets
+      none => places.push(leak)
+    }
+  }
+
+  places
+}

@@ -94,3 +94,16 @@ test "an outcome has the water that's still on threads or falling" {
   expect (outcome.caught, outcome.on_threads, outcome.falling) == (215, 5, 80)
   expect (outcome.harvest, outcome.turned_away, outcome.missed) == (60, 0, 70)
 }
+
+test "leaks within 1.5 cm of a larger one are marked with it" {
+  var bench = Bench([line(44, 10, 52, 10)])
+  for (along, droplets) in [(3250, 60), (4000, 100), (4751, 70)] {
+    bench.soak(0, along, droplets)
+    bench.run(200)
+  }
+
+  expect bench.trial.outcome(bench.collector).places() == [
+    Leak { at: point(48, 10), droplets: 160 },
+    Leak { at: Point { x: 48_751, y: 10_000 }, droplets: 70 },
+  ]
+}
