@@ -6,12 +6,12 @@ import ./trials
 pub view LeakMarks() {
   <svg class="leaks" viewBox="0 0 {frame_size.x} {frame_size.y}" aria-hidden="true">
     for index, leak in trials.leaks key index {
-      // A mark grows as a drop of that much water would, and gets more solid too.
+      // A bolder mark is larger and more solid. The scale is the same for every net.
       lost = F64(leak.droplets)
       <circle
         cx={spans(leak.at.x)}
         cy={spans(leak.at.y)}
-        r={0.2 * lost.cbrt()}
+        r={0.125 * lost.pow(0.4)}
         fill-opacity={0.45 + 0.5 * lost / (lost + 400)}
       />
     }
