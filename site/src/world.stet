@@ -67,6 +67,10 @@ pub fn World.breeze(self) -> Breeze { Breeze { time: @time(), tremor: @tremor } 
 
 // The water and the fog start afresh. The day and the meadow go on, as they don't affect the water.
 pub fn World.begin_trial(edit self, net: Net) {
+  // Nothing that decides the water's course is left from before.
+  claim @collector == Collector(net.in_order()) and @trial == Trial()
+  claim @rng == random.new(fog_seed) and @fog_began == @steps and @puff.strength == 0
+
   self = World {
     ..World(net.in_order()),
     trial: Trial(),

@@ -167,6 +167,8 @@ pub fn Collector.step(edit self) -> Events {
   // Going backward means that removing a drop moves none that's still to have its turn.
   for index in reverse 0..airborne {
     invariant index <= @falling.size and every k in 0..index { @falling[k] == queue[k] }
+    invariant @landed() == old @landed() + splashes.sum(splash => splash.size)
+    invariant in_jars(@jars) == old in_jars(@jars) + splashes.sum(splash => splash.kept)
     invariant are_landings(@net, slid, queue[index..], @beads.drops)
     invariant every now in @beads.drops {
       every k in index..airborne { not sweeps(queue[k], now) }
@@ -184,6 +186,8 @@ pub fn Collector.step(edit self) -> Events {
 
 fn Collector.tip_jars(edit self) -> List<Splash> {
   claim @jars.size == old @jars.size and every k, jar in old @jars { @jars[k].water <= jar.water }
+  claim @landed() == old @landed()
+  claim in_jars(@jars) + result.sum(pour => pour.size) == old in_jars(@jars)
   claim @net == old @net and @beads == old @beads
   claim @caught == old @caught and @spilled >= old @spilled
 
@@ -221,6 +225,8 @@ fn Collector.fall(edit self, index: Int) -> Splash? {
     }
   }
 
+  claim @landed() == old @landed() + (result?.size else 0)
+  claim in_jars(@jars) == old in_jars(@jars) + (result?.kept else 0)
   claim are_tipped_jars_unchanged(old @jars, @jars)
   claim @net == old @net
   claim index <= @falling.size and every k in 0..index { @falling[k] == (old @falling)[k] }

@@ -32,6 +32,7 @@ pub fn Net.length(self) -> Int { @threads.sum(thread => thread.length) }
 // This puts them in an order that doesn't depend on how they were strung.
 pub fn Net.in_order(self) -> Net {
   claim is_permutation(result.threads, @threads)
+  claim result.threads.strictly_sorted((a, b) => ends_of(a) < ends_of(b))
 
   Net { threads: @threads.sorted_by(ends_of) }
 }
@@ -47,7 +48,14 @@ pub spec fn have_same_pieces(a: Net, b: Net) -> Bool {
 pub fn Net.is_same_as(self, other: Net) -> Bool {
   claim result == have_same_pieces(self, other)
 
-  @in_order() == other.in_order()
+  (mine, theirs) = (@in_order(), other.in_order())
+  prove if have_same_pieces(self, other) { mine == theirs } by {
+    if have_same_pieces(self, other) {
+      same_members_sorted(mine.threads, theirs.threads, (a, b) => ends_of(a) < ends_of(b))
+    }
+  }
+
+  mine == theirs
 }
 
 // Strings a thread, and knots it to all that it meets. If the net has no room for that, this

@@ -20,11 +20,16 @@ pub fn Trial.new() -> Trial { Trial {} }
 
 pub spec fn Trial.landed(self) -> Int { @harvest + @turned_away + @missed }
 
+spec fn missed_in(splash: Splash) -> Int {
+  if jars.under(splash.x) is none { splash.size - splash.kept } else { 0 }
+}
+
 // Counts a step, in which these drops came down.
 pub fn Trial.record(edit self, splashes: [Splash]) {
   claim @steps_left == old @steps_left - 1
   claim @landed() == old @landed() + splashes.sum(splash => splash.size)
   claim @harvest == old @harvest + splashes.sum(splash => splash.kept)
+  claim @missed == old @missed + splashes.sum(missed_in)
 
   @steps_left -= 1
   for splash in splashes { @count(splash) }
