@@ -78,6 +78,14 @@ test "no tool, key or button changes anything until the trial is stopped" {
   expect thread_used(tab) == if tool == "Cut" { "0.0 m" } else { "2.2 m" }
 }
 
+test "a double click on Trial doesn't go on to press Stop" {
+  set_time_limit(5m)
+  tab = open_one_upright()
+  tab.double_click("Trial")
+  wait(1.4s)
+  expect countdown(tab) == ["14 seconds left"]
+}
+
 test "a trial drops the thread that's being drawn" {
   set_time_limit(5m)
   tab = open_one_upright()

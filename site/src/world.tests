@@ -286,3 +286,16 @@ test "after a trial, finished or stopped, the water stays and the slider's fog i
   for _ in 0..3600 { expect world.step() is none }
   expect world.collector.caught == ledger.caught
 }
+
+// A trial takes four steps a frame.
+test "a trial of a net at both limits takes under a millisecond a step, from start to marks" {
+  set_time_limit(10m)
+  woven = each(full_net(), uprights())
+  marked = tasks.isolated(limits: tasks.Limits { cpu: :total(1ms * 3600) }, () => {
+    outcome = tried(woven).1
+    expect Pattern.matching(outcome.net) is none
+    (outcome.places().sum(place => place.droplets), outcome.missed)
+  })
+
+  expect marked.0 == marked.1 > 1000
+}

@@ -167,8 +167,6 @@ pub fn Collector.step(edit self) -> Events {
   // Going backward means that removing a drop moves none that's still to have its turn.
   for index in reverse 0..airborne {
     invariant index <= @falling.size and every k in 0..index { @falling[k] == queue[k] }
-    invariant @landed() == old @landed() + splashes.sum(splash => splash.size)
-    invariant in_jars(@jars) == old in_jars(@jars) + splashes.sum(splash => splash.kept)
     invariant are_landings(@net, slid, queue[index..], @beads.drops)
     invariant every now in @beads.drops {
       every k in index..airborne { not sweeps(queue[k], now) }
@@ -177,6 +175,10 @@ pub fn Collector.step(edit self) -> Events {
     invariant every now in @beads.drops {
       was_not_passed(now, runs) or any drip in old @falling { lands_at(@net, drip, now) }
     }
+
+    // Each drop that has come down has a splash, which says how much of it a jar kept.
+    invariant @landed() == old @landed() + splashes.sum(splash => splash.size)
+    invariant in_jars(@jars) == old in_jars(@jars) + splashes.sum(splash => splash.kept)
 
     if @fall(index) is some(splash) { splashes.push(splash) }
   }
