@@ -38,19 +38,22 @@ Escape ends it with no result. Either way, play goes on with the water where it 
   same if they have the same pieces, in whatever order they were strung. A ready-made net has its own
   name, and the rest are numbered. Choose a row to put its net back.
 
+The result and the board open when a trial finishes, and close when the next one starts. The trophy
+button opens the board at any time.
+
 ## Limits
 
 - **A tangle may bend a thread by about 8 mm.** With 30 or more strokes in a patch the size of a hand,
   about one in 14,000 bends one by more than the usual 6.
-- **A reload starts afresh.** Nothing is saved.
+- **A reload starts afresh.** Nothing is saved, not even the board.
 - **The tools need a pointer.** The keys choose a tool, but can't use one or show a route.
 
 ## The rules
 
-These are **proved**, of the code in site/src/rules, which counts in whole numbers. They cover the
-four calls by which the page changes the water: catching a droplet, stepping, restringing and
-shaking. The claims take their limits, such as 130 droplets, from the code, so those numbers are only
-tested.
+These are **proved**, of the code in site/src/rules and world.stet, which counts in whole numbers. They
+cover the four calls by which the page changes the water, in a trial as in free play: catching a
+droplet, stepping, restringing and shaking. The claims take their limits, such as 130 droplets, from
+the code, so those numbers are only tested.
 
 - **No droplet is lost or made up.** Those caught always equal those on threads, falling, in jars and
   spilled. No jar holds more than 6,000, and one that isn't upright gains none.
@@ -79,6 +82,14 @@ tested.
   one within 6 mm, which is less than a droplet's width, and falls if there's none.
 - **No two drops on the net ever touch,** even on different threads.
 - **A slash leaves no thread across its path,** even if it goes through a knot.
+- **A result's five parts add up to the droplets caught, and its leaks add up to those missed,** as do
+  the places that are marked. Which part a droplet goes in, and where it leaks, are only tested.
+- **A trial starts with no water and no mist, and with its fog at the beginning.** Restringing, mist
+  and shakes change nothing until it ends. That the whole result repeats is only tested.
+- **Two nets count as the same just when they have the same pieces,** and the board never has one twice.
+  A net that finishes is added if it's new, and no other entry changes.
+- **The board picks its best eight, in order,** with ties going to the shorter net and then the earlier.
+  The harvest per meter is rounded to the nearest droplet, halves up.
 
 **Where the proofs stop.** They say nothing of a call that panics or never ends, and overflows and
 indexes are checked at run time. Touching is judged between moves, so a runner may graze a drop on a
@@ -99,14 +110,19 @@ These are **only tested**:
   tried on long threads, and on scribbles of many shapes.
 - The catch goes up with the fog and the length of thread. Traces, flowers and the rates follow the
   water.
+- A net gets the same result in whatever order it was strung, whatever came before or is pressed
+  meanwhile, and at 3, 17 or 60 frames a second. A trial's water goes just as it does in free play.
+- A trial lasts 3,600 steps and about 15 seconds, and takes under a millisecond a step on a full net.
+- Nets get the right names and places, rows put them back, and the marks come and go when they should.
+  The result and the board fit windows as small as 320 pixels either way, where they scroll.
 - The page follows a mouse, a finger and the keys, ignores a second finger, strings nothing after
   Escape or a canceled touch, and says when the net is full.
 - The page shows the right figures, and marks where the weaving ends, in windows as small as 320
   pixels either way. The picture has the threads, drops, traces, fog, jars, spray and flowers in their
   places. The shaders have only been run on a software GPU.
 
-The glints, the specks on the wind, the changes of light and how that mark looks by day and by night
-were only checked by eye.
+The glints, the specks on the wind, the changes of light, and how that mark, the leaks, the result and
+the board look by day and by night were only checked by eye.
 
 ## Speed
 
@@ -140,13 +156,21 @@ place, so if a full net is cleared and put straight back, its thousands of falli
 - Wet traces and spray hold no droplets, and the breeze sways only the picture.
 - A thread may end in midair, and bends by a few millimeters to take in a knot that it nearly meets.
 - The weather starts over each hour.
+- A trial starts the banks of fog over, but the time of day and the flowers carry on.
+- In a trial, pointing shows a route whichever tool was chosen.
+- A leak within 1.5 cm of a larger one is marked with it, or its mark would be hidden. Undoing a change
+  doesn't bring the marks back.
+- A net's exact length is the sum of its pieces, each measured to a fiftieth of a millimeter.
+- The result gives the net's place by whichever figure the board is ranked by.
 
 ## The code
 
 It's all in site/src. Start with rules/collector.stet, which keeps the account, and rules/beads.stet,
 which moves the drops and finds their neighbors by rules/grid.stet. world.stet adds the fog, the
 traces and the meadow. loom.stet is the visitor's design, and scene/picture.stet draws everything
-from far to near. app.stet, controls.stet and readout.stet are the page.
+from far to near. rules/trial.stet counts a trial's water, and rules/board.stet ranks the nets.
+app.stet, controls.stet and readout.stet are the page, with trials.stet, panels.stet and leaks.stet
+for its trials.
 
 What the claims mean is spelled out in rules/turns.stet, merges.stet and contacts.stet, and
 rounding.stet has their lemmas. None of those is ever run.
@@ -154,6 +178,8 @@ rounding.stet has their lemmas. None of those is ever run.
     stet prove
     stet test    # needs Chromium, and takes a few minutes
 
-The page uses Stet's look, icons, menus, tooltips, toasts and shortcuts, and extra/undo. It leaves
-extra/data_table, since the figures are one sum and not a table, and dialog, since clearing the net
-can be undone and needs no question.
+The page uses Stet's look, icons, menus, tabs, tooltips, toasts and shortcuts, extra/undo, and
+extra/data_table for the board. The account and a result are each one sum, and not a table. It leaves
+dialog, since clearing the net can be undone and needs no question, and the net and the keys have to
+stay in reach while the result and the board are open. It leaves the menus' popover for those two as
+well, since it would close at a touch of the net.
