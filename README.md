@@ -50,10 +50,10 @@ button opens the board at any time.
 
 ## The rules
 
-These are **proved**, of the code in site/src/rules and world.stet, which counts in whole numbers. They
-cover the four calls by which the page changes the water, in a trial as in free play: catching a
-droplet, stepping, restringing and shaking. The claims take their limits, such as 130 droplets, from
-the code, so those numbers are only tested.
+These are **proved**, of the code in site/src/rules, which counts in whole numbers, and of world.stet's
+trials. They cover the four calls by which the page changes the water, in a trial as in free play:
+catching a droplet, stepping, restringing and shaking. The claims take their limits, such as 130
+droplets, from the code, so those numbers are only tested.
 
 - **No droplet is lost or made up.** Those caught always equal those on threads, falling, in jars and
   spilled. No jar holds more than 6,000, and one that isn't upright gains none.
