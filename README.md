@@ -13,11 +13,28 @@ pass every five minutes. It's drawn by WebGPU.
 - **Cut** (2): slash across threads.
 - **Mist** (3): hold to breathe thick fog on one place.
 - **Shake** (4): knock drops loose.
+- **Move** (5): drag a knot, a bend or a loose end to a new place, with its threads and their water.
 - Thicken or clear the fog, start from one of five nets or a bare frame, and undo with Ctrl+Z.
-  Ctrl+Shift+Z redoes, and Escape drops the thread that you're drawing.
+  Ctrl+Shift+Z redoes, and Escape drops the thread that you're drawing or the knot that you're moving.
 
 Try to get more of the water on target than the spider's web does, which is about two thirds. Long,
 gentle threads grow drops so heavy that they fall before they arrive.
+
+## Moving a knot
+
+A press takes hold of the nearest knot, bend or loose end within snapping reach, and pointing shows
+which that is. A tie goes to the highest, and then the leftmost. The drag is only a preview. Escape,
+a canceled touch, or a release within snapping reach of the press changes nothing.
+
+- **On release,** each piece that ended there runs straight from its other end to the new place, and
+  is knotted to all that it crosses. The place stays inside the frame, and snaps to the frame and the
+  dashed line, but not to other knots or threads. A piece that's left with no length is gone, as if
+  cut. A move that needs more than the net's 80 meters or 1,500 pieces is refused, as a stroke is.
+- **The water on a moved piece goes with it.** Each drop keeps its share of the way along, to within
+  a millimeter, and starts again from rest. Drops that then touch merge, as they do anywhere, and fall
+  if that makes more than 130 droplets. The piece may lose its wet trace.
+- **One undo brings back exactly the net from before.** Undo and redo don't carry water, so a drop
+  that's left with no thread falls.
 
 ## Trials
 
