@@ -152,6 +152,11 @@ pub fn string_faithfully(edit woven: Net, from: Point, to: Point) {
   var wanted = copy woven.threads
   if Thread.between(from, to) is some(stroke) { wanted.push(stroke) }
   expect woven.string(from, to)
+  expect_to_follow(woven, wanted)
+}
+
+// The net has each of these threads, unbroken and within 6 mm, and nothing else.
+pub fn expect_to_follow(woven: Net, wanted: [Thread]) {
   expect stray_place(wanted, woven.threads) is none
   expect stray_place(woven.threads, wanted) is none
 

@@ -1,5 +1,6 @@
 // The weave itself, with no water on it. Wherever two threads meet, both end in a knot.
 import ./contacts { lies_on, meet_only_at_a_knot }
+import ./moves { Move }
 import ./rounding
 import ./thread { Point, Thread }
 
@@ -63,22 +64,31 @@ pub fn Net.is_same_as(self, other: Net) -> Bool {
 pub fn Net.string(edit self, from: Point, to: Point) -> Bool {
   claim if result { @length() <= spool } else { identical(self, old self) }
 
-  var tied = @threads.map(Piece.whole), loose = List<Piece>()
-  if Thread.between(inside_frame(from), inside_frame(to)) is some(stroke) {
-    loose.push(Piece.whole(stroke))
-  }
+  var strokes = List<Thread>()
+  if Thread.between(inside_frame(from), inside_frame(to)) is some(stroke) { strokes.push(stroke) }
+  self = @knotted_to(strokes) else return false
+  true
+}
 
+// The net that a move makes of this one, if there's room for it. The pieces that are moved are
+// knotted to all that they then meet, as strokes are.
+pub fn Net.after(self, move: Move) -> Net? {
+  unmoved = Net { threads: @threads.filter(thread => not thread.ends_at(move.from)) }
+  unmoved.knotted_to(@threads.filter_map(thread => move.stretch(thread)))
+}
+
+fn Net.knotted_to(self, strokes: [Thread]) -> Net? {
+  var tied = @threads.map(Piece.whole), loose = strokes.map(Piece.whole)
   while loose.pop() is some(piece) {
     invariant is_knotted(tied) and tied.size <= most_threads
 
     tie(edit tied, edit loose, piece)
-    if tied.size > most_threads { return false }
+    if tied.size > most_threads { return none }
   }
 
   threads = tied.map(piece => piece.thread)
-  if threads.sum(thread => thread.length) > spool { return false }
-  @threads = threads
-  true
+  if threads.sum(thread => thread.length) > spool { return none }
+  Net { threads }
 }
 
 // `course` is the stroke or the old thread that this is a piece of.
