@@ -7,6 +7,7 @@ import ./gauge { Gauge }
 import ./gust { Gust }
 import ./meadow { Meadow }
 import ./rules/collector { Collector, Splash }
+import ./rules/moves { Move }
 import ./rules/net { Net }
 import ./rules/thread { Point }
 import ./rules/trial { Outcome, Trial }
@@ -89,6 +90,14 @@ pub fn World.restring(edit self, net: Net) {
   if @trial is not none or net == @collector.net { return }
   @traces.move_to(net)
   @collector.restring(net)
+}
+
+pub fn World.move_knot(edit self, move: Move) {
+  claim if old @trial is not none { identical(self, old self) }
+
+  if @trial is not none { return }
+  @collector.move_knot(move)
+  @traces.move_to(@collector.net)
 }
 
 pub fn World.breathe_on(edit self, point: Point) {

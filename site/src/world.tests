@@ -111,6 +111,19 @@ test "a net at both limits that's put straight back catches most of its own drop
   expect world.collector.ledger().on_threads > dropped / 2 > 1000
 }
 
+test "the web's hub takes its water along, and the water runs on from there" {
+  var world = World(Pattern.web.weave())
+  world.run_for(20)
+  before = world.collector.ledger()
+  world.move_knot(Move { from: point(58, 26), to: point(59, 27) })
+  expect world.collector.net.threads.count(thread => thread.ends_at(point(59, 27))) == 15
+  expect world.collector.ledger() == before
+  for _ in 0..5 {
+    expect_sound_water(world)
+    world.run_for(1)
+  }
+}
+
 // Runs the world for a minute, and fails if its steps take more than this on average. A test
 // measures that by counting calls and passes of loops, so it's the same on any machine.
 fn expect_quick_steps(woven: Net, thickness: F32, step_time: Duration) {
@@ -249,6 +262,7 @@ test "a net gets the same result however it was strung, and whatever is done bef
       1 => world.shake(point(60, 30))
       2 => world.restring(Net())
       3 => world.thickness = F32(rng.below(3))
+      4 => world.move_knot(Move { from: point(60, 40), to: point(30, 30) })
       else => {}
     }
 

@@ -6,6 +6,7 @@ import ./merges {
   are_rehung, is_arrival, is_drawn_together, is_hung, is_rehung, is_restrung, is_same_place,
   total_size,
 }
+import ./moves { Move }
 import ./net { Net }
 import ./rounding
 import ./thread { Thread }
@@ -267,6 +268,14 @@ fn Beads.rehang(edit self, drop: Drop, net: Net, edit fallen: List<Drop>) {
     some(thread) => @attach(Drop(thread, thread.nearest_along(drop.center), drop.size), edit fallen)
     none => fallen.push(drop)
   }
+}
+
+// The drops on the pieces that a move takes go with them. `net` is the one that it has made.
+pub fn Beads.ride(edit self, move: Move, net: Net, edit fallen: List<Drop>) {
+  // They're all lifted first, so that none joins another that has yet to move.
+  riders = @release(drop => move.carries(drop))
+  @move_to(net, edit fallen)
+  for drop in riders { @attach(move.carry(drop, net), edit fallen) }
 }
 
 // Takes some of the drops off the net, and returns them.

@@ -4,6 +4,7 @@ import ./drop { Drop, heaviest, widest }
 import ./grid { Area }
 import ./jars { Falling, Jar }
 import ./merges { is_arrival, is_restrung, is_same_place, total_size }
+import ./moves { Move }
 import ./net { Net }
 import ./thread { Point, Thread, squared_gap }
 import ./turns { is_step, was_not_passed }
@@ -82,6 +83,15 @@ pub fn Collector.restring(edit self, take net: Net) {
 
   var fallen = List<Drop>()
   @beads.move_to(net, edit fallen)
+  let_fall(edit @falling, fallen)
+  @net = net
+}
+
+// Moves a knot, and the water with it. If the net has no room for that, nothing changes.
+pub fn Collector.move_knot(edit self, move: Move) {
+  net = @net.after(move) else return
+  var fallen = List<Drop>()
+  @beads.ride(move, net, edit fallen)
   let_fall(edit @falling, fallen)
   @net = net
 }

@@ -74,7 +74,14 @@ test "a drip that lands where it can't slide drips again" {
   expect collector.ledger() == Ledger { caught: 60, in_jars: 60 }
 }
 
-type Action = string(Spot, Spot) | cut(Spot, Spot) | soak(Spot, u8) | shake(Spot) | wait(u8)
+type Action =
+  | string(Spot, Spot)
+  | cut(Spot, Spot)
+  | move(Spot, Spot)
+  | soak(Spot, u8)
+  | shake(Spot)
+  | wait(u8)
+
 type Visit = List<Action> where it.size <= 12
 
 fn Collector.perform(edit self, action: Action) {
@@ -82,6 +89,11 @@ fn Collector.perform(edit self, action: Action) {
   match action {
     :string(from, to) => _ = woven.string(from.point(), to.point())
     :cut(from, to) => woven.cut(from.point(), to.point(), 500)
+    :move(near, to) => {
+      thread = woven.nearest_thread(near.point(), 200_000) else return
+      @move_knot(Move { from: thread.bottom, to: to.point() })
+      return
+    }
     :soak(spot, droplets) => for index, thread in woven.threads {
       @soak(index, thread.nearest_along(spot.point()), droplets)
     }

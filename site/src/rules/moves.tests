@@ -1,8 +1,8 @@
 import random
+import ./collector { Collector, Ledger }
 import ./helpers {
   Sketch, Spot, expect_to_follow, full_net, line, missing_knot, net_from, net_of, point,
 }
-import ./net { Net }
 
 fn move(x1: Int, y1: Int, x2: Int, y2: Int) -> Move {
   Move { from: point(x1, y1), to: point(x2, y2) }
@@ -85,5 +85,162 @@ test "moves leave a sound net, of just the pieces that were wanted" (
     woven = woven.after(made) else panic("a small net has room")
     expect missing_knot(woven) is none
     expect_to_follow(woven, wanted)
+  }
+}
+
+// ## The water
+
+// Each drop is given by its center and its size.
+fn wet(threads: [Thread], drops: [(Point, Int)]) -> Collector {
+  var collector = Collector(net_of(threads))
+  for (at, size) in drops {
+    thread = collector.net.nearest_thread(at, 2) else panic("a drop needs a thread")
+    index = collector.net.threads.find(thread) else panic("it's in the net")
+    for _ in 0..size { collector.catch_droplet(index, thread.nearest_along(at)) }
+  }
+
+  collector
+}
+
+fn hanging(collector: Collector) -> List<(Point, Int)> {
+  collector.beads.drops.map(drop => (drop.center, Int(drop.size))).sorted_by(drop => drop.1)
+}
+
+test "drops keep their shares of a stretched thread, and the account is as it was" {
+  var collector = wet([line(20, 20, 40, 20)], [(point(25, 20), 5), (point(35, 20), 8)])
+  collector.move_knot(move(40, 20, 60, 20))
+  expect hanging(collector) == [(point(30, 20), 5), (point(50, 20), 8)]
+  expect collector.ledger() == Ledger { caught: 13, on_threads: 13 }
+}
+
+test "a drop on a thread that's tipped over keeps its share, and then slides to the low end" {
+  var collector = wet([line(20, 20, 40, 20)], [(point(25, 20), 20)])
+  collector.move_knot(move(20, 20, 20, 40))
+  expect hanging(collector) is [(at, 20)] and at.is_within(2, point(25, 35))
+  for _ in 0..600 { _ = collector.step() }
+  expect hanging(collector) == [(point(20, 40), 20)]
+}
+
+test "a drop isn't joined by one that arrives where it was" {
+  drops = [(point(25, 20), 5), (point(30, 20), 8)]
+  var collector = wet([line(20, 20, 40, 20)], each(drops[..], drops.reversed()))
+  collector.move_knot(move(40, 20, 60, 20))
+  expect hanging(collector) == [(point(30, 20), 5), (point(40, 20), 8)]
+}
+
+test "a running drop starts again from rest if it's moved, and runs on if it isn't" {
+  var collector =
+    wet([line(20, 0, 20, 40), line(50, 0, 50, 40)], [(point(20, 5), 30), (point(50, 5), 40)])
+
+  for _ in 0..20 { _ = collector.step() }
+  running = collector.beads.drops.filter(drop => drop.speed > 0)
+  collector.move_knot(move(20, 40, 30, 40))
+  expect running.size == 2
+  expect collector.beads.drops.filter(drop => drop.speed > 0)
+    == running.filter(drop => drop.size == 40)
+}
+
+test "drops that a move brings together merge, and fall only if that makes them too heavy" {
+  last = each(30, 31)
+  drops = [(point(30, 20), 50), (point(40, 20), 50), (point(50, 20), last)]
+  var collector = wet([line(20, 20, 60, 20)], drops)
+  collector.move_knot(move(60, 20, 21, 20))
+  expect collector.ledger()
+    == if last == 30 {
+      Ledger { caught: 130, on_threads: 130 }
+    } else {
+      Ledger { caught: 131, falling: 131 }
+    }
+}
+
+test "the water on a piece that's left with no length falls, as if that were cut" {
+  var collector =
+    wet([line(10, 20, 30, 20), line(30, 20, 50, 20)], [(point(20, 20), 3), (point(40, 20), 5)])
+
+  var lone = wet([line(10, 20, 30, 20)], [(point(20, 20), 3)])
+  lone.move_knot(move(30, 20, 10, 20))
+  expect lone.ledger() == Ledger { caught: 3, falling: 3 }
+
+  // Here the other piece takes its place, and catches its drop.
+  collector.move_knot(move(30, 20, 10, 20))
+  expect hanging(collector) == [(point(20, 20), 3), (point(30, 20), 5)]
+}
+
+test "where a moved piece crosses another, the drops on both are kept" {
+  var collector = wet(
+    [line(20, 20, 40, 20), line(45, 0, 45, 40)],
+    [(point(25, 20), 5), (point(35, 20), 8), (point(45, 30), 9)],
+  )
+
+  collector.move_knot(move(40, 20, 60, 20))
+  expect collector.net.threads.size == 4
+  expect hanging(collector) == [(point(30, 20), 5), (point(50, 20), 8), (point(45, 30), 9)]
+}
+
+// The piece bends 140 units to take in the upright's tip. The drop's place is 70 from the upright.
+test "a drop stays with its own piece when a knot bends that away from it" {
+  tip = Point { x: 50_070, y: 20_140 }
+  upright = Thread.between(Point { ..tip, y: 0 }, tip) else panic("no length")
+  var collector = wet([line(20, 20, 40, 20), upright], [(point(35, 20), 8)])
+  collector.move_knot(move(40, 20, 60, 20))
+  expect collector.beads.drops is [drop] and drop.thread.top == point(20, 20)
+  expect (collector.beads.drops[0].center.x - 50_000).abs() <= 2
+}
+
+test "a move that has no room leaves the water as it was" {
+  var collector = Collector(full_net())
+  for index in 0..1500 { collector.catch_droplet(index, 0) }
+  before = copy collector
+  collector.move_knot(Move { from: tip_of_stub(collector.net, 2), to: point(2, 40) })
+  expect collector == before
+}
+
+// How far along the way between two points a place is, as a share, and how far it is to one side.
+fn share_and_offset(from: Point, to: Point, place: Point) -> (F64, F64) {
+  (across, down) = (F64(to.x - from.x), F64(to.y - from.y))
+  (x, y, length) = (F64(place.x - from.x), F64(place.y - from.y), across.hypot(down))
+  ((x * across + y * down) / length / length, (x * down - y * across).abs() / length)
+}
+
+// A millimeter is 50 units. Knots bend a thread by up to 6 mm, or 8 in a tangle.
+fn expect_shares_kept(woven: Net, made: Move, moved: Net, most_bend: F64) {
+  for piece in woven.threads.filter(thread => thread.ends_at(made.from)) {
+    other_end = if piece.top == made.from { piece.bottom } else { piece.top }
+    if other_end == made.to { continue }
+    length = F64(other_end.distance_squared(made.to)).sqrt()
+    for k in 0..=16 {
+      along = piece.length * k / 16
+      carried = made.carry(Drop(piece, along, 7, speed: 9), moved)
+      from_top = F64(along) / F64(piece.length)
+      wanted = if piece.top == other_end { from_top } else { 1 - from_top }
+      (share, offset) = share_and_offset(other_end, made.to, carried.center)
+      expect (share - wanted).abs() * length <= 50 and offset <= most_bend
+      expect moved.threads.has(carried.thread) and carried.size == 7 and carried.speed == 0
+    }
+  }
+}
+
+test "every drop keeps its share to within a millimeter" (strokes: Sketch, to: Spot, seed: u8) {
+  var woven = net_from(strokes), rng = random.new(seed)
+  made = Move { from: pick_knot(woven, edit rng) else return, to: to.point() }
+  expect_shares_kept(woven, made, woven.after(made) else panic("a small net has room"), 300)
+}
+
+test "so it does in a tangle of any size" (seed: u8) {
+  set_time_limit(5m)
+  for patch in [40, 400, 3000, 10_000, 60_000] {
+    var woven = Net(), rng = random.new(seed)
+    for _ in 0..30 {
+      from = Point { x: rng.below(patch), y: rng.below(patch) }
+      expect woven.string(from, Point { x: rng.below(patch), y: rng.below(patch) })
+    }
+
+    for _ in 0..10 {
+      from = pick_knot(woven, edit rng) else break
+      made = Move { from, to: Point { x: rng.below(patch), y: rng.below(patch) } }
+      moved = woven.after(made) else panic("this has room")
+      expect_shares_kept(woven, made, moved, 400)
+      woven = moved
+    }
   }
 }

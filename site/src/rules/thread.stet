@@ -81,8 +81,12 @@ pub spec fn Thread.is_nearest_at(self, along: Int, point: Point) -> Bool {
 pub fn Thread.nearest_along(self, point: Point) -> Int {
   claim 0 <= result <= @length and @is_nearest_at(result, point)
 
-  dot = (point.x - @top.x) * (@bottom.x - @top.x) + (point.y - @top.y) * @fall()
-  (dot / @length).clamp(0, @length)
+  @abreast_of(point).clamp(0, @length)
+}
+
+// The same for the thread's whole line, which goes on past both ends.
+pub fn Thread.abreast_of(self, point: Point) -> Int {
+  ((point.x - @top.x) * (@bottom.x - @top.x) + (point.y - @top.y) * @fall()) / @length
 }
 
 pub fn Thread.nearest_point(self, point: Point) -> Point { @point_at(@nearest_along(point)) }
