@@ -233,21 +233,40 @@ pub fn Net.place_below(self, point: Point) -> (Thread, Int)? {
   places.min_by(((thread, along)) => thread.point_at(along).y)
 }
 
+// Bends and loose ends count as knots, and each is listed once for every piece that ends there.
+fn Net.knots(self) -> List<Point> { @threads.flat_map(thread => [thread.top, thread.bottom]) }
+
+// A tie goes to the highest, and then the leftmost.
+pub fn Net.nearest_knot(self, point: Point, reach: Int) -> Point? {
+  nearest = try @knots().min_by(knot => (knot.distance_squared(point), knot.y, knot.x))
+  if nearest.is_within(reach, point) { nearest } else { none }
+}
+
 // Where a thread that's held at this point gets tied: to a knot if one is within reach, or else to
 // the frame, or else to another thread.
 pub fn Net.snap(self, point: Point, reach: Int) -> Point {
   held = inside_frame(point)
-  knots = @threads.flat_map(thread => [thread.top, thread.bottom])
-  if knots.min_by(knot => knot.distance_squared(held)) is some(knot)
+  if @knots().min_by(knot => knot.distance_squared(held)) is some(knot)
       and knot.is_within(reach, held) {
     return knot
   }
 
+  edge_near(held, reach) else @nearest_thread(held, reach)?.nearest_point(held) else held
+}
+
+// Where a knot that's held at this point is put. It doesn't snap to the net, so that it can be
+// nudged among other threads.
+pub fn snap_to_frame(point: Point, reach: Int) -> Point {
+  held = inside_frame(point)
+  edge_near(held, reach) else held
+}
+
+fn edge_near(held: Point, reach: Int) -> Point? {
   if held.y <= reach { return Point { ..held, y: 0 } }
   if held.y >= height - reach { return Point { ..held, y: height } }
   if held.x <= reach { return Point { ..held, x: 0 } }
   if held.x >= width - reach { return Point { ..held, x: width } }
-  @nearest_thread(held, reach)?.nearest_point(held) else held
+  none
 }
 
 fn inside_frame(point: Point) -> Point {

@@ -139,6 +139,30 @@ test "an end snaps to a knot, the frame or a thread" {
   expect woven.snap(point(70, 30), 2000) == point(70, 30)
 }
 
+test "a moved knot snaps to the frame as a new thread's end does" (spot: Spot, aside: i16) {
+  held = Point { x: spot.point().x + aside / 8, y: spot.point().y + aside / 16 }
+  expect snap_to_frame(held, 2000) == Net().snap(held, 2000)
+}
+
+test "the nearest knot, bend or loose end is found if it's within reach" {
+  woven =
+    net_of([line(10, 0, 10, 20), line(10, 20, 13, 20), line(40, 5, 50, 15), line(50, 5, 40, 15)])
+  expect woven.nearest_knot(point(44, 10), 2000) == point(45, 10)
+  expect woven.nearest_knot(point(11, 20), 2000) == point(10, 20)
+  expect woven.nearest_knot(point(12, 20), 2000) == point(13, 20)
+  expect woven.nearest_knot(point(10, -2), 2000) == point(10, 0)
+  expect woven.nearest_knot(point(10, -2), 1999) is none
+  expect woven.nearest_knot(point(10, 10), 2000) is none
+  expect Net().nearest_knot(point(10, 10), 2000) is none
+}
+
+test "of knots that are equally near, the highest is found, and then the leftmost" {
+  (left, right, high) = (line(0, 20, 19, 20), line(21, 20, 40, 20), line(20, 0, 20, 19))
+  expect net_of(each([left, right], [right, left])).nearest_knot(point(20, 20), 2000)
+    == point(19, 20)
+  expect net_of(each([left, high], [high, left])).nearest_knot(point(20, 20), 2000) == point(20, 19)
+}
+
 test "nets are the same if they have the same pieces, in whatever order they were strung" {
   (left, right, across) = (line(10, 0, 10, 60), line(30, 0, 30, 60), line(0, 20, 40, 20))
   (woven, backward) = (net_of([left, right, across]), net_of([across, right, left]))
