@@ -17,13 +17,18 @@ var fog_percent = 100
 // Brings the world up to date with all that the visitor has done since the last frame.
 pub fn apply_to(edit world: World) {
   trials.apply_to(edit world, @loom.net)
+  for made in @loom.take_moves() {
+    world.restring(made.before)
+    world.move_knot(made.move)
+  }
+
   world.restring(@loom.net)
   world.thickness = F32(@fog_percent) / 100
   touch = @loom.take_touch() else return
   match @loom.tool {
     :mist => world.breathe_on(touch)
     :shake => world.shake(touch)
-    :string | :cut => {}
+    :string | :cut | :move => {}
   }
 }
 
@@ -96,9 +101,10 @@ const commands: List<Command<Order>> = [
   Command { id: :choose(:cut), label: "Cut", keys: "2" },
   Command { id: :choose(:mist), label: "Mist", keys: "3" },
   Command { id: :choose(:shake), label: "Shake", keys: "4" },
+  Command { id: :choose(:move), label: "Move", keys: "5" },
   Command { id: :undo, label: "Undo", keys: "mod+z" },
   Command { id: :redo, label: "Redo", keys: "mod+shift+z" },
-  Command { id: :cancel, label: "Drop the thread, or stop the trial", keys: "escape" },
+  Command { id: :cancel, label: "Drop the thread or the knot, or stop the trial", keys: "escape" },
 ]
 
 var listener = shortcuts.Listener()
@@ -125,6 +131,7 @@ pub table hint(tool: Tool) -> Str {
   :cut    => "Slash across threads to cut them."
   :mist   => "Hold to breathe thick mist on the net."
   :shake  => "Brush the net to shake its drops loose."
+  :move   => "Drag a knot, a bend or a loose end to move it."
 }
 
 pub view Toolbar() {

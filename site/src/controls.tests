@@ -156,3 +156,76 @@ test "the page says when the net is full, and a cut makes room" {
   drag(tab, 110, 0, 110, 62)
   expect thread_used(tab) == "79.8 m"
 }
+
+// ## Moving a knot
+
+test "key 5 moves an end, unless the drag begins elsewhere or is canceled" {
+  set_time_limit(5m)
+  tab = open_bare_frame()
+  drag(tab, 100, 10, 100, 50)
+  tab.press("5")
+  expect tab.is_visible("Drag a knot, a bend or a loose end to move it.")
+  drag(tab, 100, 30, 20, 30)
+  begin_drag(tab, 100, 50, 90, 50)
+  tab.press("escape")
+  tab.pointer_up()
+  touch(tab, 100, 50)
+  slide_to(tab, 20, 50)
+  tab.cancel_touch()
+  expect thread_used(tab) == "0.8 m"
+
+  // The last step is still the stringing.
+  tab.press("ctrl+z")
+  expect thread_used(tab) == "0.0 m"
+  tab.press("ctrl+shift+z")
+  drag(tab, 100, 50, 122, 65)
+  expect thread_used(tab) == "1.1 m"
+  swipe(tab, 120, 62, 10, 10)
+  expect thread_used(tab) == "1.8 m"
+  tab.press("ctrl+z")
+  expect thread_used(tab) == "1.1 m"
+}
+
+fn account(tab: BrowserTab) -> List<Text> {
+  wait(3s)
+  tab.texts(css(".account dd"))
+}
+
+// Nothing waits between these drags and keys, so no frame comes between them.
+test "the water rides out several changes in one frame, and falls when a move is undone" {
+  set_time_limit(5m)
+  tab = open_bare_frame()
+  drag(tab, 20, 20, 40, 20)
+  wait(5s)
+  tab.type("Fog", "0")
+  before = account(tab)
+  expect before[1] != "0"
+
+  drag(tab, 100, 10, 100, 30)
+  tab.press("5")
+  begin_drag(tab, 40, 20, 20, 50)
+  expect account(tab) == before
+  tab.pointer_up()
+  drag(tab, 20, 20, 60, 50)
+  tab.press("1")
+  drag(tab, 110, 10, 110, 30)
+  tab.press("5")
+  drag(tab, 20, 50, 10, 50)
+  drag(tab, 60, 50, 80, 55)
+  expect account(tab) == before and thread_used(tab) == "2.2 m"
+
+  for _ in 0..5 { tab.press("ctrl+z") }
+  expect account(tab)[1] == "0" and thread_used(tab) == "0.8 m"
+}
+
+test "the page says when the net has no room for a move" {
+  set_time_limit(5m)
+  tab = open_bare_frame()
+  for x in 1..=96 by 3 { drag(tab, F64(x) + 2, 0, F64(x) + 2, 62) }
+  for y in 3..=36 by 3 { drag(tab, 0, F64(y), 120, F64(y)) }
+  for y in 44..=53 by 3 { drag(tab, 0, F64(y), 120, F64(y)) }
+  tab.press("5")
+  expect thread_used(tab) == "78.1 m" and not tab.is_visible(full_message)
+  drag(tab, 6, 6, 110, 58)
+  expect thread_used(tab) == "78.1 m" and tab.is_visible(full_message)
+}

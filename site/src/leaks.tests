@@ -1,5 +1,5 @@
 import test_tabs { BrowserTab, becomes_true, css, wait }
-import ./helpers { drag, open_bare_frame, parts, run_trial, standing }
+import ./helpers { drag, open_bare_frame, parts, run_trial, standing, thread_used }
 
 with test_tabs
 
@@ -82,4 +82,28 @@ test "a row of the board takes the marks away, unless its net is the one that's 
   expect tab.count(css(marks)) > 0
   tab.click("Put back Design 1")
   expect tab.count(css(marks)) == 0
+}
+
+test "a move does nothing in a trial, but afterward it clears the marks and makes a new design" {
+  set_time_limit(5m)
+  tab = open_bare_frame()
+  drag(tab, 48, 0, 48, 62)
+  if each(true, false) { tab.press("5") }
+  tab.set_frame_rate(10)
+  tab.click("Trial")
+  tab.press("5")
+  drag(tab, 48, 62, 60, 62)
+  wait(15.3s)
+  expect parts(tab)[0] == "0" and tab.count(css(marks)) > 0 and thread_used(tab) == "1.2 m"
+
+  for label in ["Close the result", "Close the board"] { tab.click(label) }
+  tab.press("5")
+  drag(tab, 48, 62, 60, 62)
+  expect tab.count(css(marks)) == 0 and thread_used(tab) == "1.3 m"
+  run_trial(tab)
+  expect tab.texts(css(".board .row-link")) == ["1 Design 2", "2 Design 1"]
+
+  tab.click("Undo")
+  run_trial(tab)
+  expect tab.texts(css(".board .row-link")) == ["1 Design 2", "2 Design 1"] and parts(tab)[0] == "0"
 }

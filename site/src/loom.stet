@@ -1,15 +1,20 @@
 // The visitor's design, and what their hand is doing to it.
 import extra/undo { History }
-import ./rules/net { Net }
+import ./rules/moves { Move }
+import ./rules/net { Net, snap_to_frame }
 import ./rules/thread { Point }
 
-pub type Tool = string | cut | mist | shake
+pub type Tool = string | cut | mist | shake | move
 
 // `reach` is how near the hand has to come to a thing, which depends on the size of the window.
 pub data Hand { at: Point, reach: Int }
 
-// A whole drag is one step of the history, so it keeps the net that it began with.
-type Drag { start: Point, before: Net }
+// A whole drag is one step of the history, so it keeps the net that it began with. `knot` is the
+// one that Move has taken hold of.
+type Drag { start: Point, before: Net, knot: Point? }
+
+// A move, and the net that it was made on.
+pub data MadeMove { before: Net, move: Move }
 
 pub type Loom {
   pub readonly net: Net,
@@ -18,6 +23,7 @@ pub type Loom {
   pub readonly history: History<Net>,
   drag: Drag? = none,
   unseen_press: Point? = none,
+  unseen_moves: List<MadeMove> = [],
 }
 
 pub fn Loom.new(take net: Net) -> Loom { Loom { net, history: History<Net>.new(max_steps: 200) } }
@@ -30,6 +36,9 @@ pub fn Loom.take_touch(edit self) -> Point? {
   if @is_pressed() { @hand?.at } else { tap }
 }
 
+// The moves since this was last asked, in order. The net alone doesn't say where their water goes.
+pub fn Loom.take_moves(edit self) -> List<MadeMove> { replace(edit @unseen_moves, []) }
+
 // The ends of the thread that's being drawn out, once it's too long to be a slip of the hand.
 pub fn Loom.draft(self) -> (Point, Point)? {
   if @tool != :string { return none }
@@ -38,9 +47,17 @@ pub fn Loom.draft(self) -> (Point, Point)? {
   (@net.snap(start, hand.reach), @net.snap(hand.at, hand.reach))
 }
 
+// The knot that's held, and where a release would leave it. A slip of the hand leaves it be.
+pub fn Loom.held_move(self) -> Move? {
+  (start, from, hand) = (try @drag?.start, try @drag?.knot, try @hand)
+  is_slip = hand.at.is_within(hand.reach, start)
+  Move { from, to: if is_slip { from } else { snap_to_frame(hand.at, hand.reach) } }
+}
+
 pub fn Loom.press(edit self, hand: Hand) {
   @let_go()
-  @drag = Drag { start: hand.at, before: @net }
+  knot = if @tool == :move { @net.nearest_knot(hand.at, hand.reach) } else { none }
+  @drag = Drag { start: hand.at, before: @net, knot }
   (@hand, @unseen_press) = (hand, hand.at)
   @move(hand)
 }
@@ -53,14 +70,22 @@ pub fn Loom.move(edit self, hand: Hand) {
   @hand = hand
 }
 
-// Returns false if there was a thread to string, and the net had no room for it.
+// Returns false if there was a thread to string or a knot to move, and the net had no room for it.
 pub fn Loom.release(edit self) -> Bool {
-  fits = if @draft() is some((from, to)) { @net.string(from, to) } else { true }
+  var fits = true
+  if @draft() is some((from, to)) { fits = @net.string(from, to) }
+  if @held_move() is some(move) and move.to != move.from { fits = @make(move) }
   @let_go()
   fits
 }
 
-// Ends a drag, without stringing its thread.
+fn Loom.make(edit self, move: Move) -> Bool {
+  moved = @net.after(move) else return false
+  @unseen_moves.push(MadeMove { before: replace(edit @net, moved), move })
+  true
+}
+
+// Ends a drag, without stringing its thread or moving its knot.
 pub fn Loom.let_go(edit self) {
   drag = @drag.take() else return
   if drag.before != @net { @history.record(drag.before) }

@@ -1,4 +1,7 @@
-import ./rules/helpers { line, net_of, point }
+import ./routes
+import ./rules/helpers { Sketch, Spot, line, net_from, net_of, point }
+import ./rules/jars
+import ./rules/thread { Thread }
 
 fn hand_at(x: Int, y: Int) -> Hand { Hand { at: point(x, y), reach: 2000 } }
 
@@ -59,5 +62,97 @@ test "starting from the net that's up is no step to undo, even if it was strung 
   (left, right) = (line(10, 0, 10, 60), line(20, 0, 20, 60))
   var loom = Loom(net_of([left, right]))
   loom.start_from(net_of([right, left]))
+  expect not loom.history.can_undo()
+}
+
+// ## Moving a knot
+
+fn mover(threads: [Thread]) -> Loom {
+  var loom = Loom(net_of(threads))
+  loom.choose(:move)
+  loom
+}
+
+test "an end that's moved near the dashed line snaps to it, and leads to the jar there" {
+  var loom = mover([line(48, 0, 48, 62)])
+  expect loom.stroke(hand_at(48, 62), Hand { at: Point { x: 60_000, y: 61_500 }, reach: 2000 })
+  slanted = line(48, 0, 60, 62)
+  expect loom.net.threads == [slanted] and loom.net.length() / 500 == 126
+  expect routes.path_from(loom.net, slanted, 100).last() is some(end) and jars.under(end.x) == 2
+  loom.undo()
+  expect loom.net.threads == [line(48, 0, 48, 62)] and not loom.history.can_undo()
+  loom.redo()
+  expect loom.net.threads == [slanted]
+}
+
+test "a knot takes its three pieces along, and only on release" {
+  var loom = mover([line(45, 10, 60, 30), line(75, 10, 60, 30), line(60, 30, 60, 62)])
+  before = copy loom.net
+  loom.press(hand_at(61, 31))
+  loom.move(hand_at(60, 18))
+  expect loom.net == before and before.length() == 82_000 and loom.take_moves().is_empty()
+  expect loom.release()
+  expect loom.net.in_order().threads
+    == [line(45, 10, 60, 18), line(75, 10, 60, 18), line(60, 18, 60, 62)]
+  expect loom.net.in_order().threads.map(thread => thread.length) == [17_000, 17_000, 44_000]
+}
+
+test "a press on no knot, a canceled move, or one that ends where it began changes nothing" {
+  threads = [line(100, 10, 100, 50), line(20, 30, 20, 62)]
+  var loom = mover(threads)
+  expect loom.stroke(hand_at(100, 30), hand_at(90, 50))
+
+  // This is straight below an end that's on the dashed line, but out of reach.
+  expect loom.stroke(hand_at(20, 66), hand_at(40, 50))
+  expect loom.stroke(hand_at(20, 62), hand_at(20, 80))
+
+  loom.press(hand_at(100, 50))
+  loom.move(hand_at(90, 50))
+  if each(true, false) { loom.let_go() } else { loom.leave() }
+  loom.move(hand_at(80, 50))
+  expect loom.release()
+
+  // The reach is measured from the press, and not from the knot.
+  loom.press(hand_at(102, 50))
+  for x in [80, 104] { loom.move(hand_at(x, 50)) }
+  expect loom.release()
+  expect loom.net.threads == threads and not loom.history.can_undo()
+  expect loom.take_moves().is_empty()
+}
+
+test "a moved end stays inside the frame, and doesn't snap to the net" {
+  var loom = mover([line(100, 10, 100, 50), line(90, 10, 90, 50)])
+  loom.stroke(hand_at(100, 50), hand_at(122, 65))
+  loom.stroke(hand_at(100, 10), hand_at(91, 10))
+  expect Set.of(loom.net.threads) == Set.of([line(91, 10, 120, 62), line(90, 10, 90, 50)])
+}
+
+test "a move that doesn't fit is refused" {
+  var loom = mover(List.filled_by(80, x => line(x, 0, x, 50)))
+  before = copy loom.net
+  expect not loom.stroke(hand_at(79, 50), hand_at(100, 50))
+  expect loom.net == before and not loom.history.can_undo() and loom.take_moves().is_empty()
+}
+
+type Drags = List<(Spot, Spot)> where it.size <= 6
+
+test "each move is one step to undo, back to exactly the net before it" (
+  strokes: Sketch,
+  drags: Drags,
+) {
+  var loom = Loom(net_from(strokes)), nets = List<Net>()
+  loom.choose(:move)
+  for (from, to) in drags {
+    before = copy loom.net
+    loom.stroke(Hand { at: from.point(), reach: 200_000 }, Hand { at: to.point(), reach: 2000 })
+    if loom.net != before { nets.push(before) }
+  }
+
+  expect loom.take_moves().map(made => made.before) == nets
+  while nets.pop() is some(before) {
+    loom.undo()
+    expect loom.net == before
+  }
+
   expect not loom.history.can_undo()
 }

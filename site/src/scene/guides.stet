@@ -42,6 +42,7 @@ fn marks_for(hand: Hand, loom: Loom, world: World, sky: Sky) -> List<Mark> {
     :string => stringing_marks(loom, hand, world.breeze())
     :cut => [ring(to_place(hand.at), spans(hand.reach) / 2, red)]
     :mist | :shake => [ring(to_place(hand.at), gust.radius, sky.ambient() * 0.7)]
+    :move => []
   }
 }
 
