@@ -306,6 +306,28 @@ fn lose_the_gpu(tab: BrowserTab) {
   expect shows_upright(tab, 108) and figures(tab, css(".account dd"))[0] == caught
 }
 
+// This needs clear air, since a bank of fog can be as pale as a thread.
+fn move_and_undo(tab: BrowserTab) {
+  clear_the_frame(tab)
+  tab.press("1")
+  drag(tab, 108, 30, 108, 62)
+  tab.press("5")
+  point_at(tab, 108, 30)
+  tab.pointer_down()
+  point_at(tab, 84, 38)
+  watch(tab, 0s)
+  expect color(tab, 102, 56).r > 200 and shows_upright(tab, 108)
+
+  tab.pointer_up()
+  drag(tab, 108, 62, 84, 62)
+  watch(tab, 0s)
+  expect color(tab, 102, 56).r < 150 and shows_upright(tab, 84) and not shows_upright(tab, 108)
+
+  for _ in 0..2 { tab.press("ctrl+z") }
+  watch(tab, 2s)
+  expect shows_upright(tab, 108) and not shows_upright(tab, 84)
+}
+
 fn expect_to_fit(tab: BrowserTab, width: Int, height: Int) {
   tab.resize(width, height)
   toolbar = tab.bounding_box(css(".toolbar"))
@@ -338,6 +360,7 @@ test "a visitor looks over the first screen, and then tries each tool" {
   watch(tab, 8s)
   expect petals_seen(tab, 121) >= 5
   lose_the_gpu(tab)
+  move_and_undo(tab)
   for (width, height) in [(390, 800), (844, 390), (1366, 650)] { expect_to_fit(tab, width, height) }
 }
 

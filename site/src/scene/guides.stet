@@ -1,4 +1,5 @@
-// Marks that follow the hand: the thread that's being drawn, and the route that water would take.
+// Marks that follow the hand: the threads that are being drawn or moved, and the route that water
+// would take.
 import gpu
 import graphics { RenderPass }
 import shading { Quad, Rgb, Rgba, Vec2, rgb, saturate, sin, smoothstep }
@@ -42,7 +43,7 @@ fn marks_for(hand: Hand, loom: Loom, world: World, sky: Sky) -> List<Mark> {
     :string => stringing_marks(loom, hand, world.breeze())
     :cut => [ring(to_place(hand.at), spans(hand.reach) / 2, red)]
     :mist | :shake => [ring(to_place(hand.at), gust.radius, sky.ambient() * 0.7)]
-    :move => []
+    :move => moving_marks(loom, hand, world.breeze())
   }
 }
 
@@ -54,6 +55,21 @@ fn stringing_marks(loom: Loom, hand: Hand, breeze: Breeze) -> List<Mark> {
 
   route_marks(loom.net, hand, breeze)
     + [ring(breeze.sway(loom.net.snap(hand.at, hand.reach)), 0.8, gold)]
+}
+
+fn moving_marks(loom: Loom, hand: Hand, breeze: Breeze) -> List<Mark> {
+  if not loom.is_pressed() {
+    knot = loom.net.nearest_knot(hand.at, hand.reach) else return []
+    return [ring(breeze.sway(knot), 0.8, gold)]
+  }
+
+  move = loom.held_move() else return []
+  pieces = loom.net.threads.filter_map(thread => move.stretch(thread))
+  pieces.map(piece => Mark {
+    from: breeze.sway(piece.top),
+    to: breeze.sway(piece.bottom),
+    color: gold,
+  }) + [ring(breeze.sway(move.to), 0.8, gold)]
 }
 
 fn route_marks(net: Net, hand: Hand, breeze: Breeze) -> List<Mark> {
