@@ -163,10 +163,11 @@ h1 { margin: 0; font: 400 clamp(1.1rem, 3.2vh, 2rem) / 1.15 Georgia, serif; }
 }
 
 /* The toolbar gives up its icons before it takes another row from the picture. */
-@media (max-width: 860px), (max-height: 560px) and (min-aspect-ratio: 7 / 4) {
+@media (max-width: 920px), (max-height: 560px) and (min-aspect-ratio: 7 / 4) {
   .toolbar { gap: 0.25rem 0.1rem; }
   .toolbar > button:not(.icon) { min-width: 2.9rem; padding-inline: 0.3rem; }
-  .toolbar > button:not(.icon) svg { display: none; }
+  .toolbar > button:not(.icon) svg, .toolbar .segmented svg { display: none; }
+  .toolbar .segmented button { padding-inline: 0.55rem; }
   .toolbar > .icon { width: 2rem; min-width: 0; }
   .fog { padding-inline: 0.3rem; }
   .fog input { width: 3.2rem; }
@@ -176,7 +177,8 @@ h1 { margin: 0; font: 400 clamp(1.1rem, 3.2vh, 2rem) / 1.15 Georgia, serif; }
 @media (max-height: 560px) and (min-aspect-ratio: 7 / 4) {
   .toolbar { position: fixed; inset: auto auto 0.4rem 0.4rem; width: 7rem; margin: 0; }
   .panels { margin-left: 7.3rem; }
-  .toolbar .segmented { flex-direction: column; width: 100%; height: auto; }
+  .toolbar .segmented { flex-wrap: wrap; width: 100%; height: auto; }
+  .toolbar .segmented button { flex: 1 0 40%; padding-inline: 0; }
 }
 
 /* With buttons for a finger, that toolbar reaches up over the line where these are. */

@@ -399,9 +399,32 @@ test "on a touch screen, the toolbar takes two rows at most, or else fits beside
   tab.add_touch_screen()
   tab.visit("/")
   for (width, height, most) in [
-    (320, 560, 104.0), (410, 800, 104), (768, 1024, 56), (568, 320, 300),
+    (320, 560, 104.0), (410, 800, 104), (768, 1024, 56), (861, 1024, 56), (921, 1024, 56),
+    (568, 320, 300),
   ] {
     tab.resize(width, height)
     expect tab.bounding_box(css(".toolbar")).height <= most
+  }
+}
+
+test "all five tools are wholly on the screen, for a mouse or a finger, in a window of any size" {
+  set_time_limit(10m)
+  tab = open_blank_tab()
+  if each(false, true) { tab.add_touch_screen() }
+  tab.visit("/")
+  tools = css(".segmented button")
+  expect tab.texts(tools) == ["String", "Cut", "Mist", "Shake", "Move"]
+  for width in [320, 390, 568, 600, 921, 1920] {
+    for height in [320, 400, 560, 1080] {
+      tab.resize(width, height)
+      boxes = tab.bounding_boxes(tools)
+      for box in boxes {
+        expect box.x >= 0 and box.x + box.width <= F64(width) and box.width >= 36
+        expect box.y >= 0 and box.y + box.height <= F64(height) and box.height >= 24
+        expect boxes.count(other => other.overlaps(box)) == 1
+      }
+
+      expect not tab.overflows_horizontally(css(".segmented"))
+    }
   }
 }

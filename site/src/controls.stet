@@ -141,6 +141,7 @@ pub view Toolbar() {
       <ToolButton tool={:cut} keys="2"><Icon name={icons.scissors}/>"Cut"</ToolButton>
       <ToolButton tool={:mist} keys="3"><Icon name={icons.cloud_fog}/>"Mist"</ToolButton>
       <ToolButton tool={:shake} keys="4"><Icon name={icons.hand}/>"Shake"</ToolButton>
+      <ToolButton tool={:move} keys="5"><Icon name={icons.move}/>"Move"</ToolButton>
     </div>
     <label class="fog">
       "Fog"

@@ -229,3 +229,24 @@ test "the page says when the net has no room for a move" {
   drag(tab, 6, 6, 110, 58)
   expect thread_used(tab) == "78.1 m" and tab.is_visible(full_message)
 }
+
+test "Escape cancels a move even if the Move button's tooltip was showing" {
+  set_time_limit(5m)
+  tab = open_bare_frame()
+  drag(tab, 100, 10, 100, 50)
+  if each(true, false) {
+    tab.click("Move")
+  } else {
+    tab.press_in("Shake", "tab")
+    tab.press("enter")
+  }
+
+  wait(1s)
+  expect tab.attribute("Move", "aria-pressed") == "true"
+  begin_drag(tab, 100, 50, 20, 50)
+  tab.press("escape")
+  tab.pointer_up()
+  expect thread_used(tab) == "0.8 m"
+  drag(tab, 100, 50, 20, 50)
+  expect thread_used(tab) == "1.8 m"
+}

@@ -52,7 +52,7 @@ test "a hidden tab or a slow one takes longer" {
   expect countdown(tab) == ["10 seconds left"]
 }
 
-const locked = ["String", "Cut", "Mist", "Shake", "Fog", "Nets", "Undo", "Redo"]
+const locked = ["String", "Cut", "Mist", "Shake", "Move", "Fog", "Nets", "Undo", "Redo"]
 
 test "no tool, key or button changes anything until the trial is stopped" {
   set_time_limit(5m)
