@@ -3,8 +3,8 @@ import ./drop { Drop, Slide, are_touching, drip_size, grip, heaviest, widest }
 import ./grid { Area, Grid }
 import ./knots { is_steepest_way }
 import ./merges {
-  are_rehung, is_arrival, is_drawn_together, is_hung, is_rehung, is_restrung, is_same_place,
-  total_size,
+  are_carried, are_rehung, is_arrival, is_drawn_together, is_hung, is_moved, is_rehung, is_restrung,
+  is_same_place, total_size,
 }
 import ./moves { Move }
 import ./net { Net }
@@ -235,7 +235,9 @@ pub fn Beads.move_to(edit self, net: Net, edit fallen: List<Drop>) {
   claim is_restrung(net, old @drops, @drops)
   claim every drop in @drops { net.threads.has(drop.thread) }
   claim every lost in fallen {
-    (old fallen).has(lost) or lost.size > heaviest or net.nearest_thread(lost.center, slack) is none
+    (old fallen).has(lost)
+      or lost.size > heaviest
+      or ((old @drops).has(lost) and net.nearest_thread(lost.center, slack) is none)
   }
 
   claim @water() + total_size(fallen) == old (@water() + total_size(fallen))
@@ -259,7 +261,9 @@ fn Beads.rehang(edit self, drop: Drop, net: Net, edit fallen: List<Drop>) {
   }
 
   claim every lost in fallen {
-    (old fallen).has(lost) or lost.size > heaviest or net.nearest_thread(lost.center, slack) is none
+    (old fallen).has(lost)
+      or lost.size > heaviest
+      or (lost == drop and net.nearest_thread(lost.center, slack) is none)
   }
 
   claim @water() + total_size(fallen) == old (@water() + total_size(fallen)) + drop.size
@@ -272,10 +276,28 @@ fn Beads.rehang(edit self, drop: Drop, net: Net, edit fallen: List<Drop>) {
 
 // The drops on the pieces that a move takes go with them. `net` is the one that it has made.
 pub fn Beads.ride(edit self, move: Move, net: Net, edit fallen: List<Drop>) {
+  claim is_moved(move, net, old @drops, @drops)
+  claim every drop in @drops { net.threads.has(drop.thread) }
+  claim @water() + total_size(fallen) == old (@water() + total_size(fallen))
+
+  // No water is knocked off a moved piece, unless it has merged into a drop that's too heavy.
+  claim every lost in fallen {
+    (old fallen).has(lost)
+      or lost.size > heaviest
+      or ((old @drops).has(lost) and not move.carries(lost.thread))
+  }
+
   // They're all lifted first, so that none joins another that has yet to move.
-  riders = @release(drop => move.carries(drop))
+  riders = @release(drop => move.carries(drop.thread))
   @move_to(net, edit fallen)
-  for drop in riders { @attach(move.carry(drop, net), edit fallen) }
+  spec middle = @drops
+  for index, drop in riders {
+    invariant are_carried(move, net, middle, riders[..index], @drops)
+    invariant @water() + total_size(fallen) + total_size(riders[index..])
+      == old (@water() + total_size(fallen))
+
+    @attach(move.carry(drop, net), edit fallen)
+  }
 }
 
 // Takes some of the drops off the net, and returns them.

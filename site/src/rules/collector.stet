@@ -3,7 +3,7 @@ import ./beads { Beads, Run }
 import ./drop { Drop, heaviest, widest }
 import ./grid { Area }
 import ./jars { Falling, Jar }
-import ./merges { is_arrival, is_restrung, is_same_place, total_size }
+import ./merges { is_arrival, is_moved, is_restrung, is_same_place, total_size }
 import ./moves { Move }
 import ./net { Net }
 import ./thread { Point, Thread, squared_gap }
@@ -89,6 +89,20 @@ pub fn Collector.restring(edit self, take net: Net) {
 
 // Moves a knot, and the water with it. If the net has no room for that, nothing changes.
 pub fn Collector.move_knot(edit self, move: Move) {
+  claim match old @net.after(move) {
+    some(moved) => @net == moved and is_moved(move, moved, old @beads.drops, @beads.drops)
+    none => identical(self, old self)
+  }
+
+  claim @caught == old @caught and @spilled == old @spilled and @jars == old @jars
+
+  // All that falls is too heavy for any thread, or else wasn't on a piece that's been carried off.
+  claim every drop in @falling {
+    (old @falling).has(drop)
+      or drop.size > heaviest
+      or any was in old @beads.drops { drop == Falling.from(was) and not move.carries(was.thread) }
+  }
+
   net = @net.after(move) else return
   var fallen = List<Drop>()
   @beads.ride(move, net, edit fallen)

@@ -2,6 +2,7 @@
 // Here and in turns.stet, `before` and `after` are all the drops on the net, in any order.
 import ./beads { Beads }
 import ./drop { Drop, are_touching, heaviest }
+import ./moves { Move }
 import ./net { Net }
 import ./rounding
 import ./thread { squared_gap }
@@ -107,6 +108,37 @@ pub spec fn is_restrung(net: Net, before: [Drop], after: [Drop]) -> Bool {
         kept.has(drop) == (before.has(drop) and net.threads.has(drop.thread))
           and loose.has(drop) == (before.has(drop) and not net.threads.has(drop.thread))
       }) and are_rehung(net, kept, loose, after)
+    }
+  }
+}
+
+// The drops that a move doesn't carry stay, or come loose, as in any restringing. Then each that it
+// does carry arrives at its new place.
+pub spec fn is_moved(move: Move, net: Net, before: [Drop], after: [Drop]) -> Bool {
+  any others: List<Drop> {
+    any riders: List<Drop> {
+      (every drop: Drop {
+        others.has(drop) == (before.has(drop) and not move.carries(drop.thread))
+          and riders.has(drop) == (before.has(drop) and move.carries(drop.thread))
+      })
+        and any middle: List<Drop> {
+          is_restrung(net, others, middle) and are_carried(move, net, middle, riders, after)
+        }
+    }
+  }
+}
+
+pub spec fn are_carried(
+  move: Move,
+  net: Net,
+  before: [Drop],
+  riders: [Drop],
+  after: [Drop],
+) -> Bool {
+  drop = riders.last() else return after == before
+  any middle: List<Drop> {
+    are_carried(move, net, before, riders[..riders.size - 1], middle) and any carried: Drop {
+      move.has_carried(net, drop, carried) and is_arrival(middle, carried, after)
     }
   }
 }

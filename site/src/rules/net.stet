@@ -2,7 +2,7 @@
 import ./contacts { lies_on, meet_only_at_a_knot }
 import ./moves { Move }
 import ./rounding
-import ./thread { Point, Thread }
+import ./thread { Point, Thread, squared_gap }
 
 // The frame's top left corner is at (0, 0), and it's 2.4 meters wide.
 pub const width = 120_000
@@ -236,8 +236,24 @@ pub fn Net.place_below(self, point: Point) -> (Thread, Int)? {
 // Bends and loose ends count as knots, and each is listed once for every piece that ends there.
 fn Net.knots(self) -> List<Point> { @threads.flat_map(thread => [thread.top, thread.bottom]) }
 
+spec fn Net.has_knot_at(self, point: Point) -> Bool {
+  any thread in @threads { thread.ends_at(point) }
+}
+
 // A tie goes to the highest, and then the leftmost.
 pub fn Net.nearest_knot(self, point: Point, reach: Int) -> Point? {
+  claim if result is some(knot) {
+    @has_knot_at(knot) and squared_gap(knot, point) <= reach * reach
+  }
+
+  claim every other: Point {
+    if @has_knot_at(other) and squared_gap(other, point) <= reach * reach {
+      result is some(knot)
+        and (squared_gap(knot, point), knot.y, knot.x)
+          <= (squared_gap(other, point), other.y, other.x)
+    }
+  }
+
   nearest = try @knots().min_by(knot => (knot.distance_squared(point), knot.y, knot.x))
   if nearest.is_within(reach, point) { nearest } else { none }
 }
@@ -257,6 +273,8 @@ pub fn Net.snap(self, point: Point, reach: Int) -> Point {
 // Where a knot that's held at this point is put. It doesn't snap to the net, so that it can be
 // nudged among other threads.
 pub fn snap_to_frame(point: Point, reach: Int) -> Point {
+  claim 0 <= result.x <= width and 0 <= result.y <= height
+
   held = inside_frame(point)
   edge_near(held, reach) else held
 }

@@ -137,6 +137,87 @@ pub proof fn crossing_threads_share_a_height(a: Thread, b: Thread) {
   prove p - q == s - r and q * above == s * near - r * far
 }
 
+pub proof fn own_place_is_abreast(course: Thread, along: Int, place: Point) {
+  require 0 <= along <= course.length and course.has_point_at(along, place)
+  claim course.is_abreast(place, along)
+
+  dot_goes_by_along(course, course, along, place)
+  (length, whole) = (course.length, course.dot(course.bottom))
+  prove course.dot(course.top) == 0 and length * length <= whole <= length * length + 2 * length
+  scale(length * length, whole, along)
+  scale(whole, length * length + 2 * length, along)
+  scale(along, length, length)
+  prove (course.dot(place) - along * length).abs() * length <= 4 * length * length
+}
+
+// The ends of the piece are abreast of `first` and `last` on the course, and `at` divides the piece
+// as `along` divides those.
+pub proof fn matching_place_is_abreast(
+  course: Thread,
+  along: Int,
+  piece: Thread,
+  first: Int,
+  last: Int,
+  at: Int,
+  place: Point,
+) {
+  require first == course.dot(piece.top) / course.length
+  require last == course.dot(piece.bottom) / course.length
+  require first != last and min(first, last) <= along <= max(first, last)
+  require at == piece.length * (along - first) / (last - first)
+  require 0 <= at <= piece.length and piece.has_point_at(at, place)
+  claim course.is_abreast(place, along)
+
+  dot_goes_by_along(course, piece, at, place)
+  (start, gain) = (course.dot(piece.top), course.dot(piece.bottom) - course.dot(piece.top))
+  (length, way) = (course.length, if first < last { 1 } else { -1 })
+  prove (start - first * length).abs() <= length and (start + gain - last * length).abs() <= length
+  shares_agree(length, piece.length, way * gain, way * (last - first), way * (along - first), at)
+  prove (gain * at - (along - first) * length * piece.length).abs() <= 6 * length * piece.length
+  scale((start - first * length).abs(), length, piece.length)
+  prove (course.dot(place) - along * length).abs() * piece.length <= 9 * length * piece.length
+}
+
+proof fn shares_agree(length: Int, size: Int, gain: Int, span: Int, part: Int, at: Int) {
+  require length >= 1 and size >= 1 and span >= 1 and 0 <= part <= span
+  require at == size * part / span and 0 <= at <= size
+  require (gain - span * length).abs() <= 2 * length and gain.abs() <= 2 * length * size
+  claim (gain * at - part * length * size).abs() <= 6 * length * size
+
+  prove span <= 2 * size + 2
+  prove 0 <= size * part - span * at <= 4 * size
+
+  scale(size * part - span * at, 4 * size, length)
+  scale((gain - span * length).abs(), 2 * length, at)
+  scale(at, size, length)
+}
+
+proof fn dot_goes_by_along(course: Thread, piece: Thread, at: Int, place: Point) {
+  require 0 <= at <= piece.length and piece.has_point_at(at, place)
+
+  spec gain = course.dot(piece.bottom) - course.dot(piece.top)
+  claim gain.abs() <= 2 * course.length * piece.length
+  claim ((course.dot(place) - course.dot(piece.top)) * piece.length - gain * at).abs()
+    <= 2 * course.length * piece.length
+
+  (across, down) = (course.bottom.x - course.top.x, course.bottom.y - course.top.y)
+  (x, y) = (piece.bottom.x - piece.top.x, piece.bottom.y - piece.top.y)
+  prove across.abs() <= course.length and down.abs() <= course.length
+  prove x.abs() <= piece.length and y.abs() <= piece.length
+  lost_x = (place.x - piece.top.x) * piece.length - x * at
+  lost_y = (place.y - piece.top.y) * piece.length - y * at
+  prove lost_x.abs() <= piece.length and lost_y.abs() <= piece.length
+  bound_product(across, course.length, x, piece.length)
+  bound_product(down, course.length, y, piece.length)
+  bound_product(across, course.length, lost_x, piece.length)
+  bound_product(down, course.length, lost_y, piece.length)
+}
+
+proof fn bound_product(a: Int, most_a: Int, b: Int, most_b: Int) {
+  require a.abs() <= most_a and b.abs() <= most_b
+  claim (a * b).abs() <= most_a * most_b
+}
+
 proof fn nudge(x: Int, y: Int, reach: Int) {
   require x >= 0 and y >= 0 and reach >= 0 and x * x + y * y <= reach * reach
   claim (x + 1) * (x + 1) + (y + 1) * (y + 1) <= (reach + 2) * (reach + 2)

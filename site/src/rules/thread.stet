@@ -84,7 +84,21 @@ pub fn Thread.nearest_along(self, point: Point) -> Int {
   @abreast_of(point).clamp(0, @length)
 }
 
-// The same for the thread's whole line, which goes on past both ends.
+// How far down the thread's line the point is, times the thread's length.
+pub spec fn Thread.dot(self, point: Point) -> Int {
+  (point.x - @top.x) * (@bottom.x - @top.x) + (point.y - @top.y) * (@bottom.y - @top.y)
+}
+
+// The point is neither ahead of this place nor behind it by more than 10 units, or a fifth of a
+// millimeter. It may be off to one side.
+pub spec fn Thread.is_abreast(self, point: Point, along: Int) -> Bool {
+  opaque
+
+  (@dot(point) - along * @length).abs() <= 10 * @length
+}
+
+// How far from the top the thread's line, which goes on past both ends, comes nearest to this
+// point.
 pub fn Thread.abreast_of(self, point: Point) -> Int {
   ((point.x - @top.x) * (@bottom.x - @top.x) + (point.y - @top.y) * @fall()) / @length
 }
