@@ -25,6 +25,7 @@ pub type Loom {
   unseen_press: Point? = none,
   unseen_moves: List<MadeMove> = [],
 }
+  claim @history.max_steps >= 1
 
 pub fn Loom.new(take net: Net) -> Loom { Loom { net, history: History<Net>.new(max_steps: 200) } }
 
@@ -72,17 +73,27 @@ pub fn Loom.move(edit self, hand: Hand) {
 
 // Returns false if there was a thread to string or a knot to move, and the net had no room for it.
 pub fn Loom.release(edit self) -> Bool {
-  var fits = true
-  if @draft() is some((from, to)) { fits = @net.string(from, to) }
-  if @held_move() is some(move) and move.to != move.from { fits = @make(move) }
+  if @held_move() is some(move) and move.to != move.from { return @make(move) }
+  fits = if @draft() is some((from, to)) { @net.string(from, to) } else { true }
   @let_go()
   fits
 }
 
 fn Loom.make(edit self, move: Move) -> Bool {
+  // One undo brings back exactly the net from before.
+  claim if result { @net_after_undo() == old @net } else { @net == old @net }
+
+  @let_go()
   moved = @net.after(move) else return false
-  @unseen_moves.push(MadeMove { before: replace(edit @net, moved), move })
+  @unseen_moves.push(MadeMove { before: @net, move })
+  @history.record(replace(edit @net, moved))
   true
+}
+
+spec fn Loom.net_after_undo(self) -> Net {
+  var undone = self
+  undone.undo()
+  undone.net
 }
 
 // Ends a drag, without stringing its thread or moving its knot.
