@@ -137,6 +137,7 @@ pub proof fn crossing_threads_share_a_height(a: Thread, b: Thread) {
   prove p - q == s - r and q * above == s * near - r * far
 }
 
+// Rounding leaves a place on a thread about as far along it as was meant.
 pub proof fn own_place_is_abreast(course: Thread, along: Int, place: Point) {
   require 0 <= along <= course.length and course.has_point_at(along, place)
   claim course.is_abreast(place, along)
@@ -144,10 +145,6 @@ pub proof fn own_place_is_abreast(course: Thread, along: Int, place: Point) {
   dot_goes_by_along(course, course, along, place)
   (length, whole) = (course.length, course.dot(course.bottom))
   prove course.dot(course.top) == 0 and length * length <= whole <= length * length + 2 * length
-  scale(length * length, whole, along)
-  scale(whole, length * length + 2 * length, along)
-  scale(along, length, length)
-  prove (course.dot(place) - along * length).abs() * length <= 4 * length * length
 }
 
 // The ends of the piece are abreast of `first` and `last` on the course, and `at` divides the piece
@@ -174,7 +171,6 @@ pub proof fn matching_place_is_abreast(
   prove (start - first * length).abs() <= length and (start + gain - last * length).abs() <= length
   shares_agree(length, piece.length, way * gain, way * (last - first), way * (along - first), at)
   prove (gain * at - (along - first) * length * piece.length).abs() <= 6 * length * piece.length
-  scale((start - first * length).abs(), length, piece.length)
   prove (course.dot(place) - along * length).abs() * piece.length <= 9 * length * piece.length
 }
 
@@ -186,12 +182,9 @@ proof fn shares_agree(length: Int, size: Int, gain: Int, span: Int, part: Int, a
 
   prove span <= 2 * size + 2
   prove 0 <= size * part - span * at <= 4 * size
-
-  scale(size * part - span * at, 4 * size, length)
-  scale((gain - span * length).abs(), 2 * length, at)
-  scale(at, size, length)
 }
 
+// As a place goes along a piece, it goes evenly along the course too, give or take 2 units.
 proof fn dot_goes_by_along(course: Thread, piece: Thread, at: Int, place: Point) {
   require 0 <= at <= piece.length and piece.has_point_at(at, place)
 
@@ -204,9 +197,10 @@ proof fn dot_goes_by_along(course: Thread, piece: Thread, at: Int, place: Point)
   (x, y) = (piece.bottom.x - piece.top.x, piece.bottom.y - piece.top.y)
   prove across.abs() <= course.length and down.abs() <= course.length
   prove x.abs() <= piece.length and y.abs() <= piece.length
+
+  // Rounding the place loses less than a unit each way.
   lost_x = (place.x - piece.top.x) * piece.length - x * at
   lost_y = (place.y - piece.top.y) * piece.length - y * at
-  prove lost_x.abs() <= piece.length and lost_y.abs() <= piece.length
   bound_product(across, course.length, x, piece.length)
   bound_product(down, course.length, y, piece.length)
   bound_product(across, course.length, lost_x, piece.length)
