@@ -124,6 +124,21 @@ test "the web's hub takes its water along, and the water runs on from there" {
   }
 }
 
+// Each of the sixty spokes comes to cross eleven uprights.
+test "a move that nearly fills the net takes all of its water along" {
+  set_time_limit(10m)
+  spokes = List.filled_by(60, k => line(0, k, 20, 30))
+  var world = World(net_of(spokes + List.filled_by(11, k => line(22 + k, 0, 22 + k, 62))))
+  world.thickness = 2.5
+  world.run_for(10)
+  before = world.collector.ledger()
+  world.move_knot(Move { from: point(20, 30), to: point(48, 30) })
+  expect world.collector.net.threads.size == 1391 and world.collector.net.length() > 74 * 50_000
+  expect world.collector.ledger() == before and before.on_threads > 3000
+  world.run_for(1)
+  expect_sound_water(world)
+}
+
 // Runs the world for a minute, and fails if its steps take more than this on average. A test
 // measures that by counting calls and passes of loops, so it's the same on any machine.
 fn expect_quick_steps(woven: Net, thickness: F32, step_time: Duration) {
