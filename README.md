@@ -15,7 +15,7 @@ pass every five minutes. It's drawn by WebGPU.
 - **Shake** (4): knock drops loose.
 - **Move** (5): drag a knot, a bend or a loose end to a new place, with its threads and their water.
 - Thicken or clear the fog, start from one of five nets or a bare frame, and undo with Ctrl+Z.
-  Ctrl+Shift+Z redoes, and Escape drops the thread that you're drawing or the knot that you're moving.
+  Ctrl+Shift+Z redoes, and Escape drops the thread or the knot that you're dragging.
 
 Try to get more of the water on target than the spider's web does, which is about two thirds. Long,
 gentle threads grow drops so heavy that they fall before they arrive.
@@ -67,10 +67,10 @@ button opens the board at any time.
 
 ## The rules
 
-These are **proved**, of the code in site/src/rules, which counts in whole numbers, and of world.stet's
-trials. They cover the four calls by which the page changes the water, in a trial as in free play:
-catching a droplet, stepping, restringing and shaking. The claims take their limits, such as 130
-droplets, from the code, so those numbers are only tested.
+These are **proved**, of the code in site/src/rules, which counts in whole numbers, of world.stet's
+trials, and of undoing a move. They cover the five calls by which the page changes the water, in a
+trial as in free play: catching a droplet, stepping, restringing, moving a knot and shaking. The claims
+take their limits, such as 130 droplets, from the code, so those numbers are only tested.
 
 - **No droplet is lost or made up.** Those caught always equal those on threads, falling, in jars and
   spilled. No jar holds more than 6,000, and one that isn't upright gains none.
@@ -99,10 +99,18 @@ droplets, from the code, so those numbers are only tested.
   one within 6 mm, which is less than a droplet's width, and falls if there's none.
 - **No two drops on the net ever touch,** even on different threads.
 - **A slash leaves no thread across its path,** even if it goes through a knot.
+- **The water on a moved piece goes with it.** Each drop arrives whole and at rest, at its share of the
+  way along to within a millimeter, and then joins those that it touches. None is knocked off unless
+  that makes it too heavy. It's on that very piece if no knot has split it. If one has, it's only
+  tested that the thread which it's on is a part of that piece.
+- **One undo straight after a move brings back exactly the net from before,** and a refused move leaves
+  the net as it was.
+- **The knot that's found for a press is the nearest within reach,** with ties going to the highest and
+  then the leftmost. The place that it snaps to is inside the frame.
 - **A result's five parts add up to the droplets caught, and its leaks add up to those missed,** as do
   the places that are marked. Which part a droplet goes in, and where it leaks, are only tested.
-- **A trial starts with no water and no mist, and with its fog at the beginning.** Restringing, mist
-  and shakes change nothing until it ends. That the whole result repeats is only tested.
+- **A trial starts with no water and no mist, and with its fog at the beginning.** Restringing,
+  moves, mist and shakes change nothing until it ends. That the whole result repeats is only tested.
 - **Two nets count as the same just when they have the same pieces,** and the board never has one twice.
   A net that finishes is added if it's new, and no other entry changes.
 - **The board picks its best eight, in order,** with ties going to the shorter net and then the earlier.
@@ -112,13 +120,16 @@ droplets, from the code, so those numbers are only tested.
 indexes are checked at run time. Touching is judged between moves, so a runner may graze a drop on a
 neighboring thread, by up to about 0.4 mm. The claims take the code's word for a drop's radius, for
 the nearest place on a thread, and for how a drop moves through the air. A net that refused every
-stroke would satisfy them too, and so would a slash that cut everything.
+stroke or move would satisfy them too, and so would a slash that cut everything.
 
 These are **only tested**:
 
 - A stroke that has room is strung. It and the old threads stay unbroken, and nothing else is added.
   Except in a tangle, they stay within 6 mm of where they were. An end that misses a thread by up to
   3 mm is knotted to it.
+- A move that has room is made, and only on release. Its pieces run unbroken to the new place, and bend
+  no more than strokes do. The rest of the net stays, and the water follows even if several changes
+  come in one frame. Pointing and dragging show what would be moved, and where.
 - Snapping, undo and redo work, and a slash spares the threads that it doesn't meet.
 - A drop falls straight down, and one that misses the net ends in the jar below or on the ground.
 - The route under the pointer, and the color of a trace, lead where a real drop goes.
@@ -132,8 +143,10 @@ These are **only tested**:
 - A trial lasts 3,600 steps and about 15 seconds, and takes under a millisecond a step on a full net.
 - Nets get the right names and places, rows put them back, and the marks come and go when they should.
   The result and the board fit windows as small as 320 pixels either way, where they scroll.
-- The page follows a mouse, a finger and the keys, ignores a second finger, strings nothing after
-  Escape or a canceled touch, and says when the net is full.
+- The page follows a mouse, a finger and the keys, ignores a second finger, strings and moves nothing
+  after Escape or a canceled touch, and says when the net is full.
+- All five tools are wholly on the screen, for a mouse or a finger, in windows as small as 320 pixels
+  either way.
 - The page shows the right figures, and marks where the weaving ends, in windows as small as 320
   pixels either way. The picture has the threads, drops, traces, fog, jars, spray and flowers in their
   places. The shaders have only been run on a software GPU.
@@ -159,7 +172,8 @@ found by their place.
 
 The smallest scribble holds few drops, so it had little to gain. Threads aren't found by their
 place, so if a full net is cleared and put straight back, its thousands of falling drops take about
-60 ms a step until they land.
+60 ms a step until they land. Likewise, a move that takes 60 wet pieces across 11 threads, and so
+nearly fills the net, pauses the page for about 0.7 s.
 
 ## What the brief left open
 
@@ -174,6 +188,8 @@ place, so if a full net is cleared and put straight back, its thousands of falli
 - A thread may end in midair, and bends by a few millimeters to take in a knot that it nearly meets.
 - The weather starts over each hour.
 - A trial starts the banks of fog over, but the time of day and the flowers carry on.
+- A held knot goes to the pointer itself, even if the press was a little off it. While the pointer is
+  within reach of the press, the preview stays at the knot, since a release there would change nothing.
 - In a trial, pointing shows a route whichever tool was chosen.
 - A leak within 1.5 cm of a larger one is marked with it, or its mark would be hidden. Undoing a change
   doesn't bring the marks back.
@@ -183,9 +199,10 @@ place, so if a full net is cleared and put straight back, its thousands of falli
 ## The code
 
 It's all in site/src. Start with rules/collector.stet, which keeps the account, and rules/beads.stet,
-which moves the drops and finds their neighbors by rules/grid.stet. world.stet adds the fog, the
-traces and the meadow. loom.stet is the visitor's design, and scene/picture.stet draws everything
-from far to near. rules/trial.stet counts a trial's water, and rules/board.stet ranks the nets.
+which moves the drops and finds their neighbors by rules/grid.stet. rules/moves.stet says where a
+moved knot takes its pieces and their drops. world.stet adds the fog, the traces and the meadow.
+loom.stet is the visitor's design, and scene/picture.stet draws everything from far to near.
+rules/trial.stet counts a trial's water, and rules/board.stet ranks the nets.
 app.stet, controls.stet and readout.stet are the page, with trials.stet, panels.stet and leaks.stet
 for its trials.
 
