@@ -67,10 +67,10 @@ button opens the board at any time.
 
 ## The rules
 
-These are **proved**, of the code in site/src/rules, which counts in whole numbers, of world.stet's
-trials, and of undoing a move. They cover the five calls by which the page changes the water, in a
-trial as in free play: catching a droplet, stepping, restringing, moving a knot and shaking. The claims
-take their limits, such as 130 droplets, from the code, so those numbers are only tested.
+These rules are **proved**, in a trial as in free play. They cover all five ways in which the water
+changes: catching a droplet, taking a step, changing the net, moving a knot and shaking. The proofs are
+about the code in site/src/rules, world.stet and loom.stet. It's only tested that the page passes on
+what you do to that code, and shows its answers. So are the numbers below, such as 130 droplets.
 
 - **No droplet is lost or made up.** Those caught always equal those on threads, falling, in jars and
   spilled. No jar holds more than 6,000, and one that isn't upright gains none.
@@ -80,8 +80,8 @@ take their limits, such as 130 droplets, from the code, so those numbers are onl
 - **A drop that slides from a knot takes the steepest thread down.** It sets off if it's heavy enough
   for any way down.
 - **Threads meet only at knots,** so no drop can miss one. No two cross or are doubled, and none ends
-  in the middle of another, which rules out an overlap too. A net has at most 80 meters of thread, in
-  1,500 pieces.
+  in the middle of another, which rules out an overlap too. Ends that only come close don't meet, even
+  if they look joined. A net has at most 80 meters of thread, in 1,500 pieces.
 - **A sliding drop never passes through another.** Drops move one at a time, by no more than their
   radius. Each swallows just those on the stretch of thread that it covered, and those that it touches
   where it stops. It gets all of their water, and the rest stay as they were.
@@ -93,34 +93,38 @@ take their limits, such as 130 droplets, from the code, so those numbers are onl
   on any thread and at any speed, and takes no other. The edge of the hanging drop counts. The falling
   one gets all of their water, and keeps its line and its speed. After a step, none is left on the
   stretch that it fell, even one that landed there in that step.
-- **A drop leaves the net just when** it has more than 130 droplets, or has 56 and can't slide on its
-  turn, or is within reach of a shake, or is left with no thread, or is swallowed by a falling one.
+- **A drop leaves the net just when** it has more than 130 droplets, or has at least 56 and can't
+  slide, or is within reach of a shake, or is left with no thread, or is swallowed by a falling one.
 - **Every drop hangs on a thread that's really in the net.** If its own is cut or knotted, it lands on
   one within 6 mm, which is less than a droplet's width, and falls if there's none.
 - **No two drops on the net ever touch,** even on different threads.
 - **A slash leaves no thread across its path,** even if it goes through a knot.
 - **The water on a moved piece goes with it.** Each drop arrives whole and at rest, at its share of the
   way along to within a millimeter, and then joins those that it touches. None is knocked off unless
-  that makes it too heavy. It's on that very piece if no knot has split it. If one has, it's only
-  tested that the thread which it's on is a part of that piece.
+  that makes it too heavy, or its piece is left with no length. Where new knots split the piece, it's
+  only tested that the drop stays on that piece, and not on some thread to one side.
 - **One undo straight after a move brings back exactly the net from before,** and a refused move leaves
   the net as it was.
-- **The knot that's found for a press is the nearest within reach,** with ties going to the highest and
-  then the leftmost. The place that it snaps to is inside the frame.
+- **Move takes hold of the nearest knot within reach,** with ties going to the highest and then the
+  leftmost. The knot's new place is inside the frame.
 - **A result's five parts add up to the droplets caught, and its leaks add up to those missed,** as do
   the places that are marked. Which part a droplet goes in, and where it leaks, are only tested.
-- **A trial starts with no water and no mist, and with its fog at the beginning.** Restringing,
-  moves, mist and shakes change nothing until it ends. That the whole result repeats is only tested.
-- **Two nets count as the same just when they have the same pieces,** and the board never has one twice.
-  A net that finishes is added if it's new, and no other entry changes.
+- **A trial starts with no water and no mist, and with its fog at the beginning.** No stroke, cut,
+  move, mist or shake affects it. It's only tested that it ignores the fog slider, and that the whole
+  result repeats.
+- **Two nets count as the same just when they have exactly the same pieces,** and the board never has
+  one twice. A net that finishes is added if it's new, and no other entry changes. It isn't proved that
+  the same strokes make the same pieces in any order, and where they cross, they often don't. That's a
+  bug, which REVIEWS.md describes.
 - **The board picks its best eight, in order,** with ties going to the shorter net and then the earlier.
   The harvest per meter is rounded to the nearest droplet, halves up.
 
 **Where the proofs stop.** They say nothing of a call that panics or never ends, and overflows and
 indexes are checked at run time. Touching is judged between moves, so a runner may graze a drop on a
 neighboring thread, by up to about 0.4 mm. The claims take the code's word for a drop's radius, for
-the nearest place on a thread, and for how a drop moves through the air. A net that refused every
-stroke or move would satisfy them too, and so would a slash that cut everything.
+the nearest place on a thread, and for how a drop moves through the air. They don't say which threads
+a stroke or a move leaves in the net. So a net that refused every stroke or move would satisfy them,
+and so would a move that lost other threads, or a slash that cut everything.
 
 These are **only tested**:
 
@@ -139,7 +143,8 @@ These are **only tested**:
 - The catch goes up with the fog and the length of thread. Traces, flowers and the rates follow the
   water.
 - A net gets the same result in whatever order it was strung, whatever came before or is pressed
-  meanwhile, and at 3, 17 or 60 frames a second. A trial's water goes just as it does in free play.
+  meanwhile, and at 3, 17 or 60 frames a second. The tests of order miss the bug above, with
+  strokes that cross. A trial's water goes just as it does in free play.
 - A trial lasts 3,600 steps and about 15 seconds, and takes under a millisecond a step on a full net.
 - Nets get the right names and places, rows put them back, and the marks come and go when they should.
   The result and the board fit windows as small as 320 pixels either way, where they scroll.
