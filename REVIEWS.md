@@ -48,3 +48,65 @@ with (1100, 150) to (740, 700) harvests 1,617 one way and 1,561 the other.
 - The proved rules, as the page's JavaScript, after random moves: the account, the steepest way, no
   touching drops, no missing knots, and an exact undo.
 - A move of 45 wet pieces across 14 threads, which paused Chromium for 0.75 s, much as README.md says.
+
+## 2027-01-08, a second review, of fd066cb
+
+The code hasn't changed since the review above, so its bug is still there. Places are as they are there.
+
+### Bug: where three threads meet, water passes up an upright thread for a gentler one
+
+**By stringing.**
+
+1. Choose Bare frame, and turn the fog right down. String (1150, 170) to (768, 648), then an upright
+   from (960, 130) to (960, 708), and then (820, 260) to (1100, 560). That's a star of six arms, which
+   the picture shows meeting at one knot.
+2. Choose Mist, and tap the top of the upright, at (960, 150), every second or two.
+
+**The right answer** is that the water runs straight down into the middle jar. SPEC.md says that a
+sliding drop takes the steepest downward thread at every knot, and nothing is steeper than an upright.
+
+**In the built page,** every drop turned off at the hub, down the arm that slopes at 51°. After 60 taps
+the second jar had gained **2,157** droplets, and the middle jar **none**. The route and the wet trace
+go the same way. With the last stroke one pixel to the left or right, the middle jar got all 2,225.
+
+**By moving.**
+
+1. On a bare frame with no fog, string (758, 201) to (1081, 423), (1160, 203) to (840, 423), and an
+   upright from (960, 500) to (960, 708).
+2. Move the upright's top to (960, 340), which is the pixel nearest to where the other two cross.
+3. Tap with Mist at (730, 180), by the top of the left arm.
+
+The water should go down the upright, which is knotted to the cross. It ran on down the arm that slopes
+at 35°, and **985** droplets were spilled, with **none** in any jar. If the upright is strung from
+(960, 340) and not moved there, the middle jar gets 950, and none is spilled.
+
+The proved rule isn't broken, since the board's pictures show that each hub is really several knots:
+three within 5 mm in the star, and two that are 1 mm apart in the cross. But no visitor can see that,
+and the drops are far wider. It shows in Move too. Dragging the star's hub from (960, 409) to
+(1100, 409) takes only two of its six arms, and draws out two new threads of 30 cm.
+
+By the routes, it happened in 714 of 2,000 such moves to the nearest pixel. With an upright and other
+strokes aimed within a few pixels of one point on it, it happened in about 1 star in 200 of three
+strokes, 1 in 50 of four, and 1 in 8 of nine. It never did in 40,000 sketches of unaimed strokes, or
+with an upright strung through a ready-made net.
+
+### For the owner to decide
+
+- **On a phone, the account runs off the screen after some hours.** At 320, 360 and 390 pixels wide, it
+  fit after three hours of the opening web. After six, "spilled" was 15,374,134, and its last digits
+  were cut off. A trial or a reload clears it.
+- **"The net is full" piles up.** Each refused stroke adds another notice. At 1280 by 720, eight of
+  them covered the right edge of the net, until they went by themselves.
+
+### What else I tried, and found sound
+
+- 21,000 random sessions of up to 60 strokes and moves, on a native build of the rules and the loom,
+  with water in 2,000 of them. They had stars, overlaps, small tangles and ends moved onto knots.
+  Nothing panicked or hung, and no stroke was refused on a net that was well short of its limits.
+- Six hours of the built page, on a fast clock. The account added up, the memory stayed level, and the
+  web's trial then gave just what it does after a reload.
+- A crash of the GPU in a trial. The result was the same, and drawing began again.
+- The keys with the focus on the slider, the board and a button that's just been disabled, and with Caps
+  Lock and a Russian layout. Also a double click on Stop, and a long press of a finger.
+- Lattices too gentle to slide on, of up to 78 m, where no stroke or cut took over 0.1 s. Clearing a
+  nearly full net and putting it straight back slowed the page for under a second.
