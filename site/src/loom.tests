@@ -1,7 +1,10 @@
+import shading { vec2 }
 import ./routes
 import ./rules/helpers { Sketch, Spot, line, net_from, net_of, point }
 import ./rules/jars
 import ./rules/thread { Thread }
+import ./stage
+import ./world { World }
 
 fn hand_at(x: Int, y: Int) -> Hand { Hand { at: point(x, y), reach: 2000 } }
 
@@ -155,4 +158,70 @@ test "each move is one step to undo, back to exactly the net before it" (
   }
 
   expect not loom.history.can_undo()
+}
+
+// ## With a mouse, in a window of 1920 by 1080
+
+fn mouse_at(x: Int, y: Int) -> Hand {
+  view = stage.camera_for(vec2(1920, 1080))
+  pixel = view.size.x / 1920
+  Hand {
+    at: stage.to_point(view.top_left + vec2(F32(x), F32(y)) * pixel),
+    reach: stage.units(pixel * 10),
+  }
+}
+
+type Pixels = (Int, Int, Int, Int)
+
+fn Loom.drag_mouse(edit self, pixels: Pixels) {
+  (x1, y1, x2, y2) = pixels
+  expect @stroke(mouse_at(x1, y1), mouse_at(x2, y2))
+}
+
+fn strung(strokes: [Pixels]) -> Loom {
+  var loom = Loom(Net())
+  for pixels in strokes { loom.drag_mouse(pixels) }
+  loom
+}
+
+const orders = [[0, 1, 2], [0, 2, 1], [1, 0, 2], [1, 2, 0], [2, 0, 1], [2, 1, 0]]
+
+fn expect_one_hub(woven: Net, near: Hand, arms: Int) {
+  hub = woven.nearest_knot(near.at, near.reach) else panic("there's a knot there")
+  expect woven.threads.size == arms and woven.threads.all(thread => thread.ends_at(hub))
+}
+
+// With no fog, mist is tapped here once a second for a minute.
+fn expect_mist_to_reach_only_the_middle_jar(woven: Net, hand: Hand) {
+  var world = World(woven)
+  world.thickness = 0
+  for _ in 0..60 {
+    world.breathe_on(hand.at)
+    world.run_for(1)
+  }
+
+  expect world.collector.jars.map(jar => jar.water > 0) == [false, false, true, false, false]
+  expect world.collector.spilled == 0
+}
+
+const star: List<Pixels> = [(1150, 170, 768, 648), (960, 130, 960, 708), (820, 260, 1100, 560)]
+
+test "a star has one hub, which sends water down the upright and moves with all six arms" {
+  var loom = strung(each(orders).map(k => star[k]))
+  expect_mist_to_reach_only_the_middle_jar(loom.net, mouse_at(960, 150))
+  expect_one_hub(loom.net, mouse_at(960, 409), 6)
+  loom.choose(:move)
+  loom.drag_mouse((960, 409, 1100, 409))
+  expect_one_hub(loom.net, mouse_at(1100, 409), 6)
+}
+
+test "an upright whose top is moved to a crossing takes the water from there" {
+  var loom = strung([(758, 201, 1081, 423), (1160, 203, 840, 423), (960, 500, 960, 708)])
+  before = copy loom.net
+  loom.choose(:move)
+  loom.drag_mouse((960, 500, 960, 340))
+  expect_mist_to_reach_only_the_middle_jar(loom.net, mouse_at(730, 180))
+  expect_one_hub(loom.net, mouse_at(960, 340), 5)
+  loom.undo()
+  expect loom.net == before
 }
