@@ -1,5 +1,5 @@
 // What it means for threads to be knotted wherever they meet. Only claims use these.
-import ./thread { Point, Thread }
+import ./thread { Point, Thread, squared_gap }
 
 // The two have no point in common, except perhaps an end of both. If they overlapped, they'd have
 // the same ends, or an end of one would lie on the other.
@@ -7,6 +7,25 @@ pub spec fn meet_only_at_a_knot(a: Thread, b: Thread) -> Bool {
   not (a.top == b.top and a.bottom == b.bottom)
     and not (lies_on(a, b.top) or lies_on(a, b.bottom) or lies_on(b, a.top) or lies_on(b, a.bottom))
     and not (straddles(a, b) and straddles(b, a))
+}
+
+// No two knots, bends or loose ends are within 300 units of each other, which is 6 mm.
+pub spec fn are_spaced(threads: [Thread]) -> Bool {
+  every a: Point {
+    every b: Point {
+      if has_end_at(threads, a) and has_end_at(threads, b) { are_one_or_apart(a, b) }
+    }
+  }
+}
+
+pub spec fn has_end_at(threads: [Thread], point: Point) -> Bool {
+  any thread in threads { thread.ends_at(point) }
+}
+
+pub spec fn are_one_or_apart(a: Point, b: Point) -> Bool {
+  opaque
+
+  a == b or squared_gap(a, b) > 300 * 300
 }
 
 // The point is on the thread, and isn't one of its ends.

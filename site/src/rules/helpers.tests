@@ -138,6 +138,18 @@ pub fn missing_knot(woven: Net) -> (Thread, Thread)? {
   none
 }
 
+// Two knots, bends or loose ends that are within 300 units, or 6 mm, of each other.
+pub fn near_knots(woven: Net) -> (Point, Point)? {
+  knots = Set.of(woven.threads.flat_map(thread => [thread.top, thread.bottom]))
+  for a in knots {
+    for b in knots {
+      if a != b and distance(a, b) <= 300 { return (a, b) }
+    }
+  }
+
+  none
+}
+
 // A place on one of these threads that's more than 300 units, or 6 mm, from all of the others.
 fn stray_place(threads: [Thread], others: [Thread]) -> Point? {
   unchanged = Set.of(others)

@@ -1,5 +1,5 @@
 // The weave itself, with no water on it. Wherever two threads meet, both end in a knot.
-import ./contacts { lies_on, meet_only_at_a_knot }
+import ./contacts { are_spaced, lies_on, meet_only_at_a_knot }
 import ./moves { Move }
 import ./rounding
 import ./thread { Point, Thread, squared_gap }
@@ -23,6 +23,7 @@ pub type Net { pub readonly threads: List<Thread> }
   claim every i, a in @threads {
     every j, b in @threads { i == j or meet_only_at_a_knot(a, b) }
   }
+  claim are_spaced(@threads)
   claim @threads.size <= most_threads and @threads.sum(thread => thread.length) <= spool
 
 pub fn Net.new() -> Net { Net { threads: [] } }

@@ -1,6 +1,8 @@
+import math
 import random
 import ./helpers {
-  Sketch, Spot, full_net, line, missing_knot, net_from, net_of, point, string_faithfully,
+  Sketch, Spot, full_net, journey, line, missing_knot, near_knots, net_from, net_of, point,
+  string_faithfully,
 }
 
 test "crossing threads are knotted together" {
@@ -45,10 +47,13 @@ test "a thread stays inside the frame" {
   expect net_of([line(5, -40, 5, 90)]).threads == [line(5, 0, 5, 62)]
 }
 
-test "no two threads meet without a knot" (strokes: List<(Spot, Spot)>) {
+test "no two threads meet without a knot, and no two knots nearly meet" (
+  strokes: List<(Spot, Spot)>,
+) {
   var woven = Net()
   for (from, to) in strokes { _ = woven.string(from.point(), to.point()) }
   expect missing_knot(woven) is none
+  expect near_knots(woven) is none
 }
 
 // With no nudges, threads often lie exactly along each other, or end exactly on each other. On the
@@ -96,6 +101,37 @@ test "threads that are strung almost side by side don't lead each other astray" 
   }
 
   expect missing_knot(woven) is none
+}
+
+// A stroke that's aimed at the middle of the frame, and misses it by `aside` units.
+fn aimed(degrees: Int, aside: Int) -> Thread {
+  angle = F64(degrees) * math.tau / 360
+  ends = [-25_000.0, 25_000].map(out => Point {
+    x: (60_000 + out * angle.sin() + F64(aside) * angle.cos()).to_int_clamped(0, width),
+    y: (30_000 + out * angle.cos() - F64(aside) * angle.sin()).to_int_clamped(0, height),
+  })
+
+  Thread.between(ends[0], ends[1]) else panic("no length")
+}
+
+test "three strokes that cross within 6 mm make one knot, where water keeps to the upright" (
+  seed: u16,
+) {
+  var rng = random.new(seed)
+  upright = aimed(0, 0)
+  left = aimed(10 + rng.below(70), rng.below(201) - 100)
+  right = aimed(-10 - rng.below(70), rng.below(201) - 100)
+  crossings = [upright.crossing(left), upright.crossing(right), left.crossing(right)].map(
+    place => place else panic("they all cross")
+  )
+  if not crossings.all(a => crossings.all(b => a.is_within(295, b))) { return }
+
+  var strokes = [upright, left, right]
+  rng.shuffle(edit strokes)
+  woven = net_of(strokes)
+  top = woven.nearest_thread(upright.top, 0) else panic("the upright is there")
+  expect woven.threads.size == 6
+    and journey(woven, top, 0, 56).threads.any(thread => thread.bottom == upright.bottom)
 }
 
 test "the spool runs out after 80 meters" {
