@@ -20,6 +20,12 @@ pass every five minutes. It's drawn by WebGPU.
 Try to get more of the water on target than the spider's web does, which is about two thirds. Long,
 gentle threads grow drops so heavy that they fall before they arrive.
 
+## Knots
+
+Knots, bends and loose ends that come within 6 mm of each other become one knot, by stringing or by
+moving. The one that was there first keeps its place, and threads bend by up to 1 cm to reach it. So a
+stroke of 6 mm or less adds nothing.
+
 ## Moving a knot
 
 A press takes hold of the nearest knot, bend or loose end within snapping reach, and pointing shows
@@ -28,7 +34,7 @@ a canceled touch, or a release within snapping reach of the press changes nothin
 
 - **On release,** each piece that ended there runs straight from its other end to the new place, and
   is knotted to all that it crosses. The place stays inside the frame, and snaps to the frame and the
-  dashed line, but not to other knots or threads. A piece that's left with no length is gone, as if
+  dashed line, but not to threads, or to knots that are over 6 mm away. A piece that's left with no length is gone, as if
   cut. A move that needs more than the net's 80 meters or 1,500 pieces is refused, as a stroke is.
 - **The water on a moved piece goes with it.** Each drop keeps its share of the way along, to within
   a millimeter, and starts again from rest. Drops that then touch merge, as they do anywhere, and fall
@@ -60,8 +66,10 @@ button opens the board at any time.
 
 ## Limits
 
-- **A tangle may bend a thread by about 8 mm.** With 30 or more strokes in a patch the size of a hand,
-  about one in 14,000 bends one by more than the usual 6.
+- **A tangle may bend a thread by up to about 1.6 cm.** Its knots still keep their 6 mm apart. That
+  takes five or more strokes through nearly one place, or ten or more in a patch the size of a hand,
+  and even then at most one thread in about 7,000 ends up over 1 cm from where it was drawn. These
+  figures are measured, on some three million strokes, and aren't proved.
 - **A reload starts afresh.** Nothing is saved, not even the board.
 - **The tools need a pointer.** The keys choose a tool, but can't use one or show a route.
 
@@ -80,8 +88,10 @@ what you do to that code, and shows its answers. So are the numbers below, such 
 - **A drop that slides from a knot takes the steepest thread down.** It sets off if it's heavy enough
   for any way down.
 - **Threads meet only at knots,** so no drop can miss one. No two cross or are doubled, and none ends
-  in the middle of another, which rules out an overlap too. Ends that only come close don't meet, even
-  if they look joined. A net has at most 80 meters of thread, in 1,500 pieces.
+  in the middle of another, which rules out an overlap too. A net has at most 80 meters of thread, in
+  1,500 pieces.
+- **No two knots, bends or loose ends are within 6 mm of each other,** even in a tangle, and all are
+  inside the frame.
 - **A sliding drop never passes through another.** Drops move one at a time, by no more than their
   radius. Each swallows just those on the stretch of thread that it covered, and those that it touches
   where it stops. It gets all of their water, and the rest stay as they were.
@@ -129,8 +139,8 @@ and so would a move that lost other threads, or a slash that cut everything.
 These are **only tested**:
 
 - A stroke that has room is strung. It and the old threads stay unbroken, and nothing else is added.
-  Except in a tangle, they stay within 6 mm of where they were. An end that misses a thread by up to
-  3 mm is knotted to it.
+  Except in a tangle, they stay within 1 cm of where they were drawn. An end that misses a thread by
+  up to 3 mm is knotted to it. Three strokes that cross within 6 mm make one knot.
 - A move that has room is made, and only on release. Its pieces run unbroken to the new place, and bend
   no more than strokes do. The rest of the net stays, and the water follows even if several changes
   come in one frame. Pointing and dragging show what would be moved, and where.
@@ -190,7 +200,7 @@ nearly fills the net, pauses the page for about 0.7 s.
 - What a full jar pours out counts as spilled, and so does what falls while it's tipped. "On target"
   and the jars' rates count all that falls in line with a jar, mostly over the last half minute.
 - Wet traces and spray hold no droplets, and the breeze sways only the picture.
-- A thread may end in midair, and bends by a few millimeters to take in a knot that it nearly meets.
+- A thread may end in midair, and bends to take in a knot that it misses by up to 3 mm.
 - The weather starts over each hour.
 - A trial starts the banks of fog over, but the time of day and the flowers carry on.
 - A held knot goes to the pointer itself, even if the press was a little off it. While the pointer is
@@ -204,8 +214,9 @@ nearly fills the net, pauses the page for about 0.7 s.
 ## The code
 
 It's all in site/src. Start with rules/collector.stet, which keeps the account, and rules/beads.stet,
-which moves the drops and finds their neighbors by rules/grid.stet. rules/moves.stet says where a
-moved knot takes its pieces and their drops. world.stet adds the fog, the traces and the meadow.
+which moves the drops and finds their neighbors by rules/grid.stet. rules/net.stet ties the knots, and
+rules/spacing.stet keeps them apart. rules/moves.stet says where a moved knot takes its pieces and
+their drops. world.stet adds the fog, the traces and the meadow.
 loom.stet is the visitor's design, and scene/picture.stet draws everything from far to near.
 rules/trial.stet counts a trial's water, and rules/board.stet ranks the nets.
 app.stet, controls.stet and readout.stet are the page, with trials.stet, panels.stet and leaks.stet

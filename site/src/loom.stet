@@ -1,7 +1,7 @@
 // The visitor's design, and what their hand is doing to it.
 import extra/undo { History }
 import ./rules/moves { Move }
-import ./rules/net { Net, snap_to_frame }
+import ./rules/net { Net }
 import ./rules/thread { Point }
 
 pub type Tool = string | cut | mist | shake | move
@@ -52,7 +52,7 @@ pub fn Loom.draft(self) -> (Point, Point)? {
 pub fn Loom.held_move(self) -> Move? {
   (start, from, hand) = (try @drag?.start, try @drag?.knot, try @hand)
   is_slip = hand.at.is_within(hand.reach, start)
-  Move { from, to: if is_slip { from } else { snap_to_frame(hand.at, hand.reach) } }
+  Move { from, to: if is_slip { from } else { @net.snap_held(from, hand.at, hand.reach) } }
 }
 
 pub fn Loom.press(edit self, hand: Hand) {

@@ -2,6 +2,7 @@ import random
 import tasks
 import ./patterns { Pattern }
 import ./rules/helpers { Sketch, full_net, line, net_from, net_of, point, scribble, uprights }
+import ./rules/thread { Thread }
 
 fn catch_in_a_minute(woven: Net, thickness: F32) -> Int {
   var world = World(woven)
@@ -232,6 +233,31 @@ test "eleven threads over one jar fill it and tip it, so that it turns some wate
   expect ledger.spilled == outcome.harvest - ledger.in_jars + outcome.turned_away
 }
 
+test "each ready-made net has its known harvest" {
+  set_time_limit(5m)
+  (pattern, harvest) = each(
+    (Pattern.web, 14_608),
+    (Pattern.feathers, 17_423),
+    (Pattern.harp, 15_039),
+    (Pattern.mesh, 11_549),
+    (Pattern.river, 6560),
+  )
+  expect tried(pattern.weave()).1.harvest == harvest
+}
+
+// All of an outcome, except which strokes its net's pieces came from.
+fn summary(outcome: Outcome) -> (List<Thread>, List<Int>, Map<Point, Int>) {
+  parts: List<Int> = [
+    outcome.caught,
+    outcome.harvest,
+    outcome.turned_away,
+    outcome.missed,
+    outcome.on_threads,
+    outcome.falling,
+  ]
+  (outcome.net.threads, parts, outcome.leaks)
+}
+
 // Its jars, its threads and the air are all wet, and a breath and a shake have yet to die away.
 fn busy_world(woven: Net, seconds: Int) -> World {
   var world = World(woven)
@@ -284,7 +310,7 @@ test "a net gets the same result however it was strung, and whatever is done bef
     world.step()
   }
 
-  expect world.step() == tried(woven).1
+  expect world.step().map(summary) == summary(tried(woven).1)
 }
 
 test "water in a trial goes just as it does in free play" {

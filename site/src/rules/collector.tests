@@ -1,4 +1,4 @@
-import ./helpers { Spot, line, net_of, point }
+import ./helpers { aim, Spot, line, net_of, point }
 import ./thread { Thread }
 
 fn Collector.soak(edit self, thread: Int, along: Int, droplets: Int) {
@@ -91,7 +91,7 @@ fn Collector.perform(edit self, action: Action) {
     :cut(from, to) => woven.cut(from.point(), to.point(), 500)
     :move(near, to) => {
       thread = woven.nearest_thread(near.point(), 200_000) else return
-      @move_knot(Move { from: thread.bottom, to: to.point() })
+      @move_knot(aim(woven, thread.bottom, to.point()))
       return
     }
     :soak(spot, droplets) => for index, thread in woven.threads {

@@ -1,4 +1,5 @@
 // What it means for threads to be knotted wherever they meet. Only claims use these.
+import ./net { height, width }
 import ./thread { Point, Thread, squared_gap }
 
 // The two have no point in common, except perhaps an end of both. If they overlapped, they'd have
@@ -9,13 +10,24 @@ pub spec fn meet_only_at_a_knot(a: Thread, b: Thread) -> Bool {
     and not (straddles(a, b) and straddles(b, a))
 }
 
-// No two knots, bends or loose ends are within 300 units of each other, which is 6 mm.
+// All the knots, bends and loose ends are in the frame, and no two are within 300 units of each
+// other, which is 6 mm.
 pub spec fn are_spaced(threads: [Thread]) -> Bool {
+  opaque
+
   every a: Point {
-    every b: Point {
-      if has_end_at(threads, a) and has_end_at(threads, b) { are_one_or_apart(a, b) }
+    if has_end_at(threads, a) {
+      is_in_frame(a) and every b: Point {
+        if has_end_at(threads, b) { are_one_or_apart(a, b) }
+      }
     }
   }
+}
+
+pub spec fn is_in_frame(point: Point) -> Bool { 0 <= point.x <= width and 0 <= point.y <= height }
+
+pub spec fn fits_frame(thread: Thread) -> Bool {
+  is_in_frame(thread.top) and is_in_frame(thread.bottom)
 }
 
 pub spec fn has_end_at(threads: [Thread], point: Point) -> Bool {

@@ -1,6 +1,7 @@
 // Tests give places in spans, which are 1,000 of the rules' units.
 import random
 import ./collector { Collector }
+import ./moves { Move }
 import ./net { Net }
 import ./thread { Point, Thread }
 
@@ -72,6 +73,11 @@ pub fn net_from(strokes: Sketch) -> Net {
   var woven = Net()
   for (from, to) in strokes { _ = woven.string(from.point(), to.point()) }
   woven
+}
+
+// The move that takes a knot to this place, or else to a knot that's within 6 mm of it.
+pub fn aim(woven: Net, from: Point, to: Point) -> Move {
+  Move { from, to: woven.snap_held(from, to, 0) }
 }
 
 // The threads that a drop slid on, and where it came down in the end.
@@ -150,43 +156,49 @@ pub fn near_knots(woven: Net) -> (Point, Point)? {
   none
 }
 
-// A place on one of these threads that's more than 300 units, or 6 mm, from all of the others.
-fn stray_place(threads: [Thread], others: [Thread]) -> Point? {
+// A place on one of these threads that's farther than `bend` from all of the others.
+fn stray_place(threads: [Thread], others: [Thread], bend: F64) -> Point? {
   unchanged = Set.of(others)
   threads
     .filter(thread => not unchanged.has(thread))
     .flat_map(thread => List.filled_by(33, k => thread.point_at(thread.length * k / 32)))
-    .first_where(place => others.all(other => gap(other, place) > 300))
+    .first_where(place => others.all(other => gap(other, place) > bend))
 }
 
-// Strings a thread that has room, and expects the net to be what it was plus that thread.
-pub fn string_faithfully(edit woven: Net, from: Point, to: Point) {
+// Strings a thread that has room, and expects the net to be what it was plus that thread. One
+// that's so short that its ends become one knot adds nothing.
+pub fn string_faithfully(edit woven: Net, from: Point, to: Point, bend: F64 = 500) {
   var wanted = copy woven.threads
-  if Thread.between(from, to) is some(stroke) { wanted.push(stroke) }
+  if distance(from, to) > 300 and Thread.between(from, to) is some(stroke) { wanted.push(stroke) }
   expect woven.string(from, to)
-  expect_to_follow(woven, wanted)
+  expect_to_follow(woven, wanted, bend: bend)
 }
 
-// The net has each of these threads, unbroken and within 6 mm, and nothing else.
-pub fn expect_to_follow(woven: Net, wanted: [Thread]) {
-  expect stray_place(wanted, woven.threads) is none
-  expect stray_place(woven.threads, wanted) is none
+// The net has each of these threads, unbroken and within `bend`, and nothing else. A centimeter is
+// 500 units.
+pub fn expect_to_follow(woven: Net, wanted: [Thread], bend: F64 = 500) {
+  expect stray_place(wanted, woven.threads, bend) is none
+  expect stray_place(woven.threads, wanted, bend) is none
 
   unchanged = Set.of(woven.threads)
-  for thread in wanted { expect unchanged.has(thread) or is_unbroken(thread, woven) }
+  for thread in wanted {
+    expect unchanged.has(thread) or is_unbroken(thread, woven, bend)
+  }
 }
 
 // Whether pieces that lie along this thread lead from one of its ends to the other, knot by knot.
-fn is_unbroken(thread: Thread, woven: Net) -> Bool {
+// Each end may have become one with a knot that's within 6 mm.
+fn is_unbroken(thread: Thread, woven: Net, bend: F64) -> Bool {
   var pieces = woven.threads.filter(
-    piece => gap(thread, piece.top) <= 300 and gap(thread, piece.bottom) <= 300
+    piece => gap(thread, piece.top) <= bend and gap(thread, piece.bottom) <= bend
   )
 
-  var reached = Set.of([thread.top])
+  ends = woven.threads.flat_map(piece => [piece.top, piece.bottom])
+  var reached = Set.of(ends.filter(end => distance(end, thread.top) <= 300))
   while pieces.find_where(piece => reached.has(piece.top) or reached.has(piece.bottom)) is some(k) {
     piece = pieces.swap_remove(k)
     for end in [piece.top, piece.bottom] { reached.add(end) }
   }
 
-  reached.has(thread.bottom)
+  reached.any(end => distance(end, thread.bottom) <= 300)
 }

@@ -1,7 +1,8 @@
 import random
 import ./collector { Collector, Ledger }
 import ./helpers {
-  Sketch, Spot, expect_to_follow, full_net, line, missing_knot, net_from, net_of, point,
+  Sketch, Spot, aim, expect_to_follow, full_net, line, missing_knot, near_knots, net_from, net_of,
+  point,
 }
 
 fn move(x1: Int, y1: Int, x2: Int, y2: Int) -> Move {
@@ -47,14 +48,15 @@ test "a move may use the last unit and the last piece, and no more" {
   expect woven.after(Move { from, to: Point { x: 2000 + from.y, y: 0 } })?.length() == 4_000_000
   expect woven.after(Move { from, to: Point { ..from, y: from.y + 1 } }) is none
 
-  // With some stubs shortened, both of these are short enough, but the second would split a stub.
-  for x in 20..40 by 2 {
-    shorter = Move { from: tip_of_stub(woven, x), to: Point { x: x * 1000, y: 10 } }
-    woven = woven.after(shorter) else panic("that takes no more room")
+  // With some stubs shortened, both of these are short enough, but the second would split the one
+  // that's made longer.
+  for (x, y) in List.filled_by(10, k => (20 + 2 * k, 301)) + [(4, 1000)] {
+    resized = Move { from: tip_of_stub(woven, x), to: Point { x: x * 1000, y } }
+    woven = woven.after(resized) else panic("there's room for that")
   }
 
-  expect woven.after(Move { from, to: Point { x: 3700, y: 250 } }) is not none
-  expect woven.after(Move { from, to: Point { x: 4000, y: 250 } }) is none
+  expect woven.after(Move { from, to: Point { x: 3700, y: 500 } }) is not none
+  expect woven.after(Move { from, to: Point { x: 4000, y: 500 } }) is none
 }
 
 // The pieces with their ends put in the new place, and no knots tied.
@@ -80,10 +82,10 @@ test "moves leave a sound net, of just the pieces that were wanted" (
 ) {
   var woven = net_from(strokes), rng = random.new(seed)
   for place in places {
-    made = Move { from: pick_knot(woven, edit rng) else return, to: place.point() }
+    made = aim(woven, pick_knot(woven, edit rng) else return, place.point())
     wanted = wanted_after(woven, made)
     woven = woven.after(made) else panic("a small net has room")
-    expect missing_knot(woven) is none
+    expect missing_knot(woven) is none and near_knots(woven) is none
     expect_to_follow(woven, wanted)
   }
 }
@@ -202,8 +204,8 @@ fn share_and_offset(from: Point, to: Point, place: Point) -> (F64, F64) {
   ((x * across + y * down) / length / length, (x * down - y * across).abs() / length)
 }
 
-// A millimeter is 50 units. Knots bend a thread by up to 6 mm, or 8 in a tangle.
-fn expect_shares_kept(woven: Net, made: Move, moved: Net, most_bend: F64) {
+// A millimeter is 50 units. Knots bend a thread by up to 1 cm.
+fn expect_shares_kept(woven: Net, made: Move, moved: Net) {
   for piece in woven.threads.filter(thread => thread.ends_at(made.from)) {
     other_end = if piece.top == made.from { piece.bottom } else { piece.top }
     if other_end == made.to { continue }
@@ -214,7 +216,7 @@ fn expect_shares_kept(woven: Net, made: Move, moved: Net, most_bend: F64) {
       from_top = F64(along) / F64(piece.length)
       wanted = if piece.top == other_end { from_top } else { 1 - from_top }
       (share, offset) = share_and_offset(other_end, made.to, carried.center)
-      expect (share - wanted).abs() * length <= 50 and offset <= most_bend
+      expect (share - wanted).abs() * length <= 50 and offset <= 500
       expect moved.threads.has(carried.thread) and carried.size == 7 and carried.speed == 0
     }
   }
@@ -222,8 +224,8 @@ fn expect_shares_kept(woven: Net, made: Move, moved: Net, most_bend: F64) {
 
 test "every drop keeps its share to within a millimeter" (strokes: Sketch, to: Spot, seed: u8) {
   var woven = net_from(strokes), rng = random.new(seed)
-  made = Move { from: pick_knot(woven, edit rng) else return, to: to.point() }
-  expect_shares_kept(woven, made, woven.after(made) else panic("a small net has room"), 300)
+  made = aim(woven, pick_knot(woven, edit rng) else return, to.point())
+  expect_shares_kept(woven, made, woven.after(made) else panic("a small net has room"))
 }
 
 test "so it does in a tangle of any size" (seed: u8) {
@@ -237,9 +239,9 @@ test "so it does in a tangle of any size" (seed: u8) {
 
     for _ in 0..10 {
       from = pick_knot(woven, edit rng) else break
-      made = Move { from, to: Point { x: rng.below(patch), y: rng.below(patch) } }
+      made = aim(woven, from, Point { x: rng.below(patch), y: rng.below(patch) })
       moved = woven.after(made) else panic("this has room")
-      expect_shares_kept(woven, made, moved, 400)
+      expect_shares_kept(woven, made, moved)
       woven = moved
     }
   }

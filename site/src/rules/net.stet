@@ -1,7 +1,8 @@
 // The weave itself, with no water on it. Wherever two threads meet, both end in a knot.
-import ./contacts { are_spaced, lies_on, meet_only_at_a_knot }
+import ./contacts { are_spaced, fits_frame, has_end_at, is_in_frame, lies_on, meet_only_at_a_knot }
 import ./moves { Move }
 import ./rounding
+import ./spacing { Knots, knot_gap }
 import ./thread { Point, Thread, squared_gap }
 
 // The frame's top left corner is at (0, 0), and it's 2.4 meters wide.
@@ -16,14 +17,12 @@ const most_threads = 1500
 // A thread that passes this near to a knot is tied into it.
 const knot_reach = 150
 
-// One knot can bend a thread toward the next, but they don't lead it farther off course than this.
-const most_bend = 200
-
-pub type Net { pub readonly threads: List<Thread> }
+// `courses` has the straight line that each piece is part of, as that was strung or moved.
+pub type Net { pub readonly threads: List<Thread>, courses: Map<Thread, Thread> = Map() }
   claim every i, a in @threads {
     every j, b in @threads { i == j or meet_only_at_a_knot(a, b) }
   }
-  claim are_spaced(@threads)
+  claim are_spaced(@threads) and every _, course in @courses { fits_frame(course) }
   claim @threads.size <= most_threads and @threads.sum(thread => thread.length) <= spool
 
 pub fn Net.new() -> Net { Net { threads: [] } }
@@ -36,7 +35,7 @@ pub fn Net.in_order(self) -> Net {
   claim is_permutation(result.threads, @threads)
   claim result.threads.strictly_sorted((a, b) => ends_of(a) < ends_of(b))
 
-  Net { threads: @threads.sorted_by(ends_of) }
+  Net { ..self, threads: @threads.sorted_by(ends_of) }
 }
 
 fn ends_of(thread: Thread) -> (Int, Int, Int, Int) {
@@ -50,10 +49,10 @@ pub spec fn have_same_pieces(a: Net, b: Net) -> Bool {
 pub fn Net.is_same_as(self, other: Net) -> Bool {
   claim result == have_same_pieces(self, other)
 
-  (mine, theirs) = (@in_order(), other.in_order())
+  (mine, theirs) = (@in_order().threads, other.in_order().threads)
   prove if have_same_pieces(self, other) { mine == theirs } by {
     if have_same_pieces(self, other) {
-      same_members_sorted(mine.threads, theirs.threads, (a, b) => ends_of(a) < ends_of(b))
+      same_members_sorted(mine, theirs, (a, b) => ends_of(a) < ends_of(b))
     }
   }
 
@@ -65,37 +64,63 @@ pub fn Net.is_same_as(self, other: Net) -> Bool {
 pub fn Net.string(edit self, from: Point, to: Point) -> Bool {
   claim if result { @length() <= spool } else { identical(self, old self) }
 
-  var strokes = List<Thread>()
-  if Thread.between(inside_frame(from), inside_frame(to)) is some(stroke) { strokes.push(stroke) }
-  self = @knotted_to(strokes) else return false
+  course = Thread.between(inside_frame(from), inside_frame(to)) else return true
+  var knots = Knots(@knots())
+  top = knots.take_in(course.top)
+  thread = Thread.between(top, knots.take_in(course.bottom)) else return true
+  self =
+    knot_together(@pieces(), [Piece { ..Piece.whole(course), thread }], knots) else return false
   true
 }
 
 // The net that a move makes of this one, if there's room for it. The pieces that are moved are
 // knotted to all that they then meet, as strokes are.
 pub fn Net.after(self, move: Move) -> Net? {
-  unmoved = Net { threads: @threads.filter(thread => not thread.ends_at(move.from)) }
-  unmoved.knotted_to(@threads.filter_map(thread => move.stretch(thread)))
+  require @allows(move)
+
+  knots = Knots(@knots_besides(move.from) + [move.to])
+  var moved = List<Piece>()
+  for thread in @threads {
+    invariant are_placed(moved, knots)
+
+    if move.stretch(thread) is some(course) { moved.push(Piece.whole(course)) }
+  }
+
+  knot_together(@pieces().filter(piece => not piece.thread.ends_at(move.from)), moved, knots)
 }
 
-fn Net.knotted_to(self, strokes: [Thread]) -> Net? {
-  var tied = @threads.map(Piece.whole), loose = strokes.map(Piece.whole)
+// The new place is in the frame, and is either at another knot or clear of them all. `snap_held`
+// finds such a place.
+pub fn Net.allows(self, move: Move) -> Bool {
+  move.to == inside_frame(move.to)
+    and (spacing.nearest(@knots_besides(move.from), move.to, knot_gap) else move.to) == move.to
+}
+
+fn Net.pieces(self) -> List<Piece> {
+  @threads.map(thread => Piece { ..Piece.whole(thread), course: @courses.get(thread) else thread })
+}
+
+fn knot_together(take tied: List<Piece>, take loose: List<Piece>, take knots: Knots) -> Net? {
+  proved require is_knotted(tied) and tied.size <= most_threads
+  proved require are_placed(tied, knots) and are_placed(loose, knots)
+
   while loose.pop() is some(piece) {
     invariant is_knotted(tied) and tied.size <= most_threads
+    invariant are_placed(tied, knots) and are_placed(loose, knots)
 
-    tie(edit tied, edit loose, piece)
+    tie(edit tied, edit loose, edit knots, piece)
     if tied.size > most_threads { return none }
   }
 
   threads = tied.map(piece => piece.thread)
   if threads.sum(thread => thread.length) > spool { return none }
-  Net { threads }
+  Net { threads, courses: Map.of(tied, piece => (piece.thread, piece.course)) }
 }
 
-// `course` is the stroke or the old thread that this is a piece of.
-type Piece { thread: Thread, course: Thread }
+// `source` is the stroke or the old piece that this has been split from.
+type Piece { thread: Thread, source: Thread, course: Thread }
 
-fn Piece.whole(thread: Thread) -> Piece { Piece { thread, course: thread } }
+fn Piece.whole(thread: Thread) -> Piece { Piece { thread, source: thread, course: thread } }
 
 spec fn is_knotted(pieces: [Piece]) -> Bool {
   every i, a in pieces {
@@ -103,33 +128,58 @@ spec fn is_knotted(pieces: [Piece]) -> Bool {
   }
 }
 
-// Adds a piece that meets no other. If it does meet one, both are split there, and their pieces
-// wait their turn. Pieces only get shorter, so that comes to an end.
-fn tie(edit tied: List<Piece>, edit loose: List<Piece>, piece: Piece) {
-  proved require is_knotted(tied)
-  claim is_knotted(tied)
+spec fn ends_on(thread: Thread, knots: Knots) -> Bool {
+  knots.places.has(thread.top) and knots.places.has(thread.bottom)
+}
+
+spec fn is_placed(piece: Piece, knots: Knots) -> Bool {
+  ends_on(piece.thread, knots) and fits_frame(piece.course)
+}
+
+spec fn are_placed(pieces: [Piece], knots: Knots) -> Bool {
+  every piece in pieces { is_placed(piece, knots) }
+}
+
+// Adds a piece that meets no other. If it does meet one, both are split at the knot there, and
+// their pieces wait their turn. That knot is no farther from the place than their own ends are, so
+// pieces only get shorter, and this comes to an end.
+fn tie(edit tied: List<Piece>, edit loose: List<Piece>, edit knots: Knots, piece: Piece) {
+  proved require is_knotted(tied) and is_placed(piece, knots)
+  proved require are_placed(tied, knots) and are_placed(loose, knots)
+  claim is_knotted(tied) and are_placed(tied, knots) and are_placed(loose, knots)
 
   if tied.any(other => other.thread == piece.thread) { return }
-  (index, knot) = first_meeting(tied, piece.thread) else {
+  (index, place) = first_meeting(tied, piece.thread) else {
     tied.push(piece)
     return
   }
 
-  for whole in [tied.swap_remove(index), piece] { whole.split(knot, edit loose) }
+  other = tied.swap_remove(index)
+  knot = knots.take_in(place)
+  for whole in [other, piece] { whole.split(knot, edit loose, edit knots) }
 }
 
-// A piece that the knot would lead astray is brought back to its course instead. If it still passes
-// the knot after that, it's tied there on its next turn.
-fn Piece.split(self, knot: Point, edit loose: List<Piece>) {
+// One knot can bend a thread toward the next. A piece that this one would lead astray is brought
+// back to its course instead, and if it still passes the knot, it's tied there on its next turn.
+fn Piece.split(self, knot: Point, edit loose: List<Piece>, edit knots: Knots) {
+  proved require is_placed(self, knots) and knots.places.has(knot) and are_placed(loose, knots)
+  claim are_placed(loose, knots) and every place in old knots.places { knots.places.has(place) }
+
   on_course = @course.nearest_point(knot)
-  is_astray = not @thread.ends_at(knot) and not knot.is_within(most_bend, on_course)
-  joint = if is_astray and is_between_ends(@thread, on_course) { on_course } else { knot }
+  is_astray =
+    not (@thread.ends_at(knot) or passes(@source, knot) or knot.is_within(knot_gap, on_course))
+  wanted = if is_astray { knots.take_in(on_course) } else { knot }
+  joint = if is_between_ends(@thread, wanted) { wanted } else { knot }
   for end in [@thread.top, @thread.bottom] {
     if Thread.between(end, joint) is some(thread) { loose.push(Piece { ..self, thread }) }
   }
 }
 
 fn first_meeting(tied: [Piece], thread: Thread) -> (Int, Point)? {
+  claim if result is some((index, place)) {
+    0 <= index < tied.size and meeting(thread, tied[index].thread) == place
+  }
+
   claim if result is none {
     every other in tied {
       other.thread == thread or meet_only_at_a_knot(thread, other.thread)
@@ -146,6 +196,7 @@ fn first_meeting(tied: [Piece], thread: Thread) -> (Int, Point)? {
 // Where two threads need a knot that they don't share yet.
 fn meeting(a: Thread, b: Thread) -> Point? {
   claim if result is none { a == b or meet_only_at_a_knot(a, b) }
+  claim if result is some(place) and fits_frame(a) and fits_frame(b) { is_in_frame(place) }
 
   proof rounding.crossing_threads_share_a_height(a, b)
   proof rounding.crossing_threads_share_a_height(b, a)
@@ -194,7 +245,10 @@ pub fn Net.cut(edit self, from: Point, to: Point, reach: Int) {
 
     thread = @threads[index]
     is_met = stroke is some(blade) and meeting(blade, thread) is not none
-    if is_met or thread.nearest_point(to).is_within(reach, to) { @threads.remove(index) }
+    if is_met or thread.nearest_point(to).is_within(reach, to) {
+      @threads.remove(index)
+      _ = @courses.swap_remove(thread)
+    }
   }
 }
 
@@ -237,9 +291,13 @@ pub fn Net.place_below(self, point: Point) -> (Thread, Int)? {
 // Bends and loose ends count as knots, and each is listed once for every piece that ends there.
 fn Net.knots(self) -> List<Point> { @threads.flat_map(thread => [thread.top, thread.bottom]) }
 
-spec fn Net.has_knot_at(self, point: Point) -> Bool {
-  any thread in @threads { thread.ends_at(point) }
+fn Net.knots_besides(self, knot: Point) -> List<Point> {
+  claim every point: Point { result.has(point) == (@has_knot_at(point) and point != knot) }
+
+  @knots().filter(other => other != knot)
 }
+
+spec fn Net.has_knot_at(self, point: Point) -> Bool { has_end_at(@threads, point) }
 
 // A tie goes to the highest, and then the leftmost.
 pub fn Net.nearest_knot(self, point: Point, reach: Int) -> Point? {
@@ -255,8 +313,7 @@ pub fn Net.nearest_knot(self, point: Point, reach: Int) -> Point? {
     }
   }
 
-  nearest = try @knots().min_by(knot => (knot.distance_squared(point), knot.y, knot.x))
-  if nearest.is_within(reach, point) { nearest } else { none }
+  spacing.nearest(@knots(), point, reach)
 }
 
 // Where a thread that's held at this point gets tied: to a knot if one is within reach, or else to
@@ -271,13 +328,16 @@ pub fn Net.snap(self, point: Point, reach: Int) -> Point {
   edge_near(held, reach) else @nearest_thread(held, reach)?.nearest_point(held) else held
 }
 
-// Where a knot that's held at this point is put. It doesn't snap to the net, so that it can be
-// nudged among other threads.
-pub fn snap_to_frame(point: Point, reach: Int) -> Point {
+// Where the knot `from` is put if it's held at this point. It snaps to the frame, and becomes one
+// with any knot that it then comes near. It doesn't snap to threads, so that it can be nudged among
+// them.
+pub fn Net.snap_held(self, from: Point, point: Point, reach: Int) -> Point {
   claim 0 <= result.x <= width and 0 <= result.y <= height
+  claim @allows(Move { from, to: result })
 
   held = inside_frame(point)
-  edge_near(held, reach) else held
+  place = edge_near(held, reach) else held
+  spacing.nearest(@knots_besides(from), place, knot_gap) else place
 }
 
 fn edge_near(held: Point, reach: Int) -> Point? {

@@ -1,8 +1,8 @@
 import math
 import random
 import ./helpers {
-  Sketch, Spot, full_net, journey, line, missing_knot, near_knots, net_from, net_of, point,
-  string_faithfully,
+  Sketch, Spot, aim, expect_to_follow, full_net, journey, line, missing_knot, near_knots, net_from,
+  net_of, point, string_faithfully,
 }
 
 test "crossing threads are knotted together" {
@@ -15,6 +15,36 @@ test "a thread that ends on another is knotted to it, whichever came first" {
   (long, short) = (line(0, 0, 20, 20), line(10, 10, 10, 30))
   expect net_of([long, short]).threads.count(thread => thread.ends_at(point(10, 10))) == 3
   expect net_of([short, long]).threads.count(thread => thread.ends_at(point(10, 10))) == 3
+}
+
+test "two ends become one knot if they're within 6 mm, and no farther" {
+  (miss, is_moved) = (each(1, 300, 301), each(false, true))
+  end = Point { x: 10_000 + miss, y: 20_000 }
+  var woven = net_of([line(10, 0, 10, 20)])
+  expect woven.string(if is_moved { point(50, 20) } else { end }, point(30, 40))
+  if is_moved {
+    woven = woven.after(aim(woven, point(50, 20), end)) else panic("that has room")
+  }
+
+  expect woven.threads.size == 2
+  expect woven.threads.count(thread => thread.ends_at(point(10, 20)))
+    == if miss <= 300 { 2 } else { 1 }
+}
+
+test "a stroke of 6 mm or less adds nothing" {
+  length = each(1, 300, 301)
+  stroke = Thread.between(point(0, 0), Point { x: 0, y: length }) else panic("no length")
+  expect net_of([stroke]).threads.size == if length <= 300 { 0 } else { 1 }
+}
+
+test "a thread that's been bent still takes in an end that misses it by 3 mm" {
+  // The first spur overshoots, and so draws the upright 280 units aside.
+  var woven = net_of([line(10, 0, 10, 40)])
+  (first, second) = (Point { x: 10_280, y: 20_000 }, Point { x: 10_400, y: 22_000 })
+  expect woven.string(point(0, 20), first) and woven.string(point(30, 22), second)
+  for end in [first, second] {
+    expect woven.threads.count(thread => thread.ends_at(end)) == 3
+  }
 }
 
 test "stringing along a thread doesn't double it" {
@@ -75,7 +105,7 @@ test "scribbling leaves a sound net, in a small patch or a large one" {
     _ = woven.string(from, Point { x: rng.below(patch), y: rng.below(patch) })
   }
 
-  expect missing_knot(woven) is none
+  expect missing_knot(woven) is none and near_knots(woven) is none
   expect 0 < woven.threads.size <= 1500
 }
 
@@ -89,7 +119,7 @@ test "stringing keeps all of the stroke and the old net" (strokes: List<(Spot, S
 
 test "a stroke that leaves a row of knots at a slight angle isn't drawn along it" {
   var woven = net_of([line(0, 10, 60, 10)] + List.filled_by(60, x => line(x, 0, x, 10)))
-  string_faithfully(edit woven, point(0, 10), point(120, each(11..=30)))
+  string_faithfully(edit woven, point(0, 10), point(120, each(11..=30)), bend: 300)
   expect missing_knot(woven) is none
 }
 
@@ -134,6 +164,17 @@ test "three strokes that cross within 6 mm make one knot, where water keeps to t
     and journey(woven, top, 0, 56).threads.any(thread => thread.bottom == upright.bottom)
 }
 
+// Each stroke is judged as it was drawn, so bends that add up would show.
+test "a star bends no stroke by over 1 cm, nor a tangle of them by over 1.6" (seed: u16) {
+  var rng = random.new(seed)
+  for (arms, bend) in [(3, 500.0), (4, 500), (9, 800), (20, 800)] {
+    strokes = List.filled_by(arms, _ => aimed(rng.below(180), rng.below(801) - 400))
+    woven = net_of(strokes)
+    expect missing_knot(woven) is none and near_knots(woven) is none
+    expect_to_follow(woven, strokes, bend: bend)
+  }
+}
+
 test "the spool runs out after 80 meters" {
   var woven = net_of(List.filled_by(80, x => line(x, 0, x, 50)))
   expect not woven.string(point(100, 0), point(100, 1))
@@ -145,8 +186,8 @@ test "a net takes neither one unit nor one piece over its limits" {
   (before, room) = (copy woven, 4_000_000 - woven.length())
   expect not woven.string(point(2, 0), Point { x: 2000, y: room + 1 })
 
-  // This is short enough, but would split the stub that it ends on.
-  expect not woven.string(Point { x: 3700, y: 250 }, Point { x: 4000, y: 250 })
+  // This is short enough, but would split the row that it ends on.
+  expect not woven.string(Point { x: 13_500, y: 7000 }, Point { x: 13_500, y: 7350 })
   expect woven == before
   expect woven.string(point(2, 0), Point { x: 2000, y: room })
 }
@@ -177,7 +218,7 @@ test "an end snaps to a knot, the frame or a thread" {
 
 test "a moved knot snaps to the frame as a new thread's end does" (spot: Spot, aside: i16) {
   held = Point { x: spot.point().x + aside / 8, y: spot.point().y + aside / 16 }
-  expect snap_to_frame(held, 2000) == Net().snap(held, 2000)
+  expect Net().snap_held(point(0, 0), held, 2000) == Net().snap(held, 2000)
 }
 
 test "the nearest knot, bend or loose end is found if it's within reach" {

@@ -103,7 +103,16 @@ pub fn Thread.abreast_of(self, point: Point) -> Int {
   ((point.x - @top.x) * (@bottom.x - @top.x) + (point.y - @top.y) * @fall()) / @length
 }
 
-pub fn Thread.nearest_point(self, point: Point) -> Point { @point_at(@nearest_along(point)) }
+pub fn Thread.nearest_point(self, point: Point) -> Point {
+  claim @spans(result)
+
+  @point_at(@nearest_along(point))
+}
+
+// The point is neither above the thread nor below it, nor off to one side.
+pub spec fn Thread.spans(self, point: Point) -> Bool {
+  min(@top.x, @bottom.x) <= point.x <= max(@top.x, @bottom.x) and @top.y <= point.y <= @bottom.y
+}
 
 // Of the thread's places that have this x, the one at `along` is the highest. On an upright thread,
 // that's its top.
@@ -151,6 +160,7 @@ fn Thread.separates_ends_of(self, other: Thread) -> Bool {
 // Where two threads pass over each other. Those that only touch don't cross.
 pub fn Thread.crossing(self, other: Thread) -> Point? {
   claim (result is not none) == (straddles(self, other) and straddles(other, self))
+  claim if result is some(point) { @spans(point) }
 
   if not (@separates_ends_of(other) and other.separates_ends_of(self)) { return none }
   (before, after) = (other.side_of(@top).abs(), other.side_of(@bottom).abs())
