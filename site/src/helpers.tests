@@ -33,6 +33,14 @@ pub fn drag(tab: BrowserTab, x1: F64, y1: F64, x2: F64, y2: F64) {
   tab.pointer_up()
 }
 
+// These are in pixels from the window's top left corner.
+pub fn drag_pixels(tab: BrowserTab, x1: F64, y1: F64, x2: F64, y2: F64) {
+  tab.point_at(css("canvas"), x1, y1)
+  tab.pointer_down()
+  tab.point_at(css("canvas"), x2, y2)
+  tab.pointer_up()
+}
+
 pub fn run_trial(tab: BrowserTab) {
   tab.set_frame_rate(10)
   tab.click("Trial")

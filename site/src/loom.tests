@@ -225,3 +225,10 @@ test "an upright whose top is moved to a crossing takes the water from there" {
   loom.undo()
   expect loom.net == before
 }
+
+test "three strokes that cross make the same nine pieces in every order" {
+  strokes: List<Pixels> = [(600, 200, 1200, 650), (1100, 150, 740, 680), (560, 330, 1350, 250)]
+  woven = strung(each(orders).map(k => strokes[k])).net
+  expect woven.is_same_as(strung(strokes).net)
+  expect woven.threads.size == 9 and (woven.length() + 250) / 500 == 469
+}

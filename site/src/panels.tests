@@ -1,6 +1,6 @@
 import test_tabs { BrowserTab, becomes_true, css, open_tab, wait }
 import ./helpers {
-  caught, drag, open_bare_frame, parts, point_at, run_trial, standing, thread_used,
+  caught, drag, drag_pixels, open_bare_frame, parts, point_at, run_trial, standing, thread_used,
 }
 import ./patterns { Pattern }
 import ./rules/trial { Outcome }
@@ -125,6 +125,24 @@ test "five threads get the same result and one row, however they're strung and m
   wait(13s)
   expect parts(tab) + standing(tab) == first and names(tab) == ["Design 1"]
   expect thread_used(tab) == "6.2 m"
+}
+
+test "an X gets the same result and one row, whichever of its strokes is first" {
+  set_time_limit(5m)
+  tab = open_bare_frame()
+  tab.resize(1920, 1080)
+  drag_pixels(tab, 737, 400, 850, 708)
+  drag_pixels(tab, 850, 400, 737, 708)
+  run_trial(tab)
+  first = parts(tab)
+  close_both(tab)
+
+  choose_net(tab, "Bare frame")
+  drag_pixels(tab, 850, 400, 737, 708)
+  drag_pixels(tab, 737, 400, 850, 708)
+  run_trial(tab)
+  expect parts(tab) == first and first.size == 6
+  expect names(tab) == ["Design 1"] and standing(tab)[0] == "1.41 m"
 }
 
 test "a row brings its net back, one undo takes that back, and a stopped trial adds no row" {
