@@ -156,6 +156,22 @@ pub fn near_knots(woven: Net) -> (Point, Point)? {
   none
 }
 
+// Whether each end and each crossing is at least 1,000 units, or 2 cm, from every other stroke.
+pub fn are_well_apart(strokes: [Thread]) -> Bool {
+  for a in strokes {
+    others = strokes.filter(other => other != a)
+    for b in others {
+      if gap(b, a.top) < 1000 or gap(b, a.bottom) < 1000 { return false }
+      if not (cuts(a, b) and cuts(b, a)) { continue }
+      share = share_at_crossing(a, b) else panic("they cross")
+      crossing = a.point_at((share * F64(a.length)).to_int_clamped(0, a.length))
+      if others.any(c => c != b and gap(c, crossing) < 1000) { return false }
+    }
+  }
+
+  true
+}
+
 // A place on one of these threads that's farther than `bend` from all of the others.
 fn stray_place(threads: [Thread], others: [Thread], bend: F64) -> Point? {
   unchanged = Set.of(others)

@@ -1,8 +1,8 @@
 import math
 import random
 import ./helpers {
-  Sketch, Spot, aim, expect_to_follow, full_net, journey, line, missing_knot, near_knots, net_from,
-  net_of, point, string_faithfully,
+  Sketch, Spot, aim, are_well_apart, expect_to_follow, full_net, journey, line, missing_knot,
+  near_knots, net_from, net_of, point, string_faithfully,
 }
 
 test "crossing threads are knotted together" {
@@ -248,6 +248,26 @@ test "nets are the same if they have the same pieces, in whatever order they wer
 
   // These look alike, but one has a knot in the middle.
   expect not net_of([left]).is_same_as(net_of([line(10, 0, 10, 30), line(10, 30, 10, 60)]))
+}
+
+// In the low band, strokes cross at slight angles, where rounding moves a crossing the farthest.
+test "strokes that are 2 cm apart make the same net in any order, from either end" (seed: u16) {
+  set_time_limit(2m)
+  var rng = random.new(seed)
+  for (across, down) in [(width, height), (width, 6000), (20_000, 20_000)] {
+    var strokes = List<Thread>()
+    for _ in 0..40 {
+      ends = List.filled_by(2, _ => Point { x: rng.below(across), y: rng.below(down) })
+      stroke = Thread.between(ends[0], ends[1]) else continue
+      if are_well_apart(strokes + [stroke]) { strokes.push(stroke) }
+    }
+
+    woven = net_of(strokes)
+    rng.shuffle(edit strokes)
+    var again = Net()
+    for stroke in strokes { expect again.string(stroke.bottom, stroke.top) }
+    expect again.is_same_as(woven)
+  }
 }
 
 test "any shuffle of a net's pieces is put in the same order" (strokes: Sketch, seed: u8) {

@@ -169,3 +169,8 @@ pub fn Thread.crossing(self, other: Thread) -> Point? {
     y: @top.y + @fall() * before / (before + after),
   }
 }
+
+// Which of two threads was strung first makes no difference to where they cross.
+pub proof fn crossing_is_mutual(a: Thread, b: Thread) {
+  claim a.crossing(b) == b.crossing(a)
+}
