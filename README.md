@@ -26,6 +26,9 @@ Knots, bends and loose ends that come within 6 mm of each other become one knot,
 moving. The one that was there first keeps its place, and threads bend by up to 1 cm to reach it. So a
 stroke of 6 mm or less adds nothing.
 
+The same strokes make the same net in any order, so long as they all fit, no end snaps to the net, and
+each end and each crossing is at least 2 cm from every other thread.
+
 ## Moving a knot
 
 A press takes hold of the nearest knot, bend or loose end within snapping reach, and pointing shows
@@ -123,9 +126,8 @@ what you do to that code, and shows its answers. So are the numbers below, such 
   move, mist or shake affects it. It's only tested that it ignores the fog slider, and that the whole
   result repeats.
 - **Two nets count as the same just when they have exactly the same pieces,** and the board never has
-  one twice. A net that finishes is added if it's new, and no other entry changes. It isn't proved that
-  the same strokes make the same pieces in any order, and where they cross, they often don't. That's a
-  bug, which REVIEWS.md describes.
+  one twice. A net that finishes is added if it's new, and no other entry changes. Two lines cross at the same
+  place whichever comes first. It's only tested that whole strokes make the same pieces in any order.
 - **The board picks its best eight, in order,** with ties going to the shorter net and then the earlier.
   The harvest per meter is rounded to the nearest droplet, halves up.
 
@@ -152,9 +154,9 @@ These are **only tested**:
   tried on long threads, and on scribbles of many shapes.
 - The catch goes up with the fog and the length of thread. Traces, flowers and the rates follow the
   water.
-- A net gets the same result in whatever order it was strung, whatever came before or is pressed
-  meanwhile, and at 3, 17 or 60 frames a second. The tests of order miss the bug above, with
-  strokes that cross. A trial's water goes just as it does in free play.
+- Strokes that keep 2 cm apart, as above, make the same pieces in any order. The same pieces get the
+  same result, whatever came before or is pressed meanwhile, and at 3, 17 or 60 frames a second. A
+  trial's water goes just as it does in free play.
 - A trial lasts 3,600 steps and about 15 seconds, and takes under a millisecond a step on a full net.
 - Nets get the right names and places, rows put them back, and the marks come and go when they should.
   The result and the board fit windows as small as 320 pixels either way, where they scroll.
@@ -192,8 +194,8 @@ nearly fills the net, pauses the page for about 0.7 s.
 
 ## What the brief left open
 
-- Where several ways down are equally steep, a drop's size picks one, so an even fork shares its
-  water.
+- Where several ways down are equally steep, a drop's size picks one, so a fork that's exactly even
+  shares its water.
 - Routes and colors follow a drop of 56 droplets that doesn't grow. It drips from any thread that's
   gentler than about 9°, though a heavier one may slide on. At an even fork, the route shows one way.
 - Falling drops don't merge in the air.

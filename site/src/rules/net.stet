@@ -17,6 +17,9 @@ const most_threads = 1500
 // A thread that passes this near to a knot is tied into it.
 const knot_reach = 150
 
+// Rounding moves a place by less than this, which is a fifth of a millimeter.
+const hair = 10
+
 // `courses` has the straight line that each piece is part of, as that was strung or moved.
 pub type Net { pub readonly threads: List<Thread>, courses: Map<Thread, Thread> = Map() }
   claim every i, a in @threads {
@@ -155,8 +158,17 @@ fn tie(edit tied: List<Piece>, edit loose: List<Piece>, edit knots: Knots, piece
   }
 
   other = tied.swap_remove(index)
-  knot = knots.take_in(place)
+  crossing = if knots.places.has(place) { none } else { crossing_as_drawn(piece, other) }
+  knot = knots.take_in(crossing else place)
   for whole in [other, piece] { whole.split(knot, edit loose, edit knots) }
+}
+
+// Rounding leaves a piece a hair off its course, in a way that depends on what crossed it before.
+// So a new knot goes where the courses cross, unless a piece has been bent away from there.
+fn crossing_as_drawn(a: Piece, b: Piece) -> Point? {
+  crossing = try a.course.crossing(b.course)
+  is_on_both = [a, b].all(piece => piece.thread.nearest_point(crossing).is_within(hair, crossing))
+  if is_on_both { crossing } else { none }
 }
 
 // One knot can bend a thread toward the next. A piece that this one would lead astray is brought

@@ -137,6 +137,40 @@ pub proof fn crossing_threads_share_a_height(a: Thread, b: Thread) {
   prove p - q == s - r and q * above == s * near - r * far
 }
 
+// Which of two threads was strung first makes no difference to where they cross.
+pub proof fn crossing_is_mutual(a: Thread, b: Thread) {
+  claim a.crossing(b) == b.crossing(a)
+
+  (p, q, r, s) = (side(b, a.top), side(b, a.bottom), side(a, b.top), side(a, b.bottom))
+  if straddles(a, b) and straddles(b, a) {
+    // Before rounding, each side of these equations is the crossing, times `p - q`.
+    prove p - q == s - r
+    prove a.bottom.x * p - a.top.x * q == b.top.x * s - b.bottom.x * r
+    prove a.bottom.y * p - a.top.y * q == b.top.y * s - b.bottom.y * r
+    shares_round_alike(a.top.x, a.bottom.x, b.top.x, b.bottom.x, p, q, r, s)
+    shares_round_alike(a.top.y, a.bottom.y, b.top.y, b.bottom.y, p, q, r, s)
+  }
+}
+
+proof fn shares_round_alike(
+  a: Int,
+  a_end: Int,
+  b: Int,
+  b_end: Int,
+  p: Int,
+  q: Int,
+  r: Int,
+  s: Int,
+) {
+  require (p < 0 < q and s < 0 < r) or (q < 0 < p and r < 0 < s)
+  require p - q == s - r and a_end * p - a * q == b * s - b_end * r
+  claim a + ((a_end - a) * p.abs()).floor_div(p.abs() + q.abs())
+    == b + ((b_end - b) * r.abs()).floor_div(r.abs() + s.abs())
+
+  whole = p.abs() + q.abs()
+  prove (a_end - a) * p.abs() == (b_end - b) * r.abs() + (b - a) * whole
+}
+
 // Rounding leaves a place on a thread about as far along it as was meant.
 pub proof fn own_place_is_abreast(course: Thread, along: Int, place: Point) {
   require 0 <= along <= course.length and course.has_point_at(along, place)

@@ -157,7 +157,8 @@ fn Thread.separates_ends_of(self, other: Thread) -> Bool {
   @side_of(other.top).sign() * @side_of(other.bottom).sign() < 0
 }
 
-// Where two threads pass over each other. Those that only touch don't cross.
+// Where two threads pass over each other, rounded up the frame and to the left. Those that only
+// touch don't cross.
 pub fn Thread.crossing(self, other: Thread) -> Point? {
   claim (result is not none) == (straddles(self, other) and straddles(other, self))
   claim if result is some(point) { @spans(point) }
@@ -165,12 +166,7 @@ pub fn Thread.crossing(self, other: Thread) -> Point? {
   if not (@separates_ends_of(other) and other.separates_ends_of(self)) { return none }
   (before, after) = (other.side_of(@top).abs(), other.side_of(@bottom).abs())
   Point {
-    x: @top.x + (@bottom.x - @top.x) * before / (before + after),
+    x: @top.x + ((@bottom.x - @top.x) * before).floor_div(before + after),
     y: @top.y + @fall() * before / (before + after),
   }
-}
-
-// Which of two threads was strung first makes no difference to where they cross.
-pub proof fn crossing_is_mutual(a: Thread, b: Thread) {
-  claim a.crossing(b) == b.crossing(a)
 }
