@@ -232,3 +232,37 @@ test "three strokes that cross make the same nine pieces in every order" {
   expect woven.is_same_as(strung(strokes).net)
   expect woven.threads.size == 9 and (woven.length() + 250) / 500 == 469
 }
+
+fn harvest_of(woven: Net) -> Int {
+  var world = World(woven)
+  world.begin_trial(woven)
+  loop {
+    if world.step() is some(outcome) { return outcome.harvest }
+  }
+}
+
+// The first thread's lower end is held at this pixel, near the top of the second.
+fn holding_an_end_at(x: Int, y: Int) -> Loom {
+  var loom = strung([(950, 500, 1050, 620), (1100, 650, 1160, 708)])
+  loom.choose(:move)
+  loom.press(mouse_at(1050, 620))
+  loom.move(mouse_at(x, y))
+  loom
+}
+
+test "an end that's moved to within 5 pixels of another joins it, as its preview shows" {
+  (x, y) = each((1100, 650), (1099, 649), (1097, 648))
+  var loom = holding_an_end_at(x, y)
+  bend = mouse_at(1100, 650).at
+  expect loom.held_move()?.to == bend
+  expect loom.release()
+  expect loom.net.threads.count(thread => thread.ends_at(bend)) == 2 and harvest_of(loom.net) == 406
+}
+
+test "an end that's released 1.8 cm from another stays there" {
+  var loom = holding_an_end_at(1094, 644)
+  expect loom.release()
+  for end in [mouse_at(1094, 644).at, mouse_at(1100, 650).at] {
+    expect loom.net.threads.count(thread => thread.ends_at(end)) == 1
+  }
+}
