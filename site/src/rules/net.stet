@@ -347,6 +347,19 @@ pub fn Net.snap_held(self, from: Point, point: Point, reach: Int) -> Point {
   claim 0 <= result.x <= width and 0 <= result.y <= height
   claim @allows(Move { from, to: result })
 
+  // If any other knot is within half the reach, it goes to the nearest of them.
+  spec hand = inside_frame(point)
+  claim every other: Point {
+    if @has_knot_at(other)
+        and other != from
+        and squared_gap(other, hand) <= (reach / 2) * (reach / 2) {
+      @has_knot_at(result)
+        and result != from
+        and (squared_gap(result, hand), result.y, result.x)
+          <= (squared_gap(other, hand), other.y, other.x)
+    }
+  }
+
   held = inside_frame(point)
   place = edge_near(held, reach) else held
   spacing.nearest(@knots_besides(from), place, knot_gap) else place
