@@ -35,10 +35,12 @@ A press takes hold of the nearest knot, bend or loose end within snapping reach,
 which that is. A tie goes to the highest, and then the leftmost. The drag is only a preview. Escape,
 a canceled touch, or a release within snapping reach of the press changes nothing.
 
+- **A held knot snaps** to the nearest other knot, bend or loose end within half the snapping reach,
+  with the same ties. Otherwise it snaps to the frame and the dashed line, but never to the middle of
+  a thread. It stays inside the frame, and the preview shows where it would go.
 - **On release,** each piece that ended there runs straight from its other end to the new place, and
-  is knotted to all that it crosses. The place stays inside the frame, and snaps to the frame and the
-  dashed line, but not to threads, or to knots that are over 6 mm away. A piece that's left with no length is gone, as if
-  cut. A move that needs more than the net's 80 meters or 1,500 pieces is refused, as a stroke is.
+  is knotted to all that it crosses. A piece that's left with no length is gone, as if cut. A move
+  that needs more than the net's 80 meters or 1,500 pieces is refused, as a stroke is.
 - **The water on a moved piece goes with it.** Each drop keeps its share of the way along, to within
   a millimeter, and starts again from rest. Drops that then touch merge, as they do anywhere, and fall
   if that makes more than 130 droplets. The piece may lose its wet trace.
@@ -119,7 +121,8 @@ what you do to that code, and shows its answers. So are the numbers below, such 
 - **One undo straight after a move brings back exactly the net from before,** and a refused move leaves
   the net as it was.
 - **Move takes hold of the nearest knot within reach,** with ties going to the highest and then the
-  leftmost. The knot's new place is inside the frame.
+  leftmost. The knot's new place is inside the frame, and is the nearest other knot if one is within
+  half the reach. Where it goes otherwise is only tested.
 - **A result's five parts add up to the droplets caught, and its leaks add up to those missed,** as do
   the places that are marked. Which part a droplet goes in, and where it leaks, are only tested.
 - **A trial starts with no water and no mist, and with its fog at the beginning.** No stroke, cut,
@@ -207,6 +210,7 @@ nearly fills the net, pauses the page for about 0.7 s.
 - A trial starts the banks of fog over, but the time of day and the flowers carry on.
 - A held knot goes to the pointer itself, even if the press was a little off it. While the pointer is
   within reach of the press, the preview stays at the knot, since a release there would change nothing.
+  If the pointer is outside the frame, snapping is measured from the nearest place inside it.
 - In a trial, pointing shows a route whichever tool was chosen.
 - A leak within 1.5 cm of a larger one is marked with it, or its mark would be hidden. Undoing a change
   doesn't bring the marks back.

@@ -123,11 +123,11 @@ test "a press on no knot, a canceled move, or one that ends where it began chang
   expect loom.take_moves().is_empty()
 }
 
-test "a moved end stays inside the frame, and doesn't snap to the net" {
+test "a moved end stays inside the frame, and doesn't snap to the middle of a thread" {
   var loom = mover([line(100, 10, 100, 50), line(90, 10, 90, 50)])
   loom.stroke(hand_at(100, 50), hand_at(122, 65))
-  loom.stroke(hand_at(100, 10), hand_at(91, 10))
-  expect Set.of(loom.net.threads) == Set.of([line(91, 10, 120, 62), line(90, 10, 90, 50)])
+  loom.stroke(hand_at(100, 10), hand_at(91, 12))
+  expect Set.of(loom.net.threads) == Set.of([line(91, 12, 120, 62), line(90, 10, 90, 50)])
 }
 
 test "a move that doesn't fit is refused" {

@@ -340,9 +340,9 @@ pub fn Net.snap(self, point: Point, reach: Int) -> Point {
   edge_near(held, reach) else @nearest_thread(held, reach)?.nearest_point(held) else held
 }
 
-// Where the knot `from` is put if it's held at this point. It snaps to the frame, and becomes one
-// with any knot that it then comes near. It doesn't snap to threads, so that it can be nudged among
-// them.
+// Where the knot `from` is put if it's held at this point. It snaps to another knot from half as
+// far as a thread's end does, and never to a thread, so that it can be nudged among them. Otherwise
+// it snaps to the frame, and becomes one with any knot that it's then near.
 pub fn Net.snap_held(self, from: Point, point: Point, reach: Int) -> Point {
   claim 0 <= result.x <= width and 0 <= result.y <= height
   claim @allows(Move { from, to: result })
@@ -360,9 +360,10 @@ pub fn Net.snap_held(self, from: Point, point: Point, reach: Int) -> Point {
     }
   }
 
-  held = inside_frame(point)
+  (held, others) = (inside_frame(point), @knots_besides(from))
+  if spacing.nearest(others, held, reach / 2) is some(knot) { return knot }
   place = edge_near(held, reach) else held
-  spacing.nearest(@knots_besides(from), place, knot_gap) else place
+  spacing.nearest(others, place, knot_gap) else place
 }
 
 fn edge_near(held: Point, reach: Int) -> Point? {

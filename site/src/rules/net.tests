@@ -221,6 +221,28 @@ test "a moved knot snaps to the frame as a new thread's end does" (spot: Spot, a
   expect Net().snap_held(point(0, 0), held, 2000) == Net().snap(held, 2000)
 }
 
+test "a held knot snaps to another within half the reach, and to neither itself nor a thread" {
+  (woven, from) = (net_of([line(30, 10, 30, 50), line(70, 10, 70, 50)]), point(70, 50))
+  expect woven.snap_held(from, point(31, 10), 2000) == point(30, 10)
+  for held in [Point { x: 31_001, y: 10_000 }, Point { x: 30_200, y: 30_000 }, point(70, 51)] {
+    expect woven.snap_held(from, held, 2000) == held
+  }
+}
+
+test "a held knot snaps to the highest and then the leftmost, and before the frame" {
+  (woven, from) =
+    (net_of([line(19, 1, 0, 30), line(21, 1, 40, 30), line(20, 2, 20, 30)]), point(40, 30))
+  expect woven.snap_held(from, point(20, 1), 2000) == point(19, 1)
+  expect woven.snap_held(from, point(23, 1), 2000) == point(23, 0)
+}
+
+test "a held knot that snaps to the frame joins one that's within 6 mm of there" {
+  (woven, from) = (net_of([line(30, 10, 30, 62), line(70, 10, 70, 50)]), point(70, 50))
+  expect woven.snap_held(from, Point { x: 30_300, y: 60_500 }, 2000) == point(30, 62)
+  expect woven.snap_held(from, Point { x: 30_301, y: 60_500 }, 2000)
+    == Point { x: 30_301, y: 62_000 }
+}
+
 test "the nearest knot, bend or loose end is found if it's within reach" {
   woven =
     net_of([line(10, 0, 10, 20), line(10, 20, 13, 20), line(40, 5, 50, 15), line(50, 5, 40, 15)])

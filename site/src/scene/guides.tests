@@ -46,7 +46,9 @@ test "Move rings the knot that a press would take, and previews its pieces as th
   expect marks_at(15, 2, edit loom).is_empty()
 
   loom.press(Hand { at: point(21, 6), reach: 2000 })
-  for (x, y, to) in [(22, 6, point(20, 5)), (50, 6, point(50, 6)), (40, 70, point(40, 62))] {
+  for (x, y, to) in [
+    (22, 6, point(20, 5)), (50, 6, point(50, 5)), (51, 6, point(51, 6)), (40, 70, point(40, 62)),
+  ] {
     expect Set.of(marks_at(x, y, edit loom))
       == Set.of([(point(10, 0), to), (point(30, 0), to), (to, to)])
   }
