@@ -1,0 +1,1 @@
+// Where the picture is in the window.
