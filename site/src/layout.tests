@@ -81,3 +81,21 @@ test "on a small touch screen, the jars and their figures are in view, and a fin
   expect places.chunks(4).map(ends => (ends[0], ends[1], ends[2], ends[3])).sorted()
     == List.filled_by(5, jar => (jar * 24 + 12, 12, jar * 24 + 12, 50))
 }
+
+test "so they are in a window of any size, where the picture moves only if it has to" {
+  set_time_limit(20m)
+  tab = open_in_thick_fog(each(true, false))
+  for width in [320, 360, 400, 480, 540, 560, 568, 600, 640, 700, 844, 921, 1366, 1920] {
+    for height in [320, 340, 360, 400, 450, 500, 560, 561, 650, 800, 1080] {
+      tab.resize(width, height)
+      expect_all_in_view(tab, width, height)
+
+      span = min(F64(width) / 132, F64(height) / 116)
+      (x, y) = (F64(width) / 2 - 60 * span, F64(height) / 2 - 44 * span)
+      usual = BoundingBox { x: x - 1.7 * span, y, width: 123.4 * span, height: 83 * span }
+      if usual.overlaps(tab.bounding_box(css(".toolbar"))) { continue }
+      frame = tab.bounding_box(css(".leaks"))
+      expect (frame.x - x).abs() + (frame.y - y).abs() + (frame.width - 120 * span).abs() < 0.1
+    }
+  }
+}
