@@ -167,6 +167,9 @@ These are **only tested**:
   after Escape or a canceled touch, and says when the net is full.
 - All five tools are wholly on the screen, for a mouse or a finger, in windows as small as 320 pixels
   either way.
+- In such windows, with the result and the board closed, the frame and the jars are clear of the
+  toolbar. Each jar's figures are clear of it too, and of the caption, the dashed line and each other.
+  The picture shrinks or moves aside only if the toolbar would cover some of the frame or a jar.
 - The page shows the right figures, and marks where the weaving ends, in windows as small as 320
   pixels either way. The picture has the threads, drops, traces, fog, jars, spray and flowers in their
   places. The shaders have only been run on a software GPU.
@@ -211,6 +214,8 @@ nearly fills the net, pauses the page for about 0.7 s.
 - A held knot goes to the pointer itself, even if the press was a little off it. While the pointer is
   within reach of the press, the preview stays at the knot, since a release there would change nothing.
   If the pointer is outside the frame, snapping is measured from the nearest place inside it.
+- Where the jars are close together, a rate reads "+52/s" and not "+52 a second". In a small window,
+  the figures at the top may lie over the net, and a jar's own may lie over the jar.
 - In a trial, pointing shows a route whichever tool was chosen.
 - A leak within 1.5 cm of a larger one is marked with it, or its mark would be hidden. Undoing a change
   doesn't bring the marks back.
@@ -226,7 +231,7 @@ their drops. world.stet adds the fog, the traces and the meadow.
 loom.stet is the visitor's design, and scene/picture.stet draws everything from far to near.
 rules/trial.stet counts a trial's water, and rules/board.stet ranks the nets.
 app.stet, controls.stet and readout.stet are the page, with trials.stet, panels.stet and leaks.stet
-for its trials.
+for its trials. layout.stet measures the toolbar, and stage.stet fits the picture around it.
 
 What the claims mean is spelled out in rules/turns.stet, merges.stet and contacts.stet, and
 rounding.stet has their lemmas. None of those is ever run.

@@ -1,10 +1,17 @@
 @import "stet/look";
 @palette { color: #6cc7e0 }
 
-/* A span is the world's unit. This is the size that stage.camera_for gives it. */
-:root { --span: min(100vw / 132, 100dvh / 116); --radius: 10px; --spacing: 3.5px; --leak: #f5281e; }
+:root { --radius: 10px; --spacing: 3.5px; --leak: #f5281e; }
 
 html, body { height: 100%; margin: 0; overflow: hidden; background: #101c26; }
+
+/* A span is the world's unit. This is the size that stage.camera_for gives it, and where that puts the frame's corner. */
+main {
+  --full-span: min(100vw / 132, 100dvh / 116);
+  --span: calc(var(--full-span) * var(--scale));
+  --frame-left: calc(50% + (var(--shift) - 60) * var(--span));
+  --frame-top: calc(50% - 44 * var(--full-span));
+}
 main { color: #f3f7fa; user-select: none; -webkit-user-select: none; }
 canvas { position: fixed; inset: 0; width: 100%; height: 100%; touch-action: none; cursor: crosshair; }
 
@@ -37,15 +44,15 @@ h1 { margin: 0; font: 400 clamp(1.1rem, 3.2vh, 2rem) / 1.15 Georgia, serif; }
 /* The bottom of the frame is only a mark on the picture. It has gaps, and the daylight doesn't change it. */
 .boundary {
   position: fixed;
-  top: calc(50% + 18 * var(--span));
-  left: calc(50% - 60 * var(--span));
+  top: calc(var(--frame-top) + 62 * var(--span));
+  left: var(--frame-left);
   width: calc(120 * var(--span));
   max-width: none;
   margin: 0;
   padding-top: calc(0.8 * var(--span));
   background: linear-gradient(90deg, transparent 30%, #f3f7fa99 0 70%, transparent 0) 0 0 / calc(4 * var(--span)) 2px repeat-x;
   color: #e2eaf2;
-  font-size: max(11px, 1.9 * var(--span));
+  font-size: max(clamp(9px, 5 * var(--span), 11px), 1.9 * var(--span));
   line-height: 1.15;
   letter-spacing: 0.08em;
   text-align: center;
@@ -55,8 +62,8 @@ h1 { margin: 0; font: 400 clamp(1.1rem, 3.2vh, 2rem) / 1.15 Georgia, serif; }
 
 .leaks {
   position: fixed;
-  top: calc(50% - 44 * var(--span));
-  left: calc(50% - 60 * var(--span));
+  top: var(--frame-top);
+  left: var(--frame-left);
   width: calc(120 * var(--span));
   max-width: none;
   height: calc(62 * var(--span));
@@ -72,7 +79,7 @@ h1 { margin: 0; font: 400 clamp(1.1rem, 3.2vh, 2rem) / 1.15 Georgia, serif; }
 /* This is the grass below the jars. Where it's too shallow, the toolbar pushes their labels up. */
 .foreground {
   position: fixed;
-  inset: calc(50% + 44 * var(--span)) 0 clamp(0.2rem, 0.9vh, 0.75rem);
+  inset: calc(var(--frame-top) + 88 * var(--span)) 0 clamp(0.2rem, 0.9vh, 0.75rem);
   display: flex;
   flex-direction: column;
   align-items: center;
@@ -81,8 +88,8 @@ h1 { margin: 0; font: 400 clamp(1.1rem, 3.2vh, 2rem) / 1.15 Georgia, serif; }
 }
 
 /* Each label is as wide as the gap between jars. */
-.jars { display: flex; margin: 0 0 auto; padding: 0; }
-.jars li { display: grid; width: calc(24 * var(--span)); margin: 0; font-size: max(12px, 2.1 * var(--span)); line-height: 1.15; text-align: center; font-variant-numeric: tabular-nums; text-shadow: 0 0 5px black; }
+.jars { display: flex; margin: 0 auto auto var(--frame-left); padding: 0; }
+.jars li { display: grid; justify-content: center; justify-items: center; width: calc(24 * var(--span)); margin: 0; font-size: max(12px, 2.1 * var(--span)); line-height: 1.15; white-space: nowrap; font-variant-numeric: tabular-nums; text-shadow: 0 0 5px black; }
 .jars b { font-weight: 500; }
 .jars small { color: #bccdc8; font-size: 0.78em; }
 
@@ -157,6 +164,13 @@ h1 { margin: 0; font: 400 clamp(1.1rem, 3.2vh, 2rem) / 1.15 Georgia, serif; }
   .masthead hgroup { min-width: 8.5rem; }
 }
 
+/* Over a picture that's had to shrink, the score goes up beside the title, to cover less of the net. */
+@media (max-width: 440px) and (min-aspect-ratio: 4 / 5) {
+  .shrunk .masthead { gap: 0 0.25rem; }
+  .shrunk .score { column-gap: 0.5em; }
+  .shrunk .account { order: 1; width: 100%; justify-content: center; }
+}
+
 @media (max-aspect-ratio: 4 / 5) {
   .masthead { flex-direction: column; align-items: center; padding-inline: 0.25rem; font-size: min(14px, 3.3vw); text-align: center; }
   .masthead hgroup, .score { flex: none; }
@@ -175,7 +189,7 @@ h1 { margin: 0; font: 400 clamp(1.1rem, 3.2vh, 2rem) / 1.15 Georgia, serif; }
 
 /* A low window has no room under the jars, so the toolbar goes beside the net. */
 @media (max-height: 560px) and (min-aspect-ratio: 7 / 4) {
-  .toolbar { position: fixed; inset: auto auto 0.4rem 0.4rem; width: 7rem; margin: 0; }
+  .toolbar { position: fixed; inset: auto auto 0.4rem 0.1rem; width: 7rem; margin: 0; }
   .panels { margin-left: 7.3rem; }
   .toolbar .segmented { flex-wrap: wrap; width: 100%; height: auto; }
   .toolbar .segmented button { flex: 1 0 40%; padding-inline: 0; }

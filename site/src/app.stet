@@ -5,6 +5,7 @@ import graphics
 import widgets/toasts
 import widgets/tooltips
 import ./controls
+import ./layout
 import ./leaks
 import ./panels
 import ./readout
@@ -64,17 +65,26 @@ task play {
 
     if @has_gpu == true {
       graphics.resize_to_display(canvas)
-      picture.draw(canvas, world, controls.loom)
+      picture.draw(canvas, world, controls.loom, layout.fit)
     }
   }
 }
 
 view Page() {
-  <main class="dark" on.keydown={controls.press_key(event)}>
+  <main
+    class="dark"
+    class.shrunk={layout.fit.scale < 1}
+    style.--scale={layout.fit.scale}
+    style.--shift={layout.fit.shift}
+    on.keydown={controls.press_key(event)}
+  >
     <canvas
       role="img"
       aria-label="A net on a misty ridge. Drops of fog run down its threads and fall into five jars."
-      on.mount={@screen = element}
+      on.mount={
+        @screen = element
+        layout.follow(element)
+      }
       on.pointerdown={controls.press(event)}
       on.pointermove={controls.move(event)}
       on.pointerup={controls.release(event)}

@@ -328,6 +328,20 @@ fn move_and_undo(tab: BrowserTab) {
   expect shows_upright(tab, 108) and not shows_upright(tab, 84)
 }
 
+// The toolbar takes so much of this window that the picture shrinks. The page's marks go with it.
+fn expect_a_small_picture(tab: BrowserTab) {
+  tab.resize(320, 320)
+  watch(tab, 0s)
+  frame = tab.bounding_box(css(".leaks"))
+  span = frame.width / 120
+  expect span < 2.2
+  for x in [-0.8, 120.8] {
+    post = tab.color_at(css("canvas"), frame.x + x * span, frame.y + 70 * span)
+    aside = tab.color_at(css("canvas"), frame.x + (x - 3) * span, frame.y + 65 * span)
+    expect post.r > post.b and aside.r < aside.b
+  }
+}
+
 fn expect_to_fit(tab: BrowserTab, width: Int, height: Int) {
   tab.resize(width, height)
   toolbar = tab.bounding_box(css(".toolbar"))
@@ -361,6 +375,7 @@ test "a visitor looks over the first screen, and then tries each tool" {
   expect petals_seen(tab, 121) >= 5
   lose_the_gpu(tab)
   move_and_undo(tab)
+  expect_a_small_picture(tab)
   for (width, height) in [(390, 800), (844, 390), (1366, 650)] { expect_to_fit(tab, width, height) }
 }
 

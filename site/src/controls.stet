@@ -4,6 +4,7 @@ import shading { vec2 }
 import widgets/menus
 import widgets/shortcuts { Command }
 import widgets/toasts
+import ./layout
 import ./loom { Hand, Loom, Tool }
 import ./patterns { Pattern }
 import ./rules/net { Net }
@@ -60,7 +61,7 @@ var pressed_by: Int? = none
 
 fn hand_for(event: PointerEvent) -> Hand {
   window = vec2(F32(max(event.width, 1)), F32(max(event.height, 1)))
-  view = stage.camera_for(window)
+  view = stage.camera_for(window, fit: layout.fit)
   pixel = view.size.x / window.x
   Hand {
     at: stage.to_point(view.top_left + vec2(F32(event.x), F32(event.y)) * pixel),

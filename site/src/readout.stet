@@ -1,4 +1,5 @@
 // The figures that are shown over the picture.
+import ./layout
 import ./rules/collector { Ledger }
 import ./rules/net
 import ./world { World }
@@ -47,9 +48,11 @@ pub view Figure(label: Str, value: Str) {
 }
 
 pub view JarLabels() {
+  live unit = if layout.jar_spacing < 78 { "/s" } else { " a second" }
+
   <ol class="jars" aria-label="Droplets in each jar">
     for index, jar in @jar_readings key index {
-      <li><b>{jar.water.with_commas()}</b><small>"+{jar.rate.to_fixed(0)} a second"</small></li>
+      <li><b>{jar.water.with_commas()}</b><small>"+{jar.rate.to_fixed(0)}{@unit}"</small></li>
     }
   </ol>
 }

@@ -3,7 +3,7 @@ import browser
 import graphics { Frame, RenderPass, Texture }
 import shading { Rgb, Vec2, black, exp, random, transparent, vec2 }
 import ../loom { Loom }
-import ../stage
+import ../stage { Fit }
 import ../world { World }
 import ./backdrop
 import ./drops
@@ -17,10 +17,10 @@ import ./spray
 import ./threads
 import ./timber
 
-pub fn draw(canvas: HTMLCanvasElement, world: World, loom: Loom) {
+pub fn draw(canvas: HTMLCanvasElement, world: World, loom: Loom, fit: Fit) {
   var frame = Frame.new(canvas)
   (width, height) = (frame.width, frame.height)
-  view = stage.camera_for(vec2(F32(width), F32(height)))
+  view = stage.camera_for(vec2(F32(width), F32(height)), fit: fit)
   sky = Sky(world.time(), world.fog_time(), world.fog_thickness(), view, view.size.y / F32(height))
 
   // The distance is drawn at half size, which is quicker, and leaves it a little out of focus.
