@@ -1,5 +1,5 @@
 import test_tabs { BrowserTab, css, wait }
-import ./helpers { begin_drag, caught, drag, open_bare_frame, point_at, thread_used }
+import ./helpers { begin_drag, caught, drag, drag_pixels, open_bare_frame, point_at, thread_used }
 
 with test_tabs
 
@@ -249,4 +249,19 @@ test "Escape cancels a move even if the Move button's tooltip was showing" {
   expect thread_used(tab) == "0.8 m"
   drag(tab, 100, 50, 20, 50)
   expect thread_used(tab) == "1.8 m"
+}
+
+test "a stroke that adds nothing is no step to undo, and leaves Redo as it was" {
+  set_time_limit(5m)
+  tab = open_bare_frame()
+  tab.resize(1920, 1080)
+  drag_pixels(tab, 700, 200, 1100, 600)
+  drag_pixels(tab, 1100, 200, 700, 600)
+  drag_pixels(tab, 600, 200, 600, 600)
+  tab.click("Undo")
+  expect thread_used(tab) == "2.4 m"
+  drag_pixels(tab, 700, 200, 1100, 600)
+  (key, expected) = each(("ctrl+shift+z", "3.3 m"), ("ctrl+z", "1.2 m"))
+  tab.press(key)
+  expect thread_used(tab) == expected
 }
