@@ -1,3 +1,4 @@
+import random
 import shading { vec2 }
 import ./routes
 import ./rules/helpers { Sketch, Spot, line, net_from, net_of, point }
@@ -66,6 +67,41 @@ test "starting from the net that's up is no step to undo, even if it was strung 
   var loom = Loom(net_of([left, right]))
   loom.start_from(net_of([right, left]))
   expect not loom.history.can_undo()
+}
+
+// With only nine pegs, strokes often repeat each other, and moves and slashes often do nothing.
+test "Undo and Redo go through just the nets that differed, whatever is done" (seed: u16) {
+  var loom = Loom(Net()), rng = random.new(seed), nets: List<Net> = [Net()], now = 0
+  for _ in 0..60 {
+    pegs = List.filled_by(2, _ => hand_at(20 + 20 * rng.below(3), 10 + 20 * rng.below(3)))
+    match rng.below(10) {
+      0 | 1 => {
+        loom.undo()
+        now = max(now - 1, 0)
+      }
+      2 => {
+        loom.redo()
+        now = min(now + 1, nets.size - 1)
+      }
+      choice => {
+        loom.choose([Tool.string, :string, :string, :cut, :move, :mist][rng.below(6)])
+        if choice == 3 {
+          loom.start_from(nets[rng.below(nets.size)].in_order())
+        } else {
+          loom.stroke(pegs[0], pegs[1])
+        }
+
+        if Set.of(loom.net.threads) != Set.of(nets[now].threads) {
+          now += 1
+          nets.truncate(now)
+          nets.push(loom.net)
+        }
+      }
+    }
+
+    expect loom.history.can_undo() == (now > 0) and loom.history.can_redo() == (now < nets.size - 1)
+    expect Set.of(loom.net.threads) == Set.of(nets[now].threads)
+  }
 }
 
 // ## Moving a knot
