@@ -15,7 +15,8 @@ pass every five minutes. It's drawn by WebGPU.
 - **Shake** (4): knock drops loose.
 - **Move** (5): drag a knot, a bend or a loose end to a new place, with its threads and their water.
 - Thicken or clear the fog, start from one of five nets or a bare frame, and undo with Ctrl+Z.
-  Ctrl+Shift+Z redoes, and Escape drops the thread or the knot that you're dragging.
+  Ctrl+Shift+Z redoes, and Escape drops the thread or the knot that you're dragging. Whatever leaves the
+  net with the same pieces is no step to undo, and leaves Redo as it was.
 
 Try to get more of the water on target than the spider's web does, which is about two thirds. Long,
 gentle threads grow drops so heavy that they fall before they arrive.
@@ -118,8 +119,8 @@ what you do to that code, and shows its answers. So are the numbers below, such 
   way along to within a millimeter, and then joins those that it touches. None is knocked off unless
   that makes it too heavy, or its piece is left with no length. Where new knots split the piece, it's
   only tested that the drop stays on that piece, and not on some thread to one side.
-- **One undo straight after a move brings back exactly the net from before,** and a refused move leaves
-  the net as it was.
+- **One undo straight after a move that changed the net brings back exactly the net from before,** and
+  a refused move leaves the net as it was.
 - **Move takes hold of the nearest knot within reach,** with ties going to the highest and then the
   leftmost. The knot's new place is inside the frame, and is the nearest other knot if one is within
   half the reach. Where it goes otherwise is only tested.
@@ -149,7 +150,8 @@ These are **only tested**:
 - A move that has room is made, and only on release. Its pieces run unbroken to the new place, and bend
   no more than strokes do. The rest of the net stays, and the water follows even if several changes
   come in one frame. Pointing and dragging show what would be moved, and where.
-- Snapping, undo and redo work, and a slash spares the threads that it doesn't meet.
+- Snapping works, and a slash spares the threads that it doesn't meet.
+- Every undo and every redo changes the net. They go through just the nets whose pieces differed.
 - A drop falls straight down, and one that misses the net ends in the jar below or on the ground.
 - The route under the pointer, and the color of a trace, lead where a real drop goes.
 - Water runs over a net of exactly 80 meters in 1,500 pieces, in the thickest fog, and comes to rest.

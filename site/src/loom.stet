@@ -1,7 +1,7 @@
 // The visitor's design, and what their hand is doing to it.
 import extra/undo { History }
 import ./rules/moves { Move }
-import ./rules/net { Net }
+import ./rules/net { Net, have_same_pieces }
 import ./rules/thread { Point }
 
 pub type Tool = string | cut | mist | shake | move
@@ -74,19 +74,39 @@ pub fn Loom.move(edit self, hand: Hand) {
 // Returns false if there was a thread to string or a knot to move, and the net had no room for it.
 pub fn Loom.release(edit self) -> Bool {
   if @held_move() is some(move) and move.to != move.from { return @make(move) }
-  fits = if @draft() is some((from, to)) { @net.string(from, to) } else { true }
+  draft = @draft()
   @let_go()
-  fits
+  (from, to) = draft else return true
+  var strung = @net
+  if not strung.string(from, to) { return false }
+  @change_to(strung)
+  true
 }
 
 fn Loom.make(edit self, move: Move) -> Bool {
   // One undo brings back exactly the net from before.
-  claim if result { @net_after_undo() == old @net } else { @net == old @net }
+  claim @net == old @net or (result and @net_after_undo() == old @net)
 
   @let_go()
   moved = @net.after(move) else return false
-  @unseen_moves.push(MadeMove { before: @net, move })
-  @history.record(replace(edit @net, moved))
+  made = MadeMove { before: @net, move }
+  if @change_to(moved) { @unseen_moves.push(made) }
+  true
+}
+
+// Puts up another net, as one step to undo. If that has the same pieces, in whatever order, this
+// returns false and leaves Undo and Redo as they were.
+fn Loom.change_to(edit self, take net: Net) -> ignorable Bool {
+  proved require @drag is none
+  claim result == not have_same_pieces(old net, old @net)
+  claim if result {
+    @net == old net and @net_after_undo() == old @net
+  } else {
+    identical(self, old self)
+  }
+
+  if net.is_same_as(@net) { return false }
+  @history.record(replace(edit @net, net))
   true
 }
 
@@ -96,7 +116,8 @@ spec fn Loom.net_after_undo(self) -> Net {
   undone.net
 }
 
-// Ends a drag, without stringing its thread or moving its knot.
+// Ends a drag, without stringing its thread or moving its knot. Only a slash has changed the net by
+// then, and it can only have taken pieces away.
 pub fn Loom.let_go(edit self) {
   drag = @drag.take() else return
   if drag.before != @net { @history.record(drag.before) }
@@ -114,7 +135,7 @@ pub fn Loom.choose(edit self, tool: Tool) {
 
 pub fn Loom.start_from(edit self, take net: Net) {
   @let_go()
-  if not net.is_same_as(@net) { @history.record(replace(edit @net, net)) }
+  @change_to(net)
 }
 
 pub fn Loom.undo(edit self) {
