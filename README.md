@@ -25,7 +25,8 @@ gentle threads grow drops so heavy that they fall before they arrive.
 
 Knots, bends and loose ends that come within 6 mm of each other become one knot, by stringing or by
 moving. The one that was there first keeps its place, and threads bend by up to 1 cm to reach it. So a
-stroke of 6 mm or less adds nothing.
+stroke of 6 mm or less adds nothing. Nor does one between two knots that are already joined by threads
+within 6 mm of it.
 
 The same strokes make the same net in any order, so long as they all fit, no end snaps to the net, and
 each end and each crossing is at least 2 cm from every other thread.

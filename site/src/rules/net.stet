@@ -71,9 +71,28 @@ pub fn Net.string(edit self, from: Point, to: Point) -> Bool {
   var knots = Knots(@knots())
   top = knots.take_in(course.top)
   thread = Thread.between(top, knots.take_in(course.bottom)) else return true
+  if @runs_along(thread) { return true }
   self =
     knot_together(@pieces(), [Piece { ..Piece.whole(course), thread }], knots) else return false
   true
+}
+
+// Whether pieces that keep close to this thread already join its ends. A knot may have bent them
+// too far for it to be tied there, and it would double them.
+fn Net.runs_along(self, thread: Thread) -> Bool {
+  var close = @threads.filter(
+    piece => [piece.top, piece.bottom].all(
+      end => thread.nearest_point(end).is_within(knot_gap, end)
+    )
+  )
+  var reached = Set.of([thread.top])
+  while close.find_where(piece => reached.has(piece.top) or reached.has(piece.bottom))
+      is some(index) {
+    piece = close.swap_remove(index)
+    for end in [piece.top, piece.bottom] { reached.add(end) }
+  }
+
+  reached.has(thread.bottom)
 }
 
 // The net that a move makes of this one, if there's room for it. The pieces that are moved are

@@ -164,6 +164,13 @@ test "three strokes that cross within 6 mm make one knot, where water keeps to t
     and journey(woven, top, 0, 56).threads.any(thread => thread.bottom == upright.bottom)
 }
 
+test "drawing again over a stroke that a knot has bent adds nothing" (seed: u16) {
+  var rng = random.new(seed)
+  strokes = List.filled_by(3, k => aimed(60 * k + rng.below(40), rng.below(601) - 300))
+  woven = net_of(strokes)
+  for stroke in strokes { expect net_of(strokes + [stroke]).is_same_as(woven) }
+}
+
 // Each stroke is judged as it was drawn, so bends that add up would show.
 test "a star bends no stroke by over 1 cm, nor a tangle of them by over 1.6" (seed: u16) {
   var rng = random.new(seed)
