@@ -74,9 +74,9 @@ button opens the board at any time.
 ## Limits
 
 - **A tangle may bend a thread by up to about 1.6 cm.** Its knots still keep their 6 mm apart. That
-  takes five or more strokes through nearly one place, or ten or more in a patch the size of a hand,
-  and even then at most one thread in about 7,000 ends up over 1 cm from where it was drawn. These
-  figures are measured, on some three million strokes, and aren't proved.
+  takes four or more strokes that cross within a few centimeters, and even then at most one thread in
+  about 5,000 ends up over 1 cm from where it was drawn. These figures are measured, on some seven
+  million strokes, and aren't proved.
 - **A reload starts afresh.** Nothing is saved, not even the board.
 - **The tools need a pointer.** The keys choose a tool, but can't use one or show a route.
 

@@ -71,18 +71,18 @@ pub fn Net.string(edit self, from: Point, to: Point) -> Bool {
   var knots = Knots(@knots())
   top = knots.take_in(course.top)
   thread = Thread.between(top, knots.take_in(course.bottom)) else return true
-  if @runs_along(thread) { return true }
+  if @joins_along(thread, course) { return true }
   self =
     knot_together(@pieces(), [Piece { ..Piece.whole(course), thread }], knots) else return false
   true
 }
 
-// Whether pieces that keep close to this thread already join its ends. A knot may have bent them
-// too far for it to be tied there, and it would double them.
-fn Net.runs_along(self, thread: Thread) -> Bool {
+// Whether pieces that keep close to the course already join the thread's ends. A knot may have bent
+// them too far for the thread to be tied there, and it would double them.
+fn Net.joins_along(self, thread: Thread, course: Thread) -> Bool {
   var close = @threads.filter(
     piece => [piece.top, piece.bottom].all(
-      end => thread.nearest_point(end).is_within(knot_gap, end)
+      end => course.nearest_point(end).is_within(knot_gap, end)
     )
   )
   var reached = Set.of([thread.top])

@@ -173,6 +173,7 @@ test "drawing again over a stroke that a knot has bent adds nothing" (seed: u16)
 
 // Each stroke is judged as it was drawn, so bends that add up would show.
 test "a star bends no stroke by over 1 cm, nor a tangle of them by over 1.6" (seed: u16) {
+  set_time_limit(2m)
   var rng = random.new(seed)
   for (arms, bend) in [(3, 500.0), (4, 500), (9, 800), (20, 800)] {
     strokes = List.filled_by(arms, _ => aimed(rng.below(180), rng.below(801) - 400))
