@@ -141,7 +141,8 @@ indexes are checked at run time. Touching is judged between moves, so a runner m
 neighboring thread, by up to about 0.4 mm. The claims take the code's word for a drop's radius, for
 the nearest place on a thread, and for how a drop moves through the air. They don't say which threads
 a stroke or a move leaves in the net. So a net that refused every stroke or move would satisfy them,
-and so would a move that lost other threads, or a slash that cut everything.
+and so would a move that lost other threads, or a slash that cut everything. Nor do they say how far a
+thread is bent.
 
 These are **only tested**:
 

@@ -143,10 +143,10 @@ pub proof fn crossing_is_mutual(a: Thread, b: Thread) {
 
   (p, q, r, s) = (side(b, a.top), side(b, a.bottom), side(a, b.top), side(a, b.bottom))
   if straddles(a, b) and straddles(b, a) {
-    // Before rounding, each side of these equations is the crossing, times `p - q`.
+    // Before rounding, each side of the last two equations is the crossing, times `p - q`.
     prove p - q == s - r
-    prove a.bottom.x * p - a.top.x * q == b.top.x * s - b.bottom.x * r
-    prove a.bottom.y * p - a.top.y * q == b.top.y * s - b.bottom.y * r
+      and a.bottom.x * p - a.top.x * q == b.top.x * s - b.bottom.x * r
+      and a.bottom.y * p - a.top.y * q == b.top.y * s - b.bottom.y * r
     shares_round_alike(a.top.x, a.bottom.x, b.top.x, b.bottom.x, p, q, r, s)
     shares_round_alike(a.top.y, a.bottom.y, b.top.y, b.bottom.y, p, q, r, s)
   }
