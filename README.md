@@ -131,8 +131,9 @@ what you do to that code, and shows its answers. So are the numbers below, such 
   move, mist or shake affects it. It's only tested that it ignores the fog slider, and that the whole
   result repeats.
 - **Two nets count as the same just when they have exactly the same pieces,** and the board never has
-  one twice. A net that finishes is added if it's new, and no other entry changes. Two lines cross at the same
-  place whichever comes first. It's only tested that whole strokes make the same pieces in any order.
+  one twice. A net that finishes is added if it's new, and no other entry changes. Two lines cross
+  at the same place whichever comes first. It's only tested that whole strokes make the same pieces in
+  any order.
 - **The board picks its best eight, in order,** with ties going to the shorter net and then the earlier.
   The harvest per meter is rounded to the nearest droplet, halves up.
 
