@@ -77,6 +77,14 @@ button opens the board at any time.
   takes four or more strokes that cross within a few centimeters, and even then at most one thread in
   about 5,000 ends up over 1 cm from where it was drawn. These figures are measured, on some seven
   million strokes, and aren't proved.
+- **Where four or more strokes nearly meet,** water may still leave an upright for another arm, and
+  drawing over a stroke may add pieces.
+- **A trial has luck in it.** A stub of 2 cm in a corner can change the web's harvest by a tenth. Its
+  fog also favors the left: a thread over the first jar harvests 1,082, and one over the last 687.
+- **Undo goes back 200 steps.**
+- **A phone is cramped.** An account of eight digits runs off the screen. On an upright phone, the
+  result and the board hide most of the net until they're closed.
+- **Each refused stroke adds another "The net is full" notice.**
 - **A reload starts afresh.** Nothing is saved, not even the board.
 - **The tools need a pointer.** The keys choose a tool, but can't use one or show a route.
 
