@@ -1,5 +1,6 @@
 import shading { vec2 }
 import test_tabs { BrowserTab, TestColor, becomes_true, css, open_blank_tab, open_tab, wait }
+import ./helpers { caught, choose_net, counts, drag, pixel_x, pixel_y, point_at }
 import ./patterns { Pattern }
 import ./rules/jars { Falling }
 import ./rules/thread { Point }
@@ -9,7 +10,6 @@ import ./world { World }
 
 with test_tabs
 
-// In this window a span is five pixels, and the frame's corner is at (30, 70).
 fn open() -> BrowserTab {
   tab = open_blank_tab()
   tab.add_gpu()
@@ -30,7 +30,7 @@ fn watch(tab: BrowserTab, time: Duration) {
 }
 
 fn color(tab: BrowserTab, x: F64, y: F64) -> TestColor {
-  tab.color_at(css("canvas"), 30 + x * 5, 70 + y * 5)
+  tab.color_at(css("canvas"), pixel_x(x), pixel_y(y))
 }
 
 fn brightness(tab: BrowserTab, x: F64, y: F64) -> Int {
@@ -42,24 +42,16 @@ test "a browser with no GPU is told so" {
   expect open_tab("/").is_visible("This page needs WebGPU.")
 }
 
-fn figures(tab: BrowserTab, target: Str) -> List<Int> {
-  tab.texts(target).map(text => text.replace(",", "").to_int() else panic("that isn't a count"))
-}
-
 test "the figures on the page add up, while the fog blows and after the net is taken down" {
   set_time_limit(5m)
   tab = open_tab("/")
   for round in 0..8 {
-    if round == 3 {
-      tab.click("Nets")
-      tab.click("Bare frame")
-    }
-
+    if round == 3 { choose_net(tab, "Bare frame") }
     wait(500ms)
-    [caught, on_threads, falling, in_jars, spilled] =
-      figures(tab, css(".account dd")) else panic("a figure is missing")
-    expect caught == on_threads + falling + in_jars + spilled
-    expect in_jars == figures(tab, css(".jars b")).sum() and in_jars > 0 and spilled > 0
+    [total, on_threads, falling, in_jars, spilled] =
+      counts(tab, ".account dd") else panic("a figure is missing")
+    expect total == on_threads + falling + in_jars + spilled
+    expect in_jars == counts(tab, ".jars b").sum() and in_jars > 0 and spilled > 0
     expect (on_threads > 0) == (round < 3)
     if round == 3 { expect falling > 1000 }
     if round == 7 { expect falling == 0 }
@@ -76,7 +68,7 @@ test "the page shows each jar's count and rate, the share on target and the thre
   // The first reading is taken before the world has moved on, and stays for a fifth of a second.
   tab = open_tab("/")
   wait(100ms)
-  expect figures(tab, css(".jars b")) == world.collector.jars.map(jar => jar.water)
+  expect counts(tab, ".jars b") == world.collector.jars.map(jar => jar.water)
   expect tab.texts(css(".jars small"))
     == world.gauge.rates.map(rate => "+{rate.to_fixed(0)} a second")
   expect tab.texts(css(".score dd")) == ["{world.gauge.percent_on_target() else 0}%", "35.9 m"]
@@ -157,18 +149,8 @@ fn expect_water_levels(tab: BrowserTab, world: World) {
   }
 }
 
-fn point_at(tab: BrowserTab, x: F64, y: F64) { tab.point_at(css("canvas"), 30 + x * 5, 70 + y * 5) }
-
-fn drag(tab: BrowserTab, x1: F64, y1: F64, x2: F64, y2: F64) {
-  point_at(tab, x1, y1)
-  tab.pointer_down()
-  point_at(tab, x2, y2)
-  tab.pointer_up()
-}
-
 fn clear_the_frame(tab: BrowserTab) {
-  tab.click("Nets")
-  tab.click("Bare frame")
+  choose_net(tab, "Bare frame")
   watch(tab, 2s)
 }
 
@@ -260,8 +242,7 @@ fn mist_and_shake(tab: BrowserTab) {
 
 // In clear air, only the feathers that are misted have any traffic.
 fn wet_two_feathers(tab: BrowserTab) {
-  tab.click("Nets")
-  tab.click("Feathers")
+  choose_net(tab, "Feathers")
   tab.click("Mist")
   for x in [12.0, 108] {
     point_at(tab, x, 35)
@@ -286,8 +267,8 @@ fn along_stem(tab: BrowserTab, x: F64) -> List<TestColor> {
 fn fill_the_amber_jar(tab: BrowserTab) {
   expect color(tab, 118.3, 75.3).r < 90
   tab.pointer_down()
-  expect becomes_true(2m, () => figures(tab, css(".jars b"))[4] > 5000)
-  expect becomes_true(1m, () => figures(tab, css(".jars b"))[4] < 4500)
+  expect becomes_true(2m, () => counts(tab, ".jars b")[4] > 5000)
+  expect becomes_true(1m, () => counts(tab, ".jars b")[4] < 4500)
   tab.pointer_up()
   watch(tab, 0s)
   expect color(tab, 118.3, 75.3).r > 140
@@ -300,10 +281,10 @@ fn petals_seen(tab: BrowserTab, x: F64) -> Int {
 }
 
 fn lose_the_gpu(tab: BrowserTab) {
-  caught = figures(tab, css(".account dd"))[0]
+  before = caught(tab)
   tab.lose_gpu(missing_for: 1s)
   watch(tab, 5s)
-  expect shows_upright(tab, 108) and figures(tab, css(".account dd"))[0] == caught
+  expect shows_upright(tab, 108) and caught(tab) == before
 }
 
 // This needs clear air, since a bank of fog can be as pale as a thread.

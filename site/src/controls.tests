@@ -1,16 +1,18 @@
 import test_tabs { BrowserTab, css, wait }
-import ./helpers { begin_drag, caught, drag, drag_pixels, open_bare_frame, point_at, thread_used }
+import ./helpers {
+  begin_drag, caught, drag, drag_pixels, open_bare_frame, pixel_x, pixel_y, point_at, thread_used,
+}
 
 with test_tabs
 
 const full_message = "The net is full. Cut some threads to make room."
 
 fn touch(tab: BrowserTab, x: F64, y: F64, finger: Int = 1) {
-  tab.finger_down(css("canvas"), 30 + x * 5, 70 + y * 5, finger: finger)
+  tab.finger_down(css("canvas"), pixel_x(x), pixel_y(y), finger: finger)
 }
 
 fn slide_to(tab: BrowserTab, x: F64, y: F64, finger: Int = 1) {
-  tab.finger_move(css("canvas"), 30 + x * 5, 70 + y * 5, finger: finger)
+  tab.finger_move(css("canvas"), pixel_x(x), pixel_y(y), finger: finger)
 }
 
 fn swipe(tab: BrowserTab, x1: F64, y1: F64, x2: F64, y2: F64, finger: Int = 1) {

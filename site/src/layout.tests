@@ -1,5 +1,5 @@
-import test_tabs { BoundingBox, BrowserTab, becomes_true, css, open_blank_tab, wait }
-import ./helpers { thread_used }
+import test_tabs { BoundingBox, BrowserTab, becomes_true, css, open_blank_tab }
+import ./helpers { choose_net, run_trial, thread_used }
 
 with test_tabs
 
@@ -57,8 +57,7 @@ test "on a small touch screen, the jars and their figures are in view, and a fin
   }
 
   // The board's picture of the net says where the threads are.
-  tab.click("Nets")
-  tab.click("Bare frame")
+  choose_net(tab, "Bare frame")
   for index, (width, height) in sizes {
     tab.resize(width, height)
     stroke = box_of(tab, F64(index) * 24 + 12, 12, 0, 50)
@@ -68,8 +67,7 @@ test "on a small touch screen, the jars and their figures are in view, and a fin
   }
 
   expect thread_used(tab) == "3.8 m"
-  tab.click("Trial")
-  wait(15.3s)
+  run_trial(tab)
   path = tab.attribute(css(".row-link path"), "d") else panic("the net is on the board")
   places = path
     .replace("M", " ")

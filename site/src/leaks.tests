@@ -1,5 +1,8 @@
 import test_tabs { BrowserTab, becomes_true, css, wait }
-import ./helpers { drag, open_bare_frame, parts, run_trial, standing, thread_used }
+import ./helpers {
+  close_panels, drag, open_bare_frame, parts, pixel_x, pixel_y, run_trial, span_pixels, standing,
+  thread_used,
+}
 
 with test_tabs
 
@@ -8,9 +11,10 @@ const marks = ".leaks circle"
 
 // The center and the radius of each mark, in spans, as they lie in the window.
 fn marks_seen(tab: BrowserTab) -> List<(F64, F64, F64)> {
-  tab.bounding_boxes(css(marks)).map(
-    box => ((box.x + box.width / 2 - 30) / 5, (box.y + box.height / 2 - 70) / 5, box.width / 10)
-  )
+  tab.bounding_boxes(css(marks)).map(box => {
+    (x, y) = (box.x + box.width / 2 - pixel_x(0), box.y + box.height / 2 - pixel_y(0))
+    (x / span_pixels, y / span_pixels, box.width / 2 / span_pixels)
+  })
 }
 
 fn try_a_leaky_thread() -> BrowserTab {
@@ -75,7 +79,7 @@ test "the marks and the result go when another trial starts, even one that's sto
 test "a row of the board takes the marks away, unless its net is the one that's up" {
   set_time_limit(5m)
   tab = try_a_leaky_thread()
-  for label in ["Close the result", "Close the board"] { tab.click(label) }
+  close_panels(tab)
   drag(tab, 24, 0, 24, 62)
   run_trial(tab)
   tab.click("Put back Design 2")
@@ -96,7 +100,7 @@ test "a move does nothing in a trial, but afterward it clears the marks and make
   wait(15.3s)
   expect parts(tab)[0] == "0" and tab.count(css(marks)) > 0 and thread_used(tab) == "1.2 m"
 
-  for label in ["Close the result", "Close the board"] { tab.click(label) }
+  close_panels(tab)
   tab.press("5")
   drag(tab, 48, 62, 60, 62)
   expect tab.count(css(marks)) == 0 and thread_used(tab) == "1.3 m"

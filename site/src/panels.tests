@@ -1,6 +1,7 @@
 import test_tabs { BrowserTab, becomes_true, css, open_tab, wait }
 import ./helpers {
-  caught, drag, drag_pixels, open_bare_frame, parts, point_at, run_trial, standing, thread_used,
+  caught, choose_net, close_panels, counts, drag, drag_pixels, open_bare_frame, parts, point_at,
+  run_trial, standing, thread_used,
 }
 import ./patterns { Pattern }
 import ./rules/trial { Outcome }
@@ -23,11 +24,6 @@ test "the result of an upright thread over a jar is the same at any frame rate" 
 
   tab.click("Close the result")
   expect parts(tab).is_empty()
-}
-
-fn choose_net(tab: BrowserTab, name: Str) {
-  tab.click("Nets")
-  tab.click(css("[role=menuitem]", text: name))
 }
 
 fn outcome_of(pattern: Pattern) -> Outcome {
@@ -65,17 +61,12 @@ test "after a trial, play goes on from its water at the usual speed" {
   wait(15s)
 
   // A minute of ordinary fog brought 1,033, so a quarter of one brings about 260 more.
-  expect 1150 < count_in(caught(tab)) < 1500
+  expect 1150 < caught(tab) < 1500
 }
 
 // ## The board
 
 fn names(tab: BrowserTab) -> List<Text> { tab.texts(css(".board .row-link span")) }
-
-fn close_both(tab: BrowserTab) {
-  for label in ["Close the result", "Close the board"] { tab.click(label) }
-  expect tab.count(css(".panels section")) == 0
-}
 
 test "the board starts empty, and a row has its net's picture, name, length and figures" {
   set_time_limit(5m)
@@ -85,7 +76,7 @@ test "the board starts empty, and a row has its net's picture, name, length and 
   tab.click("Close the board")
   drag(tab, 60, 0, 60, 62)
   run_trial(tab)
-  close_both(tab)
+  close_panels(tab)
   tab.click("Board")
   expect tab.texts(css(".board th")) == ["Net", "Length", "Harvest", "Per meter"]
   expect names(tab) == ["Design 1"] and tab.texts(css(".board td"))[1..] == ["1.24 m", "942", "760"]
@@ -103,7 +94,7 @@ test "five threads get the same result and one row, however they're strung and m
   run_trial(tab)
   first = parts(tab) + standing(tab)
   expect first.size == 9
-  close_both(tab)
+  close_panels(tab)
 
   choose_net(tab, "Bare frame")
   for x in [108.0, 84, 60, 36, 12] { drag(tab, x, 62, x, 0) }
@@ -135,7 +126,7 @@ test "an X gets the same result and one row, whichever of its strokes is first" 
   drag_pixels(tab, 850, 400, 737, 708)
   run_trial(tab)
   first = parts(tab)
-  close_both(tab)
+  close_panels(tab)
 
   choose_net(tab, "Bare frame")
   drag_pixels(tab, 850, 400, 737, 708)
@@ -150,7 +141,7 @@ test "a row brings its net back, one undo takes that back, and a stopped trial a
   tab = open_bare_frame()
   choose_net(tab, "Feathers")
   run_trial(tab)
-  close_both(tab)
+  close_panels(tab)
   expect thread_used(tab) == "27.0 m"
 
   // This cuts off the top barb of the last feather.
@@ -165,7 +156,7 @@ test "a row brings its net back, one undo takes that back, and a stopped trial a
   expect thread_used(tab) == "27.0 m" and tab.count(css(".leaks circle")) == 0
   tab.press("ctrl+z")
   expect thread_used(tab) == cut_once
-  close_both(tab)
+  close_panels(tab)
 
   drag(tab, 38, 20, 38, 30)
   cut_twice = thread_used(tab)
@@ -223,7 +214,7 @@ test "the board shows the best eight by either figure, and can be read in a wind
   drag(tab, 60, 0, 60, 62)
   run_trial(tab)
   for k in 1..=8 {
-    close_both(tab)
+    close_panels(tab)
     drag(tab, 24, F64(k * 3), 24, F64(k * 3 + 3))
     if k <= 4 {
       drag(tab, [12.0, 36, 84, 108][k - 1], 0, [12.0, 36, 84, 108][k - 1], 62)
@@ -232,13 +223,13 @@ test "the board shows the best eight by either figure, and can be read in a wind
     run_trial(tab)
   }
 
-  harvests = tab.texts(css(".board td:nth-child(3)")).map(count_in)
+  harvests = counts(tab, ".board td:nth-child(3)")
   expect names(tab).size == 8 and not names(tab).has("Design 1")
   expect harvests == harvests.sorted().reversed()
   expect standing(tab)[2] == "No. {1 + (names(tab).find("Design 9") else 8)} of 9"
 
   tab.click("By harvest per meter")
-  rates = tab.texts(css(".board td:nth-child(4)")).map(count_in)
+  rates = counts(tab, ".board td:nth-child(4)")
   expect names(tab).size == 8 and names(tab).has("Design 1") and rates == rates.sorted().reversed()
   expect standing(tab)[2] == "No. {1 + (names(tab).find("Design 9") else 8)} of 9"
   expect tab.texts(css(".standing dt"))[2] == "by harvest per meter"
@@ -252,8 +243,4 @@ test "the board shows the best eight by either figure, and can be read in a wind
   for width in [320, 390, 480, 568, 640, 800, 1024, 1920] {
     for height in [320, 400, 560, 600, 1080] { expect_panels_to_fit(tab, width, height) }
   }
-}
-
-fn count_in(text: Str) -> Int {
-  text.replace(",", "").to_int() else panic("that isn't a count")
 }

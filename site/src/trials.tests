@@ -106,7 +106,7 @@ test "a trial has its own fog, and Stop leaves its water and brings back the sli
   wait(400ms)
   at_stop = caught(tab)
   wait(20s)
-  expect 200 < (at_stop.to_int() else 0) < 500 and caught(tab) == at_stop
+  expect 200 < at_stop < 500 and caught(tab) == at_stop
 }
 
 test "Escape stops a trial even while a tooltip shows" {
