@@ -5,7 +5,7 @@ import ./rules/helpers { Sketch, Spot, line, net_from, net_of, point }
 import ./rules/jars
 import ./rules/thread { Thread }
 import ./stage
-import ./world { World }
+import ./world { World, tried }
 
 fn hand_at(x: Int, y: Int) -> Hand { Hand { at: point(x, y), reach: 2000 } }
 
@@ -269,14 +269,6 @@ test "three strokes that cross make the same nine pieces in every order" {
   expect woven.threads.size == 9 and (woven.length() + 250) / 500 == 469
 }
 
-fn harvest_of(woven: Net) -> Int {
-  var world = World(woven)
-  world.begin_trial(woven)
-  loop {
-    if world.step() is some(outcome) { return outcome.harvest }
-  }
-}
-
 // The first thread's lower end is held at this pixel, near the top of the second.
 fn holding_an_end_at(x: Int, y: Int) -> Loom {
   var loom = strung([(950, 500, 1050, 620), (1100, 650, 1160, 708)])
@@ -292,7 +284,8 @@ test "an end that's moved to within 5 pixels of another joins it, as its preview
   bend = mouse_at(1100, 650).at
   expect loom.held_move()?.to == bend
   expect loom.release()
-  expect loom.net.threads.count(thread => thread.ends_at(bend)) == 2 and harvest_of(loom.net) == 406
+  expect loom.net.threads.count(thread => thread.ends_at(bend)) == 2
+  expect tried(loom.net).1.harvest == 406
 }
 
 test "an end that's released 1.8 cm from another stays there" {

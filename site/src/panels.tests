@@ -4,8 +4,7 @@ import ./helpers {
   run_trial, standing, thread_used,
 }
 import ./patterns { Pattern }
-import ./rules/trial { Outcome }
-import ./world { World }
+import ./world { tried }
 
 with test_tabs
 
@@ -26,17 +25,9 @@ test "the result of an upright thread over a jar is the same at any frame rate" 
   expect parts(tab).is_empty()
 }
 
-fn outcome_of(pattern: Pattern) -> Outcome {
-  var world = World(pattern.weave())
-  world.begin_trial(pattern.weave())
-  loop {
-    if world.step() is some(outcome) { return outcome }
-  }
-}
-
 test "a ready-made net's result has its name, and each part in its place" {
   set_time_limit(5m)
-  outcome = outcome_of(:harp)
+  outcome = tried(Pattern.harp.weave()).1
   expected = [
     outcome.harvest,
     outcome.turned_away,

@@ -205,7 +205,8 @@ fn World.finish_trial(edit self) -> Outcome {
   outcome
 }
 
-fn tried(woven: Net) -> (World, Outcome) {
+// Runs a trial of the net to its end. The tests of other files use this too.
+pub fn tried(woven: Net) -> (World, Outcome) {
   var world = World(Net())
   world.begin_trial(woven)
   outcome = world.finish_trial()

@@ -1,9 +1,5 @@
-import ./helpers { aim, Spot, line, net_of, point }
+import ./helpers { aim, Spot, line, net_of, point, soak }
 import ./thread { Thread }
-
-fn Collector.soak(edit self, thread: Int, along: Int, droplets: Int) {
-  for _ in 0..droplets { @catch_droplet(thread, along) }
-}
 
 fn Collector.run(edit self, steps: Int) {
   for _ in 0..steps { _ = @step() }
@@ -11,7 +7,7 @@ fn Collector.run(edit self, steps: Int) {
 
 test "water goes from the thread through the air to the jar below" {
   var collector = Collector(net_of([line(36, 10, 40, 10)]))
-  collector.soak(0, 2000, 60)
+  soak(edit collector, 0, 2000, 60)
   expect collector.ledger() == Ledger { caught: 60, on_threads: 60 }
   collector.run(10)
   expect collector.ledger() == Ledger { caught: 60, falling: 60 }
@@ -22,8 +18,8 @@ test "water goes from the thread through the air to the jar below" {
 
 test "a thread that ends between two jars spills its water" {
   var collector = Collector(net_of([line(36, 0, 43, 30), line(70, 0, 79, 30)]))
-  collector.soak(0, 2000, 60)
-  collector.soak(1, 2000, 70)
+  soak(edit collector, 0, 2000, 60)
+  soak(edit collector, 1, 2000, 70)
   collector.run(600)
   expect collector.ledger() == Ledger { caught: 130, in_jars: 70, spilled: 60 }
   expect collector.jars[3].water == 70
@@ -31,8 +27,8 @@ test "a thread that ends between two jars spills its water" {
 
 test "a drop stays put when its thread is knotted, and falls when it's cut" {
   var collector = Collector(net_of([line(36, 0, 36, 40)]))
-  collector.soak(0, 10_000, 3)
-  collector.soak(0, 30_000, 5)
+  soak(edit collector, 0, 10_000, 3)
+  soak(edit collector, 0, 30_000, 5)
   collector.restring(net_of([line(36, 0, 36, 40), line(30, 20, 50, 20)]))
   expect Set.of(collector.beads.drops.map(drop => drop.center))
     == Set.of([point(36, 10), point(36, 30)])
@@ -43,7 +39,7 @@ test "a drop stays put when its thread is knotted, and falls when it's cut" {
 
 test "a running drop takes a steeper thread that was strung after it set off" {
   var collector = Collector(net_of([line(0, 0, 60, 60)]))
-  collector.soak(0, 2000, 60)
+  soak(edit collector, 0, 2000, 60)
   collector.run(30)
   collector.restring(net_of([line(0, 0, 60, 60), line(36, 20, 36, 60)]))
   collector.run(900)
@@ -52,8 +48,8 @@ test "a running drop takes a steeper thread that was strung after it set off" {
 
 test "a shake frees only the drops within reach" {
   var collector = Collector(net_of([line(0, 10, 100, 10)]))
-  collector.soak(0, 10_000, 3)
-  collector.soak(0, 30_000, 5)
+  soak(edit collector, 0, 10_000, 3)
+  soak(edit collector, 0, 30_000, 5)
   collector.shake(point(12, 12), 5000)
   expect collector.ledger() == Ledger { caught: 8, on_threads: 5, falling: 3 }
 }
@@ -69,7 +65,7 @@ fn Collector.settle(edit self) {
 
 test "a drip that lands where it can't slide drips again" {
   var collector = Collector(net_of([line(30, 10, 40, 10), line(30, 30, 40, 30)]))
-  collector.soak(0, 6000, 60)
+  soak(edit collector, 0, 6000, 60)
   collector.settle()
   expect collector.ledger() == Ledger { caught: 60, in_jars: 60 }
 }
@@ -95,7 +91,7 @@ fn Collector.perform(edit self, action: Action) {
       return
     }
     :soak(spot, droplets) => for index, thread in woven.threads {
-      @soak(index, thread.nearest_along(spot.point()), droplets)
+      soak(edit self, index, thread.nearest_along(spot.point()), droplets)
     }
     :shake(spot) => @shake(spot.point(), 9000)
     :wait(steps) => @run(steps)
@@ -120,7 +116,7 @@ test "whatever a visitor does, drops hang on real threads and all come to rest" 
 
 fn Collector.drip(edit self, times: Int) {
   for _ in 0..times {
-    @soak(0, 2000, 100)
+    soak(edit self, 0, 2000, 100)
     @run(1)
   }
 }
@@ -142,9 +138,9 @@ test "a lower thread or knot catches a drip and leads it on, but lets a heavy dr
   var collector =
     Collector(net_of([line(46, 5, 50, 5), line(54, 20, 48, 30), line(48, 30, 36, 50)]))
   along = each(2000, 3000)
-  collector.soak(0, along, 60)
+  soak(edit collector, 0, along, 60)
   collector.run(900)
-  collector.soak(0, along, 131)
+  soak(edit collector, 0, along, 131)
   collector.run(900)
   expect collector.ledger() == Ledger { caught: 191, in_jars: 60, spilled: 131 }
 }
@@ -154,15 +150,15 @@ test "a thread catches a drip that has only just let go" {
   tip = Point { x: 36_000, y: 40_000 - each(300, 1000, 1500, 5000) }
   upright = Thread.between(point(36, 10), tip) else panic("no length")
   var collector = Collector(net_of([upright, line(30, 37, 60, 52)]))
-  collector.soak(0, 2000, 60)
+  soak(edit collector, 0, 2000, 60)
   collector.settle()
   expect collector.jars.map(jar => jar.water) == [0, 0, 60, 0, 0]
 }
 
 test "an upright thread catches a drip on its top, which then sweeps up the drops on it" {
   var collector = Collector(net_of([line(36, 0, 36, 20), line(36, 25, 36, 60)]))
-  collector.soak(1, 9000, 5)
-  collector.soak(0, 2000, 60)
+  soak(edit collector, 1, 9000, 5)
+  soak(edit collector, 0, 2000, 60)
   collector.settle()
   expect collector.ledger() == Ledger { caught: 65, in_jars: 65 }
 }
@@ -173,7 +169,7 @@ fn Collector.levels(self) -> List<Int> { @jars.map(jar => jar.water) }
 fn overload_an_upright(x: Int) -> Collector {
   var collector = Collector(net_of([line(x, 0, x, 62)]))
   for (centimeters, droplets) in [(10, 125), (20, 8), (50, 3), (80, 5), (120, 9)] {
-    collector.soak(0, centimeters * 500, droplets)
+    soak(edit collector, 0, centimeters * 500, droplets)
   }
 
   collector.settle()
@@ -194,8 +190,8 @@ test "what a heavy drop sweeps up between two jars is spilled" {
 // level thread a meter below, `aside` units from its line. A millimeter is 50 units.
 fn fall_toward(falling: Int, hanging: Int, aside: Int) -> Collector {
   var collector = Collector(net_of([line(58, 0, 62, 0), line(50, 50, 70, 50)]))
-  collector.soak(1, 10_000 + aside, hanging)
-  collector.soak(0, 2000, falling)
+  soak(edit collector, 1, 10_000 + aside, hanging)
+  soak(edit collector, 0, 2000, falling)
   collector.shake(point(60, 0), 0)
   collector.settle()
   collector
@@ -232,16 +228,16 @@ test "a light drop joins the one that it lands on, which stays in its place" {
 
 test "a falling drop of 130 swallows none that it passes beside a thread" {
   var collector = Collector(net_of([line(58, 0, 62, 0), line(50, 50, 60, 50)]))
-  collector.soak(1, 10_000, 4)
-  collector.soak(0, 2100, 130)
+  soak(edit collector, 1, 10_000, 4)
+  soak(edit collector, 0, 2100, 130)
   collector.settle()
   expect collector.levels() == [0, 0, 130, 0, 0] and collector.hanging() == [(60_000, 50_000, 4)]
 }
 
 test "a heavy drop and a light one that fall together don't merge in the air" {
   var collector = Collector(net_of([line(58, 0, 62, 0)]))
-  collector.soak(0, 2000, 131)
-  collector.soak(0, 2000, 10)
+  soak(edit collector, 0, 2000, 131)
+  soak(edit collector, 0, 2000, 10)
   collector.shake(point(60, 0), 0)
   collector.run(60)
   expect collector.falling.map(drop => Int(drop.size)).sorted() == [10, 131]
@@ -252,7 +248,7 @@ test "a heavy drop and a light one that fall together don't merge in the air" {
 test "a heavy drop sweeps up a drip that has only just landed, whichever let go first" {
   var collector = Collector(net_of([line(58, 0, 62, 0), line(50, 50, 70, 50)]))
   for droplets in each([1, 131], [131, 1]) {
-    collector.soak(0, 2000, droplets)
+    soak(edit collector, 0, 2000, droplets)
     collector.shake(point(60, 0), 0)
   }
 
@@ -262,7 +258,7 @@ test "a heavy drop sweeps up a drip that has only just landed, whichever let go 
 
 test "a drop that passes the bottom of a jar which is swinging back is spilled" {
   var collector = Collector(net_of([line(56, 60, 64, 60)]))
-  collector.soak(0, 6000, 20)
+  soak(edit collector, 0, 6000, 20)
   collector.drip(60)
   while collector.jars[2].tilt < jars.full_tilt { collector.run(1) }
   expect collector.ledger() == Ledger { caught: 6020, on_threads: 20, spilled: 6000 }

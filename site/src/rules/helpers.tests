@@ -80,6 +80,11 @@ pub fn aim(woven: Net, from: Point, to: Point) -> Move {
   Move { from, to: woven.snap_held(from, to, 0) }
 }
 
+// Wets the net's thread that has this index, at a distance from its top.
+pub fn soak(edit collector: Collector, index: Int, along: Int, droplets: Int) {
+  for _ in 0..droplets { collector.catch_droplet(index, along) }
+}
+
 // The threads that a drop slid on, and where it came down in the end.
 pub data Journey { threads: Set<Thread>, x: Int }
 
@@ -87,7 +92,7 @@ pub data Journey { threads: Set<Thread>, x: Int }
 pub fn journey(woven: Net, thread: Thread, along: Int, droplets: Int) -> Journey {
   index = woven.threads.find(thread) else panic("the thread isn't in the net")
   var alone = Collector(woven), threads = Set<Thread>()
-  for _ in 0..droplets { alone.catch_droplet(index, along) }
+  soak(edit alone, index, along, droplets)
   loop {
     events = alone.step()
     for run in events.runs { threads.add(run.slide.thread) }

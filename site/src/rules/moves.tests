@@ -2,7 +2,7 @@ import random
 import ./collector { Collector, Ledger }
 import ./helpers {
   Sketch, Spot, aim, expect_to_follow, full_net, line, missing_knot, near_knots, net_from, net_of,
-  point,
+  point, soak,
 }
 
 fn move(x1: Int, y1: Int, x2: Int, y2: Int) -> Move {
@@ -92,31 +92,22 @@ test "moves leave a sound net, of just the pieces that were wanted" (
 
 // ## The water
 
-// Each drop is given by its center and its size.
-fn wet(threads: [Thread], drops: [(Point, Int)]) -> Collector {
-  var collector = Collector(net_of(threads))
-  for (at, size) in drops {
-    thread = collector.net.nearest_thread(at, 2) else panic("a drop needs a thread")
-    index = collector.net.threads.find(thread) else panic("it's in the net")
-    for _ in 0..size { collector.catch_droplet(index, thread.nearest_along(at)) }
-  }
-
-  collector
-}
-
 fn hanging(collector: Collector) -> List<(Point, Int)> {
   collector.beads.drops.map(drop => (drop.center, Int(drop.size))).sorted_by(drop => drop.1)
 }
 
 test "drops keep their shares of a stretched thread, and the account is as it was" {
-  var collector = wet([line(20, 20, 40, 20)], [(point(25, 20), 5), (point(35, 20), 8)])
+  var collector = Collector(net_of([line(20, 20, 40, 20)]))
+  soak(edit collector, 0, 5000, 5)
+  soak(edit collector, 0, 15_000, 8)
   collector.move_knot(move(40, 20, 60, 20))
   expect hanging(collector) == [(point(30, 20), 5), (point(50, 20), 8)]
   expect collector.ledger() == Ledger { caught: 13, on_threads: 13 }
 }
 
 test "a drop on a thread that's tipped over keeps its share, and then slides to the low end" {
-  var collector = wet([line(20, 20, 40, 20)], [(point(25, 20), 20)])
+  var collector = Collector(net_of([line(20, 20, 40, 20)]))
+  soak(edit collector, 0, 5000, 20)
   collector.move_knot(move(20, 20, 20, 40))
   expect hanging(collector) is [(at, 20)] and at.is_within(2, point(25, 35))
   for _ in 0..600 { _ = collector.step() }
@@ -124,16 +115,20 @@ test "a drop on a thread that's tipped over keeps its share, and then slides to 
 }
 
 test "a drop isn't joined by one that arrives where it was" {
-  drops = [(point(25, 20), 5), (point(30, 20), 8)]
-  var collector = wet([line(20, 20, 40, 20)], each(drops[..], drops.reversed()))
+  drops = [(5000, 5), (10_000, 8)]
+  var collector = Collector(net_of([line(20, 20, 40, 20)]))
+  for (along, droplets) in each(drops[..], drops.reversed()) {
+    soak(edit collector, 0, along, droplets)
+  }
+
   collector.move_knot(move(40, 20, 60, 20))
   expect hanging(collector) == [(point(30, 20), 5), (point(40, 20), 8)]
 }
 
 test "a running drop starts again from rest if it's moved, and runs on if it isn't" {
-  var collector =
-    wet([line(20, 0, 20, 40), line(50, 0, 50, 40)], [(point(20, 5), 30), (point(50, 5), 40)])
-
+  var collector = Collector(net_of([line(20, 0, 20, 40), line(50, 0, 50, 40)]))
+  soak(edit collector, 0, 5000, 30)
+  soak(edit collector, 1, 5000, 40)
   for _ in 0..20 { _ = collector.step() }
   running = collector.beads.drops.filter(drop => drop.speed > 0)
   collector.move_knot(move(20, 40, 30, 40))
@@ -144,8 +139,10 @@ test "a running drop starts again from rest if it's moved, and runs on if it isn
 
 test "drops that a move brings together merge, and fall only if that makes them too heavy" {
   last = each(30, 31)
-  drops = [(point(30, 20), 50), (point(40, 20), 50), (point(50, 20), last)]
-  var collector = wet([line(20, 20, 60, 20)], drops)
+  var collector = Collector(net_of([line(20, 20, 60, 20)]))
+  soak(edit collector, 0, 10_000, 50)
+  soak(edit collector, 0, 20_000, 50)
+  soak(edit collector, 0, 30_000, last)
   collector.move_knot(move(60, 20, 21, 20))
   expect collector.ledger()
     == if last == 30 {
@@ -156,24 +153,24 @@ test "drops that a move brings together merge, and fall only if that makes them 
 }
 
 test "the water on a piece that's left with no length falls, as if that were cut" {
-  var collector =
-    wet([line(10, 20, 30, 20), line(30, 20, 50, 20)], [(point(20, 20), 3), (point(40, 20), 5)])
-
-  var lone = wet([line(10, 20, 30, 20)], [(point(20, 20), 3)])
+  var lone = Collector(net_of([line(10, 20, 30, 20)]))
+  soak(edit lone, 0, 10_000, 3)
   lone.move_knot(move(30, 20, 10, 20))
   expect lone.ledger() == Ledger { caught: 3, falling: 3 }
 
   // Here the other piece takes its place, and catches its drop.
+  var collector = Collector(net_of([line(10, 20, 30, 20), line(30, 20, 50, 20)]))
+  soak(edit collector, 0, 10_000, 3)
+  soak(edit collector, 1, 10_000, 5)
   collector.move_knot(move(30, 20, 10, 20))
   expect hanging(collector) == [(point(20, 20), 3), (point(30, 20), 5)]
 }
 
 test "where a moved piece crosses another, the drops on both are kept" {
-  var collector = wet(
-    [line(20, 20, 40, 20), line(45, 0, 45, 40)],
-    [(point(25, 20), 5), (point(35, 20), 8), (point(45, 30), 9)],
-  )
-
+  var collector = Collector(net_of([line(20, 20, 40, 20), line(45, 0, 45, 40)]))
+  soak(edit collector, 0, 5000, 5)
+  soak(edit collector, 0, 15_000, 8)
+  soak(edit collector, 1, 30_000, 9)
   collector.move_knot(move(40, 20, 60, 20))
   expect collector.net.threads.size == 4
   expect hanging(collector) == [(point(30, 20), 5), (point(50, 20), 8), (point(45, 30), 9)]
@@ -183,7 +180,8 @@ test "where a moved piece crosses another, the drops on both are kept" {
 test "a drop stays with its own piece when a knot bends that away from it" {
   tip = Point { x: 50_070, y: 20_140 }
   upright = Thread.between(Point { ..tip, y: 0 }, tip) else panic("no length")
-  var collector = wet([line(20, 20, 40, 20), upright], [(point(35, 20), 8)])
+  var collector = Collector(net_of([line(20, 20, 40, 20), upright]))
+  soak(edit collector, 0, 15_000, 8)
   collector.move_knot(move(40, 20, 60, 20))
   expect collector.beads.drops is [drop] and drop.thread.top == point(20, 20)
   expect (collector.beads.drops[0].center.x - 50_000).abs() <= 2

@@ -1,4 +1,4 @@
-import ./helpers { line, net_of, point }
+import ./helpers { line, net_of, point, soak }
 import ./thread { Thread }
 
 // A trial with no fog, so that the only water is what a test puts on the threads.
@@ -6,17 +6,13 @@ type Bench { collector: Collector, trial: Trial = Trial() }
 
 fn Bench.new(threads: [Thread]) -> Bench { Bench { collector: Collector(net_of(threads)) } }
 
-fn Bench.soak(edit self, thread: Int, along: Int, droplets: Int) {
-  for _ in 0..droplets { @collector.catch_droplet(thread, along) }
-}
-
 fn Bench.run(edit self, count: Int) {
   for _ in 0..count { @trial.record(@collector.step().splashes) }
 }
 
 // Lets one drop fall from the first thread, and waits for it to come down.
 fn Bench.drip(edit self, droplets: Int) {
-  @soak(0, 4000, droplets)
+  soak(edit @collector, 0, 4000, droplets)
   @collector.shake(point(60, 60), 9000)
   while not @collector.falling.is_empty() { @run(1) }
 }
@@ -52,20 +48,20 @@ test "what falls past a tipped jar is turned away, and the jar harvests again on
 
 test "a drip that's caught and led astray leaks at the loose end, and not where it first let go" {
   var bench = Bench([line(34, 10, 38, 10), line(28, 20, 48, 40)])
-  bench.soak(0, 2000, 56)
+  soak(edit bench.collector, 0, 2000, 56)
   bench.run(900)
   expect bench.parts() == (0, 0, 56)
   expect bench.trial.leaks == Map.of([point(48, 40)], place => (place, 56))
 
-  bench.soak(0, 2000, 60)
+  soak(edit bench.collector, 0, 2000, 60)
   bench.run(900)
   expect bench.trial.leaks == Map.of([point(48, 40)], place => (place, 116))
 }
 
 test "what a heavy drop sweeps up leaks where that drop let go" {
   var bench = Bench([line(46, 5, 50, 5), line(40, 30, 56, 30)])
-  bench.soak(1, 8000, 9)
-  bench.soak(0, 2000, 131)
+  soak(edit bench.collector, 1, 8000, 9)
+  soak(edit bench.collector, 0, 2000, 131)
   bench.run(200)
   expect bench.parts() == (0, 0, 140)
   expect bench.trial.leaks == Map.of([point(48, 5)], place => (place, 140))
@@ -74,7 +70,7 @@ test "what a heavy drop sweeps up leaks where that drop let go" {
 test "a drop at the very edge of a jar's mouth is harvested, and one just past it is missed" {
   var bench = Bench([line(60, 50, 70, 50)])
   for (along, droplets) in [(6000, 60), (6001, 70)] {
-    bench.soak(0, along, droplets)
+    soak(edit bench.collector, 0, along, droplets)
     bench.run(100)
   }
 
@@ -84,11 +80,11 @@ test "a drop at the very edge of a jar's mouth is harvested, and one just past i
 test "an outcome has the water that's still on threads or falling" {
   var bench = Bench([line(30, 10, 50, 10)])
   for (along, droplets) in [(6000, 60), (18_000, 70), (12_000, 5)] {
-    bench.soak(0, along, droplets)
+    soak(edit bench.collector, 0, along, droplets)
   }
 
   bench.run(200)
-  bench.soak(0, 6000, 80)
+  soak(edit bench.collector, 0, 6000, 80)
   bench.run(5)
   outcome = bench.trial.outcome(bench.collector)
   expect (outcome.caught, outcome.on_threads, outcome.falling) == (215, 5, 80)
@@ -98,7 +94,7 @@ test "an outcome has the water that's still on threads or falling" {
 test "leaks within 1.5 cm of a larger one are marked with it" {
   var bench = Bench([line(44, 10, 52, 10)])
   for (along, droplets) in [(3250, 60), (4000, 100), (4751, 70)] {
-    bench.soak(0, along, droplets)
+    soak(edit bench.collector, 0, along, droplets)
     bench.run(200)
   }
 
