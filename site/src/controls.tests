@@ -1,6 +1,7 @@
 import test_tabs { BrowserTab, css, wait }
 import ./helpers {
-  begin_drag, caught, drag, drag_pixels, open_bare_frame, pixel_x, pixel_y, point_at, thread_used,
+  begin_drag, caught, drag, drag_pixels, open_bare_frame, pieces_on_board, pixel_x, pixel_y,
+  point_at, thread_used,
 }
 
 with test_tabs
@@ -141,6 +142,35 @@ test "Escape, another tool or Undo drops the thread that's being drawn" {
   expect thread_used(tab) == "0.7 m"
 }
 
+test "Escape ends a slash, which keeps what it has cut as one step to undo" {
+  set_time_limit(5m)
+  tab = open_bare_frame()
+  for x in [34.0, 54] { drag(tab, x, 6, x, 26) }
+  tab.click("Cut")
+  begin_drag(tab, 24, 16, 44, 16)
+  tab.press("escape")
+  point_at(tab, 64, 16)
+  tab.pointer_up()
+  expect thread_used(tab) == "0.4 m"
+  tab.click("Undo")
+  expect thread_used(tab) == "0.8 m"
+}
+
+// The pixel (200, 220) is midway between their lower ends.
+fn open_two_uprights(first_x: F64, second_x: F64) -> BrowserTab {
+  tab = open_bare_frame()
+  for x in [first_x, second_x] { drag_pixels(tab, x, 120, x, 220) }
+  tab
+}
+
+test "a stroke that ends midway between two loose ends joins the one that was strung first" {
+  set_time_limit(5m)
+  (first_x, second_x, joined_x) = each((208.0, 192.0, 35_600), (192.0, 208.0, 32_400))
+  tab = open_two_uprights(first_x, second_x)
+  drag_pixels(tab, 200, 350, 200, 220)
+  expect pieces_on_board(tab).has([joined_x, 30_000, 34_000, 56_000])
+}
+
 test "the page says when the net is full, and a cut makes room" {
   set_time_limit(5m)
   tab = open_bare_frame()
@@ -186,6 +216,15 @@ test "key 5 moves an end, unless the drag begins elsewhere or is canceled" {
   expect thread_used(tab) == "1.8 m"
   tab.press("ctrl+z")
   expect thread_used(tab) == "1.1 m"
+}
+
+test "a press of Move midway between two loose ends takes the left one, though it's the later" {
+  set_time_limit(5m)
+  tab = open_two_uprights(208, 192)
+  tab.click("Move")
+  drag_pixels(tab, 200, 220, 200, 350)
+  expect pieces_on_board(tab)
+    == [[32_400, 10_000, 34_000, 56_000], [35_600, 10_000, 35_600, 30_000]]
 }
 
 fn account(tab: BrowserTab) -> List<Text> {

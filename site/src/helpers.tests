@@ -72,6 +72,15 @@ pub fn thread_used(tab: BrowserTab) -> Text {
   tab.texts(css(".score dd"))[1]
 }
 
+// Runs a first trial, and reads the net's pieces from its picture on the board. Each is its top's x
+// and y and then its bottom's, in the rules' units, of which a span has 1,000.
+pub fn pieces_on_board(tab: BrowserTab) -> List<List<Int>> {
+  run_trial(tab)
+  path = tab.attribute(css(".row-link path"), "d") else panic("the net is on the board")
+  numbers = path.replace("M", " ").replace("L", " ").words().list()
+  numbers.chunks(4).map(ends => ends.map(word => word.to_int() else panic("that isn't a number")))
+}
+
 // The harvest, what was turned away, missed, on threads and falling, and then their sum.
 pub fn parts(tab: BrowserTab) -> List<Text> { tab.texts(css(".parts dd")) }
 

@@ -1,5 +1,5 @@
-import test_tabs { BoundingBox, BrowserTab, becomes_true, css, open_blank_tab }
-import ./helpers { choose_net, run_trial, thread_used }
+import test_tabs { BoundingBox, BrowserTab, becomes_true, css, open_blank_tab, open_tab, wait }
+import ./helpers { choose_net, pieces_on_board, thread_used }
 
 with test_tabs
 
@@ -56,7 +56,6 @@ test "on a small touch screen, the jars and their figures are in view, and a fin
     expect_all_in_view(tab, width, height)
   }
 
-  // The board's picture of the net says where the threads are.
   choose_net(tab, "Bare frame")
   for index, (width, height) in sizes {
     tab.resize(width, height)
@@ -67,17 +66,8 @@ test "on a small touch screen, the jars and their figures are in view, and a fin
   }
 
   expect thread_used(tab) == "3.8 m"
-  run_trial(tab)
-  path = tab.attribute(css(".row-link path"), "d") else panic("the net is on the board")
-  places = path
-    .replace("M", " ")
-    .replace("L", " ")
-    .words()
-    .list()
-    .map(word => ((word.to_int() else panic("that isn't a number")) + 500) / 1000)
-
-  expect places.chunks(4).map(ends => (ends[0], ends[1], ends[2], ends[3])).sorted()
-    == List.filled_by(5, jar => (jar * 24 + 12, 12, jar * 24 + 12, 50))
+  expect pieces_on_board(tab).map(ends => ends.map(units => (units + 500) / 1000)).sorted()
+    == List.filled_by(5, jar => [jar * 24 + 12, 12, jar * 24 + 12, 50].list())
 }
 
 test "so they are in a window of any size, where the picture moves only if it has to" {
@@ -94,6 +84,20 @@ test "so they are in a window of any size, where the picture moves only if it ha
       if usual.overlaps(tab.bounding_box(css(".toolbar"))) { continue }
       frame = tab.bounding_box(css(".leaks"))
       expect (frame.x - x).abs() + (frame.y - y).abs() + (frame.width - 120 * span).abs() < 0.1
+    }
+  }
+}
+
+test "the jars' rates are worded briefly in a window that's under 429 pixels wide" {
+  set_time_limit(5m)
+  tab = open_tab("/")
+  wait(100ms)
+  for (width, unit) in [(420, "/s"), (428, "/s"), (429, " a second"), (440, " a second")] {
+    tab.resize(width, 800)
+    rates = tab.texts(css(".jars small"))
+    expect rates.size == 5
+    for rate in rates {
+      expect rate.strip_prefix("+")?.strip_suffix(unit)?.to_int() is not none
     }
   }
 }

@@ -173,6 +173,18 @@ test "a move that doesn't fit is refused" {
   expect loom.net == before and not loom.history.can_undo() and loom.take_moves().is_empty()
 }
 
+test "Undo goes back 200 steps, so the first of 201 moves stays" {
+  var loom = mover([line(34, 6, 34, 26)]), undone = 0
+  ends = [hand_at(34, 26), hand_at(34, 56)]
+  for k in 0..201 { loom.stroke(ends[k % 2], ends[1 - k % 2]) }
+  while loom.history.can_undo() {
+    loom.undo()
+    undone += 1
+  }
+
+  expect undone == 200 and loom.net.threads == [line(34, 6, 34, 56)]
+}
+
 type Drags = List<(Spot, Spot)> where it.size <= 6
 
 test "each move is one step to undo, back to exactly the net before it" (

@@ -78,6 +78,21 @@ test "the board starts empty, and a row has its net's picture, name, length and 
   expect names(tab).is_empty()
 }
 
+// This is the example in README.md.
+test "Feathers and then Harp are tried, and the board compares them" {
+  set_time_limit(5m)
+  tab = open_tab("/")
+  for name in ["Feathers", "Harp"] {
+    choose_net(tab, name)
+    run_trial(tab)
+  }
+
+  expect names(tab) == ["Feathers", "Harp"]
+  expect tab.texts(css(".board td:not(:first-child)"))
+    == ["27.03 m", "17,423", "645", "31.17 m", "15,039", "482"]
+  expect tab.is_visible("Result: Harp") and standing(tab)[2] == "No. 2 of 2"
+}
+
 test "five threads get the same result and one row, however they're strung and meddled with" {
   set_time_limit(5m)
   tab = open_bare_frame()

@@ -234,16 +234,26 @@ test "eleven threads over one jar fill it and tip it, so that it turns some wate
   expect ledger.spilled == outcome.harvest - ledger.in_jars + outcome.turned_away
 }
 
-test "each ready-made net has its known harvest" {
+// The figures are the harvest, and what was turned away, missed, on threads and falling.
+test "each ready-made net has its known result, and leaves its known number of marks" {
   set_time_limit(5m)
-  (pattern, harvest) = each(
-    (Pattern.web, 14_608),
-    (Pattern.feathers, 17_423),
-    (Pattern.harp, 15_039),
-    (Pattern.mesh, 11_549),
-    (Pattern.river, 6560),
+  (pattern, figures, marks) = each(
+    (Pattern.web, (14_608, 0, 8012, 6691, 745), 42),
+    (Pattern.feathers, (17_423, 0, 0, 4910, 0), 0),
+    (Pattern.harp, (15_039, 1148, 5127, 3649, 561), 30),
+    (Pattern.mesh, (11_549, 0, 9753, 4157, 762), 49),
+    (Pattern.river, (6560, 0, 5390, 2683, 385), 26),
   )
-  expect tried(pattern.weave()).1.harvest == harvest
+  outcome = tried(pattern.weave()).1
+  expect (outcome.harvest, outcome.turned_away, outcome.missed, outcome.on_threads, outcome.falling)
+    == figures
+  expect outcome.places().size == marks
+}
+
+test "a trial's fog brings more to a thread over the first jar than to one over the last" {
+  (x, harvest, caught) = each((12, 1082, 1226), (108, 687, 848))
+  outcome = tried(net_of([line(x, 0, x, 62)])).1
+  expect outcome.harvest == harvest and outcome.caught == caught
 }
 
 // All of an outcome, except which strokes its net's pieces came from.
