@@ -1,11 +1,9 @@
-import shading { vec2 }
 import test_tabs { BrowserTab, TestColor, becomes_true, css, open_blank_tab, open_tab, wait }
 import ./helpers { caught, choose_net, counts, drag, pixel_x, pixel_y, point_at }
 import ./patterns { Pattern }
 import ./rules/jars { Falling }
 import ./rules/thread { Point }
 import ./scene/spray
-import ./stage
 import ./world { World }
 
 with test_tabs
@@ -323,17 +321,6 @@ fn expect_a_small_picture(tab: BrowserTab) {
   }
 }
 
-fn expect_to_fit(tab: BrowserTab, width: Int, height: Int) {
-  tab.resize(width, height)
-  toolbar = tab.bounding_box(css(".toolbar"))
-  boxes = tab.bounding_boxes(css(".jars li, .masthead dl, .masthead dl > div"))
-  expect boxes.all(box => not box.overlaps(toolbar))
-  for box in boxes + [toolbar] {
-    expect box.x >= 0 and box.x + box.width <= F64(width)
-    expect box.y >= 0 and box.y + box.height <= F64(height)
-  }
-}
-
 // A GPU that's run in software keeps every core busy compiling shaders, so that other tabs can
 // time out as they load. So all that needs the picture is done in this one visit.
 test "a visitor looks over the first screen, and then tries each tool" {
@@ -357,70 +344,4 @@ test "a visitor looks over the first screen, and then tries each tool" {
   lose_the_gpu(tab)
   move_and_undo(tab)
   expect_a_small_picture(tab)
-  for (width, height) in [(390, 800), (844, 390), (1366, 650)] { expect_to_fit(tab, width, height) }
-}
-
-test "every figure can be read, and every control reached, in a window of any size" {
-  set_time_limit(10m)
-  tab = open_tab("/")
-  wait(100ms)
-  for width in [320, 390, 480, 568, 600, 640, 800, 1000, 1024, 1920] {
-    for height in [320, 400, 480, 560, 600, 800, 1080] { expect_to_fit(tab, width, height) }
-  }
-}
-
-test "a caption and its dashes mark the bottom of the frame, in a window of any shape" {
-  set_time_limit(5m)
-  tab = open_tab("/")
-  wait(100ms)
-  expect tab.texts(css(".boundary")) == ["Weaving ends here"]
-  for (width, height) in [(660, 580), (320, 560), (568, 320), (1920, 1080)] {
-    tab.resize(width, height)
-    view = stage.camera_for(vec2(F32(width), F32(height)))
-    span = F32(width) / view.size.x
-    corner = ((vec2(0, 62) - view.top_left) * span).to_f64()
-    mark = tab.bounding_box(css(".boundary"))
-    expect (mark.x - corner.x).abs() < 1 and (mark.y - corner.y).abs() < 1
-    expect (mark.width - F64(span) * 120).abs() < 1
-
-    // The jars' mouths are six spans below.
-    expect mark.height < F64(span) * 6 + 1
-  }
-}
-
-// A finger gets larger buttons than a mouse does.
-test "on a touch screen, the toolbar takes two rows at most, or else fits beside the net" {
-  set_time_limit(5m)
-  tab = open_blank_tab()
-  tab.add_touch_screen()
-  tab.visit("/")
-  for (width, height, most) in [
-    (320, 560, 104.0), (410, 800, 104), (768, 1024, 56), (861, 1024, 56), (921, 1024, 56),
-    (568, 320, 300),
-  ] {
-    tab.resize(width, height)
-    expect tab.bounding_box(css(".toolbar")).height <= most
-  }
-}
-
-test "all five tools are wholly on the screen, for a mouse or a finger, in a window of any size" {
-  set_time_limit(10m)
-  tab = open_blank_tab()
-  if each(false, true) { tab.add_touch_screen() }
-  tab.visit("/")
-  tools = css(".segmented button")
-  expect tab.texts(tools) == ["String", "Cut", "Mist", "Shake", "Move"]
-  for width in [320, 390, 568, 600, 921, 1920] {
-    for height in [320, 400, 560, 1080] {
-      tab.resize(width, height)
-      boxes = tab.bounding_boxes(tools)
-      for box in boxes {
-        expect box.x >= 0 and box.x + box.width <= F64(width) and box.width >= 36
-        expect box.y >= 0 and box.y + box.height <= F64(height) and box.height >= 24
-        expect boxes.count(other => other.overlaps(box)) == 1
-      }
-
-      expect not tab.overflows_horizontally(css(".segmented"))
-    }
-  }
 }

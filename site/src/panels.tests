@@ -191,29 +191,8 @@ fn click_last_figure(tab: BrowserTab) {
   tab.pointer_up()
 }
 
-// The panels may have to be scrolled, but only up and down, and they never cover the toolbar.
-fn expect_panels_to_fit(tab: BrowserTab, width: Int, height: Int) {
-  tab.resize(width, height)
-  toolbar = tab.bounding_box(css(".toolbar"))
-  expect not tab.overflows_horizontally(css(".panels"))
-  for panel in [".result", ".board"] {
-    outer = tab.bounding_box(css(panel))
-    expect outer.x >= 0 and outer.x + outer.width <= F64(width)
-    for box in tab.bounding_boxes(css("{panel} :is(h2, dt, dd, p, th, td, button)")) {
-      expect box.x >= outer.x and box.x + box.width <= outer.x + outer.width
-    }
-  }
-
-  expect not tab.bounding_box(css(".result")).overlaps(tab.bounding_box(css(".board")))
-  for control in ["Close the result", "Close the board", css("tr:last-child .row-link")] {
-    tab.focus(control)
-    box = tab.bounding_box(control)
-    expect box.y >= 0 and box.y + box.height <= F64(height) and not box.overlaps(toolbar)
-  }
-}
-
-test "the board shows the best eight by either figure, and can be read in a window of any size" {
-  set_time_limit(20m)
+// That's one more than the board shows. layout.tests uses this too.
+pub fn try_nine_designs() -> BrowserTab {
   tab = open_bare_frame()
 
   // The first is short, and has the least harvest but the most for its length.
@@ -229,6 +208,12 @@ test "the board shows the best eight by either figure, and can be read in a wind
     run_trial(tab)
   }
 
+  tab
+}
+
+test "the board shows the best eight by either figure" {
+  set_time_limit(20m)
+  tab = try_nine_designs()
   harvests = counts(tab, ".board td:nth-child(3)")
   expect names(tab).size == 8 and not names(tab).has("Design 1")
   expect harvests == harvests.sorted().reversed()
@@ -239,14 +224,4 @@ test "the board shows the best eight by either figure, and can be read in a wind
   expect names(tab).size == 8 and names(tab).has("Design 1") and rates == rates.sorted().reversed()
   expect standing(tab)[2] == "No. {1 + (names(tab).find("Design 9") else 8)} of 9"
   expect tab.texts(css(".standing dt"))[2] == "by harvest per meter"
-
-  for name in ["Feathers", "Diamond mesh", "Spider's web"] {
-    choose_net(tab, name)
-    run_trial(tab)
-  }
-
-  tab.click("By harvest")
-  for width in [320, 390, 480, 568, 640, 800, 1024, 1920] {
-    for height in [320, 400, 560, 600, 1080] { expect_panels_to_fit(tab, width, height) }
-  }
 }
