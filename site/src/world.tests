@@ -152,12 +152,6 @@ fn expect_quick_steps(woven: Net, thickness: F32, step_time: Duration) {
   })
 }
 
-// Before the drops were found by their place, a step came to 11.4 ms by this measure.
-test "64 upright threads stand in the thickest fog for a minute, at under 5.7 ms a step" {
-  set_time_limit(10m)
-  expect_quick_steps(uprights(), 2.5, 5.7ms)
-}
-
 test "on 64 upright threads in the thickest fog, the account adds up after every step" {
   set_time_limit(10m)
   var world = World(uprights())
@@ -183,7 +177,7 @@ test "no scribble that fills the net takes a millisecond a step" (
   expect_quick_steps(scribble(seed, width, height), 2.5, 1ms)
 }
 
-test "nor does a net at both limits, or one of long threads that are upright or level" {
+test "a full grid, or a net of long upright or level threads, takes under a millisecond a step" {
   set_time_limit(10m)
   rows = List.filled_by(31, k => line(0, 2 * k, 120, 2 * k))
   expect_quick_steps(each(full_net(), uprights(), net_of(rows)), 2.5, 1ms)

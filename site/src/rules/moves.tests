@@ -226,7 +226,7 @@ test "every drop keeps its share to within a millimeter" (strokes: Sketch, to: S
   expect_shares_kept(woven, made, woven.after(made) else panic("a small net has room"))
 }
 
-test "so it does in a tangle of any size" (seed: u8) {
+test "every drop keeps its share to within a millimeter in a tangle of any size" (seed: u8) {
   set_time_limit(5m)
   for patch in [40, 400, 3000, 10_000, 60_000] {
     var woven = Net(), rng = random.new(seed)
