@@ -7,6 +7,7 @@ import ./controls
 import ./leaks { LeakKey }
 import ./readout { Figure }
 import ./rules/board { Measure }
+import ./rules/frame
 import ./rules/net { Net }
 import ./trials { Finish }
 
@@ -29,7 +30,7 @@ view Panel(title: Str, close_label: Str, on.close, children: view(), ...section)
   </section>
 }
 
-fn in_meters(length: Int) -> Text { "{(F64(length) / net.meter).to_fixed(2)} m" }
+fn in_meters(length: Int) -> Text { "{(F64(length) / frame.meter).to_fixed(2)} m" }
 
 view TrialResult(finish: Finish) {
   outcome = finish.outcome
@@ -143,7 +144,9 @@ view NetButton(row: Row) {
     on.click={controls.start_from(@woven)}
   >
     <small>"{row.place}"</small>
-    <svg viewBox="0 0 {net.width} {net.height}" aria-hidden="true"><path d={outline(@woven)}/></svg>
+    <svg viewBox="0 0 {frame.width} {frame.height}" aria-hidden="true">
+      <path d={outline(@woven)}/>
+    </svg>
     <span>{row.name}</span>
   </button>
 }

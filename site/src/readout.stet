@@ -1,6 +1,7 @@
 // The figures that are shown over the picture.
 import ./layout
 import ./rules/collector { Ledger }
+import ./rules/frame
 import ./rules/net
 import ./world { World }
 
@@ -20,7 +21,7 @@ pub fn update(world: World) {
   })
 
   @percent_on_target = world.gauge.percent_on_target()
-  @meters_used = F64(world.collector.net.length()) / net.meter
+  @meters_used = F64(world.collector.net.length()) / frame.meter
 }
 
 pub view Account() {
@@ -39,7 +40,7 @@ pub view Score() {
       label="on target"
       value={if @percent_on_target is some(percent) { "{percent}%" } else { "–" }}
     />
-    <Figure label="of {net.spool / net.meter} m of thread" value="{@meters_used.to_fixed(1)} m"/>
+    <Figure label="of {net.spool / frame.meter} m of thread" value="{@meters_used.to_fixed(1)} m"/>
   </dl>
 }
 

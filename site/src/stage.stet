@@ -1,7 +1,7 @@
 // Where things are. Outside the rules, places are measured in spans, of 1,000 units each.
 import shading { Camera2d, Vec2, vec2 }
+import ./rules/frame
 import ./rules/jars
-import ./rules/net
 import ./rules/thread { Point }
 
 pub fn spans(units: Int) -> F32 { F32(units) / 1000 }
@@ -13,7 +13,7 @@ pub fn units(length: F32) -> Int {
 pub fn to_place(point: Point) -> Vec2 { vec2(spans(point.x), spans(point.y)) }
 pub fn to_point(place: Vec2) -> Point { Point { x: units(place.x), y: units(place.y) } }
 
-pub const frame_size = vec2(spans(net.width), spans(net.height))
+pub const frame_size = vec2(spans(frame.width), spans(frame.height))
 pub const ground_y = spans(jars.ground_y)
 
 pub fn jar_x(index: Int) -> F32 { spans(jars.center_x(index)) }

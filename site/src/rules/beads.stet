@@ -1,7 +1,7 @@
 // All the drops that hang on the net. They move one at a time, and merge whenever they meet.
 import ./drop { Drop, Slide, are_touching, drip_size, grip, heaviest, widest }
+import ./forks { is_steepest_way }
 import ./grid { Area, Grid }
-import ./knots { is_steepest_way }
 import ./merges {
   are_carried, are_rehung, is_arrival, is_drawn_together, is_hung, is_moved, is_rehung, is_restrung,
   is_same_place, total_size,

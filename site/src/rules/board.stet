@@ -1,5 +1,6 @@
 // The nets that have finished a trial, and how they rank.
-import ./net { Net, have_same_pieces, meter }
+import ./frame { meter }
+import ./net { Net, have_same_pieces }
 
 // The board shows this many of the best.
 const rows = 8

@@ -1,5 +1,5 @@
 // What it means for threads to be knotted wherever they meet. Only claims use these.
-import ./net { height, width }
+import ./frame { height, width }
 import ./thread { Point, Thread, squared_gap }
 
 // The two have no point in common, except perhaps an end of both. If they overlapped, they'd have

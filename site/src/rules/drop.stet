@@ -1,6 +1,6 @@
 // One drop on a thread: when it slides, which way, and when it lets go. Its size is a number of
 // droplets.
-import ./knots { is_steepest_way, leads_down_from, way_down }
+import ./forks { is_steepest_way, leads_down_from, way_down }
 import ./thread { Point, Thread, squared_gap }
 
 // A drop this size just slides down an upright thread. It needs `slope_grip` more for each step

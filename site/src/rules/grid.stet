@@ -1,11 +1,11 @@
 // Finds things by their place, with no need to look at any that are far away. The frame is divided
 // into square cells, and each lists the numbers of the things that are in it.
-import ./net
+import ./frame
 import ./thread { Point }
 
 const cell_size = 2048
-const columns = net.width / cell_size + 1
-const rows = net.height / cell_size + 1
+const columns = frame.width / cell_size + 1
+const rows = frame.height / cell_size + 1
 
 pub data Area { left: Int, right: Int, top: Int, bottom: Int }
 
@@ -24,8 +24,8 @@ pub spec fn Area.has(self, point: Point) -> Bool {
 }
 
 // The cells at the edges also stand for all that's beyond them.
-fn column_of(x: Int) -> Int { x.clamp(0, net.width) / cell_size }
-fn row_of(y: Int) -> Int { y.clamp(0, net.height) / cell_size }
+fn column_of(x: Int) -> Int { x.clamp(0, frame.width) / cell_size }
+fn row_of(y: Int) -> Int { y.clamp(0, frame.height) / cell_size }
 
 pub type Grid { cells: List<List<List<Int>>> }
   claim @cells.size == columns and every column in @cells { column.size == rows }

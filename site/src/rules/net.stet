@@ -1,14 +1,10 @@
 // The weave itself, with no water on it. Wherever two threads meet, both end in a knot.
 import ./contacts { are_spaced, fits_frame, has_end_at, is_in_frame, lies_on, meet_only_at_a_knot }
+import ./frame { height, inside_frame, meter, width }
 import ./moves { Move }
 import ./rounding
 import ./spacing { Knots, knot_gap }
 import ./thread { Point, Thread, squared_gap }
-
-// The frame's top left corner is at (0, 0), and it's 2.4 meters wide.
-pub const width = 120_000
-pub const height = 62_000
-pub const meter = 50_000
 
 // These keep the world quick, however long someone scribbles.
 pub const spool = 80 * meter
@@ -391,8 +387,4 @@ fn edge_near(held: Point, reach: Int) -> Point? {
   if held.x <= reach { return Point { ..held, x: 0 } }
   if held.x >= width - reach { return Point { ..held, x: width } }
   none
-}
-
-fn inside_frame(point: Point) -> Point {
-  Point { x: point.x.clamp(0, width), y: point.y.clamp(0, height) }
 }
