@@ -1,9 +1,10 @@
 // The weave itself, with no water on it. Wherever two threads meet, both end in a knot.
-import ./contacts { are_spaced, fits_frame, has_end_at, is_in_frame, lies_on, meet_only_at_a_knot }
+import ./contacts { lies_on, meet_only_at_a_knot }
 import ./frame { height, inside_frame, meter, width }
+import ./knots { Knots, knot_gap }
 import ./moves { Move }
 import ./rounding
-import ./spacing { Knots, knot_gap }
+import ./spacing { are_spaced, fits_frame, has_end_at, is_in_frame }
 import ./thread { Point, Thread, squared_gap }
 
 // These keep the world quick, however long someone scribbles.
@@ -111,7 +112,7 @@ pub fn Net.after(self, move: Move) -> Net? {
 // finds such a place.
 pub fn Net.allows(self, move: Move) -> Bool {
   move.to == inside_frame(move.to)
-    and (spacing.nearest(@knots_besides(move.from), move.to, knot_gap) else move.to) == move.to
+    and (knots.nearest(@knots_besides(move.from), move.to, knot_gap) else move.to) == move.to
 }
 
 fn Net.pieces(self) -> List<Piece> {
@@ -340,7 +341,7 @@ pub fn Net.nearest_knot(self, point: Point, reach: Int) -> Point? {
     }
   }
 
-  spacing.nearest(@knots(), point, reach)
+  knots.nearest(@knots(), point, reach)
 }
 
 // Where a thread that's held at this point gets tied: to a knot if one is within reach, or else to
@@ -376,9 +377,9 @@ pub fn Net.snap_held(self, from: Point, point: Point, reach: Int) -> Point {
   }
 
   (held, others) = (inside_frame(point), @knots_besides(from))
-  if spacing.nearest(others, held, reach / 2) is some(knot) { return knot }
+  if knots.nearest(others, held, reach / 2) is some(knot) { return knot }
   place = edge_near(held, reach) else held
-  spacing.nearest(others, place, knot_gap) else place
+  knots.nearest(others, place, knot_gap) else place
 }
 
 fn edge_near(held: Point, reach: Int) -> Point? {

@@ -1,49 +1,33 @@
-// Keeps a net's knots, bends and loose ends apart, so that what looks like one knot is one.
-import ./contacts { are_one_or_apart, is_in_frame }
-import ./thread { Point, squared_gap }
+// What it means for a net's knots to be in the frame and apart. Only claims use these.
+import ./frame { height, width }
+import ./thread { Point, Thread, squared_gap }
 
-// Places that come this near to each other become one knot.
-pub const knot_gap = 300
+// All the knots, bends and loose ends are in the frame, and no two are within 300 units of each
+// other, which is 6 mm.
+pub spec fn are_spaced(threads: [Thread]) -> Bool {
+  opaque
 
-// The places where pieces may end, while a stroke or a move is being tied in.
-pub type Knots { pub readonly places: List<Point> }
-  claim every a in @places {
-    is_in_frame(a) and every b in @places { are_one_or_apart(a, b) }
-  }
-
-pub fn Knots.new(take places: List<Point>) -> Knots {
-  proved require every a in places {
-    is_in_frame(a) and every b in places { are_one_or_apart(a, b) }
-  }
-
-  Knots { places }
-}
-
-// The knot that this point is part of, which is a new one unless another is near.
-pub fn Knots.take_in(edit self, point: Point) -> Point {
-  proved require is_in_frame(point)
-  claim @places.has(result) and squared_gap(result, point) <= 300 * 300
-  claim every place in old @places { @places.has(place) }
-
-  if nearest(@places, point, knot_gap) is some(knot) { return knot }
-  @places.push(point)
-  point
-}
-
-// A tie goes to the highest, and then the leftmost.
-pub fn nearest(knots: [Point], point: Point, reach: Int) -> Point? {
-  claim if result is some(knot) {
-    knots.has(knot) and squared_gap(knot, point) <= reach * reach
-  }
-
-  claim every other in knots {
-    if squared_gap(other, point) <= reach * reach {
-      result is some(knot)
-        and (squared_gap(knot, point), knot.y, knot.x)
-          <= (squared_gap(other, point), other.y, other.x)
+  every a: Point {
+    if has_end_at(threads, a) {
+      is_in_frame(a) and every b: Point {
+        if has_end_at(threads, b) { are_one_or_apart(a, b) }
+      }
     }
   }
+}
 
-  found = try knots.min_by(knot => (knot.distance_squared(point), knot.y, knot.x))
-  if found.is_within(reach, point) { found } else { none }
+pub spec fn is_in_frame(point: Point) -> Bool { 0 <= point.x <= width and 0 <= point.y <= height }
+
+pub spec fn fits_frame(thread: Thread) -> Bool {
+  is_in_frame(thread.top) and is_in_frame(thread.bottom)
+}
+
+pub spec fn has_end_at(threads: [Thread], point: Point) -> Bool {
+  any thread in threads { thread.ends_at(point) }
+}
+
+pub spec fn are_one_or_apart(a: Point, b: Point) -> Bool {
+  opaque
+
+  a == b or squared_gap(a, b) > 300 * 300
 }
