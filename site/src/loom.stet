@@ -2,6 +2,7 @@
 import extra/undo { History }
 import ./rules/moves { Move }
 import ./rules/net { Net, have_same_pieces }
+import ./rules/snapping { snap_end, snap_held }
 import ./rules/thread { Point }
 
 pub type Tool = string | cut | mist | shake | move
@@ -45,14 +46,14 @@ pub fn Loom.draft(self) -> (Point, Point)? {
   if @tool != :string { return none }
   (start, hand) = (try @drag?.start, try @hand)
   if hand.at.is_within(hand.reach, start) { return none }
-  (@net.snap(start, hand.reach), @net.snap(hand.at, hand.reach))
+  (snap_end(@net, start, hand.reach), snap_end(@net, hand.at, hand.reach))
 }
 
 // The knot that's held, and where a release would leave it. A slip of the hand leaves it be.
 pub fn Loom.held_move(self) -> Move? {
   (start, from, hand) = (try @drag?.start, try @drag?.knot, try @hand)
   is_slip = hand.at.is_within(hand.reach, start)
-  Move { from, to: if is_slip { from } else { @net.snap_held(from, hand.at, hand.reach) } }
+  Move { from, to: if is_slip { from } else { snap_held(@net, from, hand.at, hand.reach) } }
 }
 
 pub fn Loom.press(edit self, hand: Hand) {

@@ -1,6 +1,7 @@
 import random
 import ./rules/frame
 import ./rules/helpers { missing_knot, string_faithfully }
+import ./rules/snapping { snap_end }
 import ./rules/thread { Point }
 
 test "each pattern leaves plenty of the spool for the visitor" {
@@ -28,8 +29,8 @@ test "each pattern is knotted wherever its threads meet" {
 test "strokes lie where they were drawn, and leave a pattern whole" (pattern: Pattern, seed: u16) {
   var woven = pattern.weave(), rng = random.new(seed)
   for _ in 0..6 {
-    from = woven.snap(Point { x: rng.below(frame.width), y: rng.below(frame.height) }, 1500)
-    to = woven.snap(Point { x: rng.below(frame.width), y: rng.below(frame.height) }, 1500)
+    from = snap_end(woven, Point { x: rng.below(frame.width), y: rng.below(frame.height) }, 1500)
+    to = snap_end(woven, Point { x: rng.below(frame.width), y: rng.below(frame.height) }, 1500)
     string_faithfully(edit woven, from, to)
   }
 }

@@ -3,6 +3,7 @@ import random
 import ./collector { Collector }
 import ./moves { Move }
 import ./net { Net }
+import ./snapping { snap_held }
 import ./thread { Point, Thread }
 
 pub fn point(x: Int, y: Int) -> Point { Point { x: x * 1000, y: y * 1000 } }
@@ -77,7 +78,7 @@ pub fn net_from(strokes: Sketch) -> Net {
 
 // The move that takes a knot to this place, or else to a knot that's within 6 mm of it.
 pub fn aim(woven: Net, from: Point, to: Point) -> Move {
-  Move { from, to: woven.snap_held(from, to, 0) }
+  Move { from, to: snap_held(woven, from, to, 0) }
 }
 
 // Wets the net's thread that has this index, at a distance from its top.

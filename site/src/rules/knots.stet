@@ -30,7 +30,7 @@ pub fn Knots.take_in(edit self, point: Point) -> Point {
   point
 }
 
-// A tie goes to the highest, and then the leftmost.
+// The nearest knot within reach. A tie goes to the highest, and then the leftmost.
 pub fn nearest(knots: [Point], point: Point, reach: Int) -> Point? {
   claim if result is some(knot) {
     knots.has(knot) and squared_gap(knot, point) <= reach * reach
@@ -45,5 +45,12 @@ pub fn nearest(knots: [Point], point: Point, reach: Int) -> Point? {
   }
 
   found = try knots.min_by(knot => (knot.distance_squared(point), knot.y, knot.x))
+  if found.is_within(reach, point) { found } else { none }
+}
+
+// This differs from `nearest` only in that a tie goes to the knot that's listed first. A stroke's
+// end snaps by it, so midway between two loose threads it joins the one that was strung first.
+pub fn first_nearest(knots: [Point], point: Point, reach: Int) -> Point? {
+  found = try knots.min_by(knot => knot.distance_squared(point))
   if found.is_within(reach, point) { found } else { none }
 }

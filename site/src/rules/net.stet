@@ -1,6 +1,6 @@
 // The weave itself, with no water on it. Wherever two threads meet, both end in a knot.
 import ./contacts { lies_on, meet_only_at_a_knot }
-import ./frame { height, inside_frame, meter, width }
+import ./frame { inside_frame, meter }
 import ./knots { Knots, knot_gap }
 import ./moves { Move }
 import ./rounding
@@ -108,8 +108,8 @@ pub fn Net.after(self, move: Move) -> Net? {
   knot_together(@pieces().filter(piece => not piece.thread.ends_at(move.from)), moved, knots)
 }
 
-// The new place is in the frame, and is either at another knot or clear of them all. `snap_held`
-// finds such a place.
+// The new place is in the frame, and is either at another knot or clear of them all.
+// snapping.snap_held finds such a place.
 pub fn Net.allows(self, move: Move) -> Bool {
   move.to == inside_frame(move.to)
     and (knots.nearest(@knots_besides(move.from), move.to, knot_gap) else move.to) == move.to
@@ -317,15 +317,15 @@ pub fn Net.place_below(self, point: Point) -> (Thread, Int)? {
 }
 
 // Bends and loose ends count as knots, and each is listed once for every piece that ends there.
-fn Net.knots(self) -> List<Point> { @threads.flat_map(thread => [thread.top, thread.bottom]) }
+pub fn Net.knots(self) -> List<Point> { @threads.flat_map(thread => [thread.top, thread.bottom]) }
 
-fn Net.knots_besides(self, knot: Point) -> List<Point> {
+pub fn Net.knots_besides(self, knot: Point) -> List<Point> {
   claim every point: Point { result.has(point) == (@has_knot_at(point) and point != knot) }
 
   @knots().filter(other => other != knot)
 }
 
-spec fn Net.has_knot_at(self, point: Point) -> Bool { has_end_at(@threads, point) }
+pub spec fn Net.has_knot_at(self, point: Point) -> Bool { has_end_at(@threads, point) }
 
 // A tie goes to the highest, and then the leftmost.
 pub fn Net.nearest_knot(self, point: Point, reach: Int) -> Point? {
@@ -342,50 +342,4 @@ pub fn Net.nearest_knot(self, point: Point, reach: Int) -> Point? {
   }
 
   knots.nearest(@knots(), point, reach)
-}
-
-// Where a thread that's held at this point gets tied: to a knot if one is within reach, or else to
-// the frame, or else to another thread.
-pub fn Net.snap(self, point: Point, reach: Int) -> Point {
-  held = inside_frame(point)
-  if @knots().min_by(knot => knot.distance_squared(held)) is some(knot)
-      and knot.is_within(reach, held) {
-    return knot
-  }
-
-  edge_near(held, reach) else @nearest_thread(held, reach)?.nearest_point(held) else held
-}
-
-// Where the knot `from` is put if it's held at this point. It snaps to another knot from half as
-// far as a thread's end does, and never to a thread, so that it can be nudged among them. Otherwise
-// it snaps to the frame, and becomes one with any knot that it's then near.
-pub fn Net.snap_held(self, from: Point, point: Point, reach: Int) -> Point {
-  claim 0 <= result.x <= width and 0 <= result.y <= height
-  claim @allows(Move { from, to: result })
-
-  // If any other knot is within half the reach, it goes to the nearest of them.
-  spec hand = inside_frame(point)
-  claim every other: Point {
-    if @has_knot_at(other)
-        and other != from
-        and squared_gap(other, hand) <= (reach / 2) * (reach / 2) {
-      @has_knot_at(result)
-        and result != from
-        and (squared_gap(result, hand), result.y, result.x)
-          <= (squared_gap(other, hand), other.y, other.x)
-    }
-  }
-
-  (held, others) = (inside_frame(point), @knots_besides(from))
-  if knots.nearest(others, held, reach / 2) is some(knot) { return knot }
-  place = edge_near(held, reach) else held
-  knots.nearest(others, place, knot_gap) else place
-}
-
-fn edge_near(held: Point, reach: Int) -> Point? {
-  if held.y <= reach { return Point { ..held, y: 0 } }
-  if held.y >= height - reach { return Point { ..held, y: height } }
-  if held.x <= reach { return Point { ..held, x: 0 } }
-  if held.x >= width - reach { return Point { ..held, x: width } }
-  none
 }

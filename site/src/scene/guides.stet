@@ -9,6 +9,7 @@ import ../loom { Hand, Loom }
 import ../routes
 import ../rules/jars
 import ../rules/net { Net }
+import ../rules/snapping { snap_end }
 import ../rules/thread { Point }
 import ../stage { spans, to_place }
 import ../world { World }
@@ -54,7 +55,7 @@ fn stringing_marks(loom: Loom, hand: Hand, breeze: Breeze) -> List<Mark> {
   }
 
   route_marks(loom.net, hand, breeze)
-    + [ring(breeze.sway(loom.net.snap(hand.at, hand.reach)), 0.8, gold)]
+    + [ring(breeze.sway(snap_end(loom.net, hand.at, hand.reach)), 0.8, gold)]
 }
 
 fn moving_marks(loom: Loom, hand: Hand, breeze: Breeze) -> List<Mark> {
