@@ -1,21 +1,15 @@
 // The weave itself, with no water on it. Wherever two threads meet, both end in a knot.
-import ./contacts { lies_on, meet_only_at_a_knot }
+import ./contacts { meet_only_at_a_knot }
 import ./frame { inside_frame, meter }
 import ./knots { Knots, knot_gap }
 import ./moves { Move }
-import ./rounding
-import ./spacing { are_spaced, fits_frame, has_end_at, is_in_frame }
+import ./spacing { are_spaced, fits_frame, has_end_at }
 import ./thread { Point, Thread, squared_gap }
+import ./tying { Piece, are_placed, is_knotted, joins_along, knot_together, meeting }
 
 // These keep the world quick, however long someone scribbles.
 pub const spool = 80 * meter
 const most_threads = 1500
-
-// A thread that passes this near to a knot is tied into it.
-const knot_reach = 150
-
-// Rounding moves a place by less than this, which is a fifth of a millimeter.
-const hair = 10
 
 // `courses` has the straight line that each piece is part of, as that was strung or moved.
 pub type Net { pub readonly threads: List<Thread>, courses: Map<Thread, Thread> = Map() }
@@ -68,28 +62,9 @@ pub fn Net.string(edit self, from: Point, to: Point) -> Bool {
   var knots = Knots(@knots())
   top = knots.take_in(course.top)
   thread = Thread.between(top, knots.take_in(course.bottom)) else return true
-  if @joins_along(thread, course) { return true }
-  self =
-    knot_together(@pieces(), [Piece { ..Piece.whole(course), thread }], knots) else return false
+  if joins_along(@threads, thread, course) { return true }
+  self = tied_net(@pieces(), [Piece { thread, source: course, course }], knots) else return false
   true
-}
-
-// Whether pieces that keep close to the course already join the thread's ends. A knot may have bent
-// them too far for the thread to be tied there, and it would double them.
-fn Net.joins_along(self, thread: Thread, course: Thread) -> Bool {
-  var close = @threads.filter(
-    piece => [piece.top, piece.bottom].all(
-      end => course.nearest_point(end).is_within(knot_gap, end)
-    )
-  )
-  var reached = Set.of([thread.top])
-  while close.find_where(piece => reached.has(piece.top) or reached.has(piece.bottom))
-      is some(index) {
-    piece = close.swap_remove(index)
-    for end in [piece.top, piece.bottom] { reached.add(end) }
-  }
-
-  reached.has(thread.bottom)
 }
 
 // The net that a move makes of this one, if there's room for it. The pieces that are moved are
@@ -102,10 +77,12 @@ pub fn Net.after(self, move: Move) -> Net? {
   for thread in @threads {
     invariant are_placed(moved, knots)
 
-    if move.stretch(thread) is some(course) { moved.push(Piece.whole(course)) }
+    if move.stretch(thread) is some(course) {
+      moved.push(Piece { thread: course, source: course, course })
+    }
   }
 
-  knot_together(@pieces().filter(piece => not piece.thread.ends_at(move.from)), moved, knots)
+  tied_net(@pieces().filter(piece => not piece.thread.ends_at(move.from)), moved, knots)
 }
 
 // The new place is in the frame, and is either at another knot or clear of them all.
@@ -116,140 +93,18 @@ pub fn Net.allows(self, move: Move) -> Bool {
 }
 
 fn Net.pieces(self) -> List<Piece> {
-  @threads.map(thread => Piece { ..Piece.whole(thread), course: @courses.get(thread) else thread })
+  @threads.map(thread => Piece { thread, source: thread, course: @courses.get(thread) else thread })
 }
 
-fn knot_together(take tied: List<Piece>, take loose: List<Piece>, take knots: Knots) -> Net? {
+// The net that these pieces make once they're knotted together, if that's within the limits.
+fn tied_net(take tied: List<Piece>, take loose: List<Piece>, take knots: Knots) -> Net? {
   proved require is_knotted(tied) and tied.size <= most_threads
   proved require are_placed(tied, knots) and are_placed(loose, knots)
 
-  while loose.pop() is some(piece) {
-    invariant is_knotted(tied) and tied.size <= most_threads
-    invariant are_placed(tied, knots) and are_placed(loose, knots)
-
-    tie(edit tied, edit loose, edit knots, piece)
-    if tied.size > most_threads { return none }
-  }
-
-  threads = tied.map(piece => piece.thread)
+  pieces = try knot_together(tied, loose, edit knots, most_threads)
+  threads = pieces.map(piece => piece.thread)
   if threads.sum(thread => thread.length) > spool { return none }
-  Net { threads, courses: Map.of(tied, piece => (piece.thread, piece.course)) }
-}
-
-// `source` is the stroke or the old piece that this has been split from.
-type Piece { thread: Thread, source: Thread, course: Thread }
-
-fn Piece.whole(thread: Thread) -> Piece { Piece { thread, source: thread, course: thread } }
-
-spec fn is_knotted(pieces: [Piece]) -> Bool {
-  every i, a in pieces {
-    every j, b in pieces { i == j or meet_only_at_a_knot(a.thread, b.thread) }
-  }
-}
-
-spec fn ends_on(thread: Thread, knots: Knots) -> Bool {
-  knots.places.has(thread.top) and knots.places.has(thread.bottom)
-}
-
-spec fn is_placed(piece: Piece, knots: Knots) -> Bool {
-  ends_on(piece.thread, knots) and fits_frame(piece.course)
-}
-
-spec fn are_placed(pieces: [Piece], knots: Knots) -> Bool {
-  every piece in pieces { is_placed(piece, knots) }
-}
-
-// Adds a piece that meets no other. If it does meet one, both are split at the knot there, and
-// their pieces wait their turn. That knot is no farther from the place than their own ends are, so
-// pieces only get shorter, and this comes to an end.
-fn tie(edit tied: List<Piece>, edit loose: List<Piece>, edit knots: Knots, piece: Piece) {
-  proved require is_knotted(tied) and is_placed(piece, knots)
-  proved require are_placed(tied, knots) and are_placed(loose, knots)
-  claim is_knotted(tied) and are_placed(tied, knots) and are_placed(loose, knots)
-
-  if tied.any(other => other.thread == piece.thread) { return }
-  (index, place) = first_meeting(tied, piece.thread) else {
-    tied.push(piece)
-    return
-  }
-
-  other = tied.swap_remove(index)
-  crossing = if knots.places.has(place) { none } else { crossing_as_drawn(piece, other) }
-  knot = knots.take_in(crossing else place)
-  for whole in [other, piece] { whole.split(knot, edit loose, edit knots) }
-}
-
-// Rounding leaves a piece a hair off its course, in a way that depends on what crossed it before.
-// So a new knot goes where the courses cross, unless a piece has been bent away from there.
-fn crossing_as_drawn(a: Piece, b: Piece) -> Point? {
-  crossing = try a.course.crossing(b.course)
-  is_on_both = [a, b].all(piece => piece.thread.nearest_point(crossing).is_within(hair, crossing))
-  if is_on_both { crossing } else { none }
-}
-
-// One knot can bend a thread toward the next. A piece that this one would lead astray is brought
-// back to its course instead, and if it still passes the knot, it's tied there on its next turn.
-fn Piece.split(self, knot: Point, edit loose: List<Piece>, edit knots: Knots) {
-  proved require is_placed(self, knots) and knots.places.has(knot) and are_placed(loose, knots)
-  claim are_placed(loose, knots) and every place in old knots.places { knots.places.has(place) }
-
-  on_course = @course.nearest_point(knot)
-  is_astray =
-    not (@thread.ends_at(knot) or passes(@source, knot) or knot.is_within(knot_gap, on_course))
-  wanted = if is_astray { knots.take_in(on_course) } else { knot }
-  joint = if is_between_ends(@thread, wanted) { wanted } else { knot }
-  for end in [@thread.top, @thread.bottom] {
-    if Thread.between(end, joint) is some(thread) { loose.push(Piece { ..self, thread }) }
-  }
-}
-
-fn first_meeting(tied: [Piece], thread: Thread) -> (Int, Point)? {
-  claim if result is some((index, place)) {
-    0 <= index < tied.size and meeting(thread, tied[index].thread) == place
-  }
-
-  claim if result is none {
-    every other in tied {
-      other.thread == thread or meet_only_at_a_knot(thread, other.thread)
-    }
-  }
-
-  for index, other in tied {
-    if meeting(thread, other.thread) is some(knot) { return (index, knot) }
-  }
-
-  none
-}
-
-// Where two threads need a knot that they don't share yet.
-fn meeting(a: Thread, b: Thread) -> Point? {
-  claim if result is none { a == b or meet_only_at_a_knot(a, b) }
-  claim if result is some(place) and fits_frame(a) and fits_frame(b) { is_in_frame(place) }
-
-  proof rounding.crossing_threads_share_a_height(a, b)
-  proof rounding.crossing_threads_share_a_height(b, a)
-  if a.bottom.y + knot_reach < b.top.y or b.bottom.y + knot_reach < a.top.y { return none }
-  if passes(a, b.top) { return b.top }
-  if passes(a, b.bottom) { return b.bottom }
-  if passes(b, a.top) { return a.top }
-  if passes(b, a.bottom) { return a.bottom }
-  a.crossing(b)
-}
-
-fn passes(thread: Thread, knot: Point) -> Bool {
-  claim if lies_on(thread, knot) { result }
-
-  if not is_between_ends(thread, knot) { return false }
-  along = thread.nearest_along(knot)
-  nearest = thread.point_at(along)
-  proof rounding.nearest_point_is_near(thread, knot, along, nearest)
-  nearest.is_within(knot_reach, knot)
-}
-
-// Whether splitting the thread at this point would make two pieces that are both shorter.
-fn is_between_ends(thread: Thread, point: Point) -> Bool {
-  whole = thread.top.distance_squared(thread.bottom)
-  point.distance_squared(thread.top) < whole and point.distance_squared(thread.bottom) < whole
+  Net { threads, courses: Map.of(pieces, piece => (piece.thread, piece.course)) }
 }
 
 // Removes each thread that a blade meets on its way between two points, or ends up beside.
