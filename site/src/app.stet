@@ -86,7 +86,7 @@ view Page() {
         layout.follow(element)
       }
       on.pointerdown={controls.press(event)}
-      on.pointermove={controls.move(event)}
+      on.pointermove={controls.track(event)}
       on.pointerup={controls.release(event)}
       on.pointercancel={controls.leave(event)}
       on.pointerleave={controls.leave(event)}

@@ -72,11 +72,11 @@ fn hand_for(event: PointerEvent) -> Hand {
 pub fn press(event: PointerEvent) {
   if event.button != 0 or (@pressed_by else event.id) != event.id { return }
   @pressed_by = event.id
-  if trials.is_running { @loom.move(hand_for(event)) } else { @loom.press(hand_for(event)) }
+  if trials.is_running { @loom.track(hand_for(event)) } else { @loom.press(hand_for(event)) }
 }
 
-pub fn move(event: PointerEvent) {
-  if (@pressed_by else event.id) == event.id { @loom.move(hand_for(event)) }
+pub fn track(event: PointerEvent) {
+  if (@pressed_by else event.id) == event.id { @loom.track(hand_for(event)) }
 }
 
 pub fn release(event: PointerEvent) {

@@ -61,10 +61,11 @@ pub fn Loom.press(edit self, hand: Hand) {
   knot = if @tool == :move { @net.nearest_knot(hand.at, hand.reach) } else { none }
   @drag = Drag { start: hand.at, before: @net, knot }
   (@hand, @unseen_press) = (hand, hand.at)
-  @move(hand)
+  @track(hand)
 }
 
-pub fn Loom.move(edit self, hand: Hand) {
+// The hand has come to this place, pressed or not.
+pub fn Loom.track(edit self, hand: Hand) {
   if @tool == :cut and @is_pressed() and @hand is some(last) {
     @net.cut(last.at, hand.at, hand.reach / 2)
   }
@@ -74,7 +75,7 @@ pub fn Loom.move(edit self, hand: Hand) {
 
 // Returns false if there was a thread to string or a knot to move, and the net had no room for it.
 pub fn Loom.release(edit self) -> Bool {
-  if @held_move() is some(move) and move.to != move.from { return @make(move) }
+  if @held_move() is some(move) and move.to != move.from { return @move_knot(move) }
   draft = @draft()
   @let_go()
   (from, to) = draft else return true
@@ -84,7 +85,7 @@ pub fn Loom.release(edit self) -> Bool {
   true
 }
 
-fn Loom.make(edit self, move: Move) -> Bool {
+fn Loom.move_knot(edit self, move: Move) -> Bool {
   // One undo brings back exactly the net from before.
   claim @net == old @net or (result and @net_after_undo() == old @net)
 

@@ -11,7 +11,7 @@ fn hand_at(x: Int, y: Int) -> Hand { Hand { at: point(x, y), reach: 2000 } }
 
 fn Loom.stroke(edit self, from: Hand, to: Hand) -> ignorable Bool {
   @press(from)
-  @move(to)
+  @track(to)
   @release()
 }
 
@@ -25,11 +25,11 @@ test "a click, a hover or a canceled drag changes nothing" {
   var loom = Loom(net_of([line(50, 30, 50, 60)]))
   loom.stroke(hand_at(20, 20), hand_at(21, 20))
   loom.press(hand_at(20, 20))
-  loom.move(hand_at(80, 40))
+  loom.track(hand_at(80, 40))
   loom.let_go()
   expect loom.release()
   loom.choose(:cut)
-  loom.move(hand_at(20, 40))
+  loom.track(hand_at(20, 40))
   expect loom.net.threads == [line(50, 30, 50, 60)] and not loom.history.can_undo()
 }
 
@@ -38,7 +38,7 @@ test "one slash through several threads is one step to undo" {
   var loom = Loom(woven)
   loom.choose(:cut)
   loom.press(hand_at(5, 30))
-  for x in [15, 25] { loom.move(hand_at(x, 30)) }
+  for x in [15, 25] { loom.track(hand_at(x, 30)) }
   expect loom.release()
   loom.undo()
   expect loom.net == woven
@@ -128,7 +128,7 @@ test "a knot takes its three pieces along, and only on release" {
   var loom = mover([line(45, 10, 60, 30), line(75, 10, 60, 30), line(60, 30, 60, 62)])
   before = copy loom.net
   loom.press(hand_at(61, 31))
-  loom.move(hand_at(60, 18))
+  loom.track(hand_at(60, 18))
   expect loom.net == before and before.length() == 82_000 and loom.take_moves().is_empty()
   expect loom.release()
   expect loom.net.in_order().threads
@@ -146,14 +146,14 @@ test "a press on no knot, a canceled move, or one that ends where it began chang
   expect loom.stroke(hand_at(20, 62), hand_at(20, 80))
 
   loom.press(hand_at(100, 50))
-  loom.move(hand_at(90, 50))
+  loom.track(hand_at(90, 50))
   if each(true, false) { loom.let_go() } else { loom.leave() }
-  loom.move(hand_at(80, 50))
+  loom.track(hand_at(80, 50))
   expect loom.release()
 
   // The reach is measured from the press, and not from the knot.
   loom.press(hand_at(102, 50))
-  for x in [80, 104] { loom.move(hand_at(x, 50)) }
+  for x in [80, 104] { loom.track(hand_at(x, 50)) }
   expect loom.release()
   expect loom.net.threads == threads and not loom.history.can_undo()
   expect loom.take_moves().is_empty()
@@ -286,7 +286,7 @@ fn holding_an_end_at(x: Int, y: Int) -> Loom {
   var loom = strung([(950, 500, 1050, 620), (1100, 650, 1160, 708)])
   loom.choose(:move)
   loom.press(mouse_at(1050, 620))
-  loom.move(mouse_at(x, y))
+  loom.track(mouse_at(x, y))
   loom
 }
 

@@ -29,7 +29,7 @@ pub type Traces { pub readonly by_thread: Map<Thread, Trace> }
 
 pub fn Traces.new(net: Net) -> Traces {
   var traces = Traces { by_thread: Map() }
-  traces.move_to(net)
+  traces.restring(net)
   traces
 }
 
@@ -43,7 +43,7 @@ pub fn Traces.record(edit self, run: Run, time: F32) {
 }
 
 // When a thread is knotted, its pieces keep their parts of its trace.
-pub fn Traces.move_to(edit self, net: Net) {
+pub fn Traces.restring(edit self, net: Net) {
   before = replace(edit @by_thread, Map())
   for thread, tint in routes.tints(net) {
     count = thread.length.ceil_div(patch_length)

@@ -27,9 +27,9 @@ test "a trace outlasts a new knot, but not a cut" {
   var traces = Traces(net_of([upright]))
   traces.run_from(20)
   before = traces.wetness(50, 0)
-  traces.move_to(net_of([upright, line(0, 30, 40, 30)]))
+  traces.restring(net_of([upright, line(0, 30, 40, 30)]))
   expect traces.wetness(50, 0) == before and traces.wetness(10, 0) == 0
-  traces.move_to(Net())
-  traces.move_to(net_of([upright]))
+  traces.restring(Net())
+  traces.restring(net_of([upright]))
   expect traces.wetness(50, 0) == 0
 }

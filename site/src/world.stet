@@ -88,7 +88,7 @@ pub fn World.restring(edit self, net: Net) {
   claim if old @trial is not none { identical(self, old self) }
 
   if @trial is not none or net == @collector.net { return }
-  @traces.move_to(net)
+  @traces.restring(net)
   @collector.restring(net)
 }
 
@@ -97,7 +97,7 @@ pub fn World.move_knot(edit self, move: Move) {
 
   if @trial is not none { return }
   @collector.move_knot(move)
-  @traces.move_to(@collector.net)
+  @traces.restring(@collector.net)
 }
 
 pub fn World.breathe_on(edit self, point: Point) {

@@ -14,8 +14,8 @@ import ./turns {
   are_turns, has_stayed, is_clear_of, is_halt, is_run, is_step, is_turn, may_let_go, was_not_passed,
 }
 
-// Tying a knot bends a thread a little, so a drop may be this far from the piece that it belongs
-// on.
+// A drop whose piece has been replaced looks this far for another, which is 6 mm. A knot can bend a
+// thread by more than that, and a drop that it leaves farther off falls.
 pub const slack = 300
 
 pub type Beads { pub readonly drops: List<Drop>, grid: Grid }
@@ -230,8 +230,8 @@ fn Beads.halt(edit self, index: Int, edit fallen: List<Drop>) {
   prove if still.size < drip_size { @drops.has(still) }
 }
 
-// Each drop whose thread isn't in this net moves to one that's in the same place, or else falls.
-pub fn Beads.move_to(edit self, net: Net, edit fallen: List<Drop>) {
+// Each drop whose thread isn't in this net is hung on one that's in the same place, or else falls.
+pub fn Beads.restring(edit self, net: Net, edit fallen: List<Drop>) {
   claim is_restrung(net, old @drops, @drops)
   claim every drop in @drops { net.threads.has(drop.thread) }
   claim every lost in fallen {
@@ -275,7 +275,7 @@ fn Beads.rehang(edit self, drop: Drop, net: Net, edit fallen: List<Drop>) {
 }
 
 // The drops on the pieces that a move takes go with them. `net` is the one that it has made.
-pub fn Beads.ride(edit self, move: Move, net: Net, edit fallen: List<Drop>) {
+pub fn Beads.move_knot(edit self, move: Move, net: Net, edit fallen: List<Drop>) {
   claim is_moved(move, net, old @drops, @drops)
   claim every drop in @drops { net.threads.has(drop.thread) }
   claim @water() + total_size(fallen) == old (@water() + total_size(fallen))
@@ -289,7 +289,7 @@ pub fn Beads.ride(edit self, move: Move, net: Net, edit fallen: List<Drop>) {
 
   // They're all lifted first, so that none joins another that has yet to move.
   riders = @release(drop => move.carries(drop.thread))
-  @move_to(net, edit fallen)
+  @restring(net, edit fallen)
   spec middle = @drops
   for index, drop in riders {
     invariant are_carried(move, net, middle, riders[..index], @drops)

@@ -82,7 +82,7 @@ pub fn Collector.restring(edit self, take net: Net) {
   claim @caught == old @caught and @spilled == old @spilled and @jars == old @jars
 
   var fallen = List<Drop>()
-  @beads.move_to(net, edit fallen)
+  @beads.restring(net, edit fallen)
   let_fall(edit @falling, fallen)
   @net = net
 }
@@ -105,7 +105,7 @@ pub fn Collector.move_knot(edit self, move: Move) {
 
   net = @net.after(move) else return
   var fallen = List<Drop>()
-  @beads.ride(move, net, edit fallen)
+  @beads.move_knot(move, net, edit fallen)
   let_fall(edit @falling, fallen)
   @net = net
 }

@@ -34,7 +34,7 @@ fn rounded(place: Vec2) -> Point { stage.to_point(place.map(part => part.round()
 // The ends of each mark, to the nearest span, which takes out the breeze.
 fn marks_at(x: Int, y: Int, edit loom: Loom) -> List<(Point, Point)> {
   hand = Hand { at: point(x, y), reach: 2000 }
-  loom.move(hand)
+  loom.track(hand)
   sky = Sky(0, 0, 1, stage.camera_for(vec2(660, 580)), 0.2)
   marks_for(hand, loom, World(loom.net), sky).map(mark => (rounded(mark.from), rounded(mark.to)))
 }
