@@ -18,11 +18,7 @@ var fog_percent = 100
 // Brings the world up to date with all that the visitor has done since the last frame.
 pub fn apply_to(edit world: World) {
   trials.apply_to(edit world, @loom.net)
-  for made in @loom.take_moves() {
-    world.restring(made.before)
-    world.move_knot(made.move)
-  }
-
+  for made in @loom.take_moves() { world.move_knot(made) }
   world.restring(@loom.net)
   world.thickness = F32(@fog_percent) / 100
   touch = @loom.take_touch() else return

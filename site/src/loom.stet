@@ -1,6 +1,6 @@
 // The visitor's design, and what their hand is doing to it.
 import extra/undo { History }
-import ./rules/moves { Move }
+import ./rules/moves { MadeMove, Move }
 import ./rules/net { Net, have_same_pieces }
 import ./rules/snapping { snap_end, snap_held }
 import ./rules/thread { Point }
@@ -13,9 +13,6 @@ pub data Hand { at: Point, reach: Int }
 // A whole drag is one step of the history, so it keeps the net that it began with. `knot` is the
 // one that Move has taken hold of.
 type Drag { start: Point, before: Net, knot: Point? }
-
-// A move, and the net that it was made on.
-pub data MadeMove { before: Net, move: Move }
 
 pub type Loom {
   pub readonly net: Net,
@@ -89,10 +86,12 @@ fn Loom.move_knot(edit self, move: Move) -> Bool {
   // One undo brings back exactly the net from before.
   claim @net == old @net or (result and @net_after_undo() == old @net)
 
+  // A move that's refused never reaches the water.
+  claim result or @unseen_moves == old @unseen_moves
+
   @let_go()
-  moved = @net.after(move) else return false
-  made = MadeMove { before: @net, move }
-  if @change_to(moved) { @unseen_moves.push(made) }
+  made = move.make_on(@net) else return false
+  if @change_to(made.after) { @unseen_moves.push(made) }
   true
 }
 

@@ -7,7 +7,7 @@ import ./gauge { Gauge }
 import ./gust { Gust }
 import ./meadow { Meadow }
 import ./rules/collector { Collector, Splash }
-import ./rules/moves { Move }
+import ./rules/moves { MadeMove }
 import ./rules/net { Net }
 import ./rules/thread { Point }
 import ./rules/trial { Outcome, Trial }
@@ -92,12 +92,14 @@ pub fn World.restring(edit self, net: Net) {
   @collector.restring(net)
 }
 
-pub fn World.move_knot(edit self, move: Move) {
+// The net may have changed in other ways since the last frame, so this catches up with those first.
+pub fn World.move_knot(edit self, made: MadeMove) {
   claim if old @trial is not none { identical(self, old self) }
 
   if @trial is not none { return }
-  @collector.move_knot(move)
-  @traces.restring(@collector.net)
+  @restring(made.before)
+  @collector.move_knot(made)
+  @traces.restring(made.after)
 }
 
 pub fn World.breathe_on(edit self, point: Point) {

@@ -1,7 +1,7 @@
 import random
 import tasks
 import ./patterns { Pattern }
-import ./rules/helpers { Sketch, full_net, line, net_from, net_of, point, scribble, uprights }
+import ./rules/helpers { Sketch, aim, full_net, line, net_from, net_of, point, scribble, uprights }
 import ./rules/thread { Thread }
 
 fn catch_in_a_minute(woven: Net, thickness: F32) -> Int {
@@ -112,11 +112,15 @@ test "a net at both limits that's put straight back catches most of its own drop
   expect world.collector.ledger().on_threads > dropped / 2 > 1000
 }
 
+fn made_move(woven: Net, from: Point, to: Point) -> MadeMove {
+  aim(woven, from, to).make_on(woven) else panic("the net has room")
+}
+
 test "the web's hub takes its water along, and the water runs on from there" {
   var world = World(Pattern.web.weave())
   world.run_for(20)
   before = world.collector.ledger()
-  world.move_knot(Move { from: point(58, 26), to: point(59, 27) })
+  world.move_knot(made_move(world.collector.net, point(58, 26), point(59, 27)))
   expect world.collector.net.threads.count(thread => thread.ends_at(point(59, 27))) == 15
   expect world.collector.ledger() == before
   for _ in 0..5 {
@@ -133,7 +137,7 @@ test "a move that nearly fills the net takes all of its water along" {
   world.thickness = 2.5
   world.run_for(10)
   before = world.collector.ledger()
-  world.move_knot(Move { from: point(20, 30), to: point(48, 30) })
+  world.move_knot(made_move(world.collector.net, point(20, 30), point(48, 30)))
   expect world.collector.net.threads.size == 1391 and world.collector.net.length() > 74 * 50_000
   expect world.collector.ledger() == before and before.on_threads > 3000
   world.run_for(1)
@@ -298,6 +302,7 @@ test "a net gets the same result however it was strung, and whatever is done bef
   restrung = net_of(pieces)
   expect restrung.is_same_as(woven)
 
+  made = made_move(woven, point(60, 40), point(30, 30))
   var world = busy_world(woven, rng.below(5))
   world.begin_trial(woven)
   world.run_for(rng.below(3))
@@ -308,7 +313,7 @@ test "a net gets the same result however it was strung, and whatever is done bef
       1 => world.shake(point(60, 30))
       2 => world.restring(Net())
       3 => world.thickness = F32(rng.below(3))
-      4 => world.move_knot(Move { from: point(60, 40), to: point(30, 30) })
+      4 => world.move_knot(made)
       else => {}
     }
 

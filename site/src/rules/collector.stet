@@ -4,7 +4,7 @@ import ./drop { Drop, heaviest, widest }
 import ./grid { Area }
 import ./jars { Falling, Jar }
 import ./merges { is_arrival, is_moved, is_restrung, is_same_place, total_size }
-import ./moves { Move }
+import ./moves { MadeMove }
 import ./net { Net }
 import ./thread { Point, Thread, squared_gap }
 import ./turns { is_step, was_not_passed }
@@ -87,27 +87,23 @@ pub fn Collector.restring(edit self, take net: Net) {
   @net = net
 }
 
-// Moves a knot, and the water with it. If the net has no room for that, nothing changes.
-pub fn Collector.move_knot(edit self, move: Move) {
-  claim match old @net.after(move) {
-    some(moved) => @net == moved and is_moved(move, moved, old @beads.drops, @beads.drops)
-    none => identical(self, old self)
-  }
-
+// Takes the water along with a move. This panics unless the move was made on the net that's here.
+pub fn Collector.move_knot(edit self, made: MadeMove) {
+  require @net.threads == made.before.threads
+  claim @net == made.after and is_moved(made.move, made.after, old @beads.drops, @beads.drops)
   claim @caught == old @caught and @spilled == old @spilled and @jars == old @jars
 
   // All that falls is too heavy for any thread, or else wasn't on a piece that's been carried off.
   claim every drop in @falling {
-    (old @falling).has(drop)
-      or drop.size > heaviest
-      or any was in old @beads.drops { drop == Falling.from(was) and not move.carries(was.thread) }
+    (old @falling).has(drop) or drop.size > heaviest or any was in old @beads.drops {
+      drop == Falling.from(was) and not made.move.carries(was.thread)
+    }
   }
 
-  net = @net.after(move) else return
   var fallen = List<Drop>()
-  @beads.move_knot(move, net, edit fallen)
+  @beads.move_knot(made.move, made.after, edit fallen)
   let_fall(edit @falling, fallen)
-  @net = net
+  @net = made.after
 }
 
 pub fn Collector.shake(edit self, center: Point, reach: Int) {

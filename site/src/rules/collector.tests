@@ -1,4 +1,4 @@
-import ./helpers { aim, Spot, line, net_of, point, soak }
+import ./helpers { aim, Spot, line, move_if_room, net_of, point, soak }
 import ./thread { Thread }
 
 fn Collector.run(edit self, steps: Int) {
@@ -87,7 +87,7 @@ fn Collector.perform(edit self, action: Action) {
     :cut(from, to) => woven.cut(from.point(), to.point(), 500)
     :move(near, to) => {
       thread = woven.nearest_thread(near.point(), 200_000) else return
-      @move_knot(aim(woven, thread.bottom, to.point()))
+      move_if_room(edit self, aim(woven, thread.bottom, to.point()))
       return
     }
     :soak(spot, droplets) => for index, thread in woven.threads {

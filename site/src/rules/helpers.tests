@@ -81,6 +81,11 @@ pub fn aim(woven: Net, from: Point, to: Point) -> Move {
   Move { from, to: snap_held(woven, from, to, 0) }
 }
 
+// Moves a knot of the collector's own net, as the loom would: only if there's room.
+pub fn move_if_room(edit collector: Collector, move: Move) {
+  if move.make_on(collector.net) is some(made) { collector.move_knot(made) }
+}
+
 // Wets the net's thread that has this index, at a distance from its top.
 pub fn soak(edit collector: Collector, index: Int, along: Int, droplets: Int) {
   for _ in 0..droplets { collector.catch_droplet(index, along) }

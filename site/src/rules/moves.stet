@@ -1,10 +1,24 @@
-// Moving a knot, a bend or a loose end, with the pieces that end there.
+// Moving a knot, a bend or a loose end, with the pieces that end there. The loom makes a move, and
+// on the next frame the world, its collector and their beads each follow it, in their `move_knot`.
 import ./drop { Drop }
 import ./net { Net }
 import ./rounding
 import ./thread { Point, Thread }
 
 pub data Move { from: Point, to: Point }
+
+// A move that had room, with the nets from before and after it, so that it's only tied once.
+pub type MadeMove { pub readonly move: Move, pub readonly before: Net, pub readonly after: Net }
+  claim @before.allows(@move) and @before.after(@move) == @after
+
+// This is none if the net has no room. Like `Net.after`, it panics at a place that isn't allowed.
+pub fn Move.make_on(self, net: Net) -> MadeMove? {
+  require net.allows(self)
+  claim result?.after == net.after(self)
+  claim if result is some(made) { made.move == self and made.before == net }
+
+  MadeMove { move: self, before: net, after: try net.after(self) }
+}
 
 // The piece ends at the knot, and is left with some length.
 pub fn Move.carries(self, piece: Thread) -> Bool {

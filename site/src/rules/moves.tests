@@ -1,8 +1,8 @@
 import random
 import ./collector { Collector, Ledger }
 import ./helpers {
-  Sketch, Spot, aim, expect_to_follow, full_net, line, missing_knot, near_knots, net_from, net_of,
-  point, soak,
+  Sketch, Spot, aim, expect_to_follow, full_net, line, missing_knot, move_if_room, near_knots,
+  net_from, net_of, point, soak,
 }
 
 fn move(x1: Int, y1: Int, x2: Int, y2: Int) -> Move {
@@ -100,7 +100,7 @@ test "drops keep their shares of a stretched thread, and the account is as it wa
   var collector = Collector(net_of([line(20, 20, 40, 20)]))
   soak(edit collector, 0, 5000, 5)
   soak(edit collector, 0, 15_000, 8)
-  collector.move_knot(move(40, 20, 60, 20))
+  move_if_room(edit collector, move(40, 20, 60, 20))
   expect hanging(collector) == [(point(30, 20), 5), (point(50, 20), 8)]
   expect collector.ledger() == Ledger { caught: 13, on_threads: 13 }
 }
@@ -108,7 +108,7 @@ test "drops keep their shares of a stretched thread, and the account is as it wa
 test "a drop on a thread that's tipped over keeps its share, and then slides to the low end" {
   var collector = Collector(net_of([line(20, 20, 40, 20)]))
   soak(edit collector, 0, 5000, 20)
-  collector.move_knot(move(20, 20, 20, 40))
+  move_if_room(edit collector, move(20, 20, 20, 40))
   expect hanging(collector) is [(at, 20)] and at.is_within(2, point(25, 35))
   for _ in 0..600 { _ = collector.step() }
   expect hanging(collector) == [(point(20, 40), 20)]
@@ -121,7 +121,7 @@ test "a drop isn't joined by one that arrives where it was" {
     soak(edit collector, 0, along, droplets)
   }
 
-  collector.move_knot(move(40, 20, 60, 20))
+  move_if_room(edit collector, move(40, 20, 60, 20))
   expect hanging(collector) == [(point(30, 20), 5), (point(40, 20), 8)]
 }
 
@@ -131,7 +131,7 @@ test "a running drop starts again from rest if it's moved, and runs on if it isn
   soak(edit collector, 1, 5000, 40)
   for _ in 0..20 { _ = collector.step() }
   running = collector.beads.drops.filter(drop => drop.speed > 0)
-  collector.move_knot(move(20, 40, 30, 40))
+  move_if_room(edit collector, move(20, 40, 30, 40))
   expect running.size == 2
   expect collector.beads.drops.filter(drop => drop.speed > 0)
     == running.filter(drop => drop.size == 40)
@@ -143,7 +143,7 @@ test "drops that a move brings together merge, and fall only if that makes them 
   soak(edit collector, 0, 10_000, 50)
   soak(edit collector, 0, 20_000, 50)
   soak(edit collector, 0, 30_000, last)
-  collector.move_knot(move(60, 20, 21, 20))
+  move_if_room(edit collector, move(60, 20, 21, 20))
   expect collector.ledger()
     == if last == 30 {
       Ledger { caught: 130, on_threads: 130 }
@@ -155,14 +155,14 @@ test "drops that a move brings together merge, and fall only if that makes them 
 test "the water on a piece that's left with no length falls, as if that were cut" {
   var lone = Collector(net_of([line(10, 20, 30, 20)]))
   soak(edit lone, 0, 10_000, 3)
-  lone.move_knot(move(30, 20, 10, 20))
+  move_if_room(edit lone, move(30, 20, 10, 20))
   expect lone.ledger() == Ledger { caught: 3, falling: 3 }
 
   // Here the other piece takes its place, and catches its drop.
   var collector = Collector(net_of([line(10, 20, 30, 20), line(30, 20, 50, 20)]))
   soak(edit collector, 0, 10_000, 3)
   soak(edit collector, 1, 10_000, 5)
-  collector.move_knot(move(30, 20, 10, 20))
+  move_if_room(edit collector, move(30, 20, 10, 20))
   expect hanging(collector) == [(point(20, 20), 3), (point(30, 20), 5)]
 }
 
@@ -171,7 +171,7 @@ test "where a moved piece crosses another, the drops on both are kept" {
   soak(edit collector, 0, 5000, 5)
   soak(edit collector, 0, 15_000, 8)
   soak(edit collector, 1, 30_000, 9)
-  collector.move_knot(move(40, 20, 60, 20))
+  move_if_room(edit collector, move(40, 20, 60, 20))
   expect collector.net.threads.size == 4
   expect hanging(collector) == [(point(30, 20), 5), (point(50, 20), 8), (point(45, 30), 9)]
 }
@@ -182,7 +182,7 @@ test "a drop stays with its own piece when a knot bends that away from it" {
   upright = Thread.between(Point { ..tip, y: 0 }, tip) else panic("no length")
   var collector = Collector(net_of([line(20, 20, 40, 20), upright]))
   soak(edit collector, 0, 15_000, 8)
-  collector.move_knot(move(40, 20, 60, 20))
+  move_if_room(edit collector, move(40, 20, 60, 20))
   expect collector.beads.drops is [drop] and drop.thread.top == point(20, 20)
   expect (collector.beads.drops[0].center.x - 50_000).abs() <= 2
 }
@@ -191,7 +191,7 @@ test "a move that has no room leaves the water as it was" {
   var collector = Collector(full_net())
   for index in 0..1500 { collector.catch_droplet(index, 0) }
   before = copy collector
-  collector.move_knot(Move { from: tip_of_stub(collector.net, 2), to: point(2, 40) })
+  move_if_room(edit collector, Move { from: tip_of_stub(collector.net, 2), to: point(2, 40) })
   expect collector == before
 }
 

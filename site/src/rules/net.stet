@@ -68,11 +68,13 @@ pub fn Net.string(edit self, from: Point, to: Point) -> Bool {
 }
 
 // The net that a move makes of this one, if there's room for it. The pieces that are moved are
-// knotted to all that they then meet, as strokes are.
+// knotted to all that they then meet, as strokes are. This panics at a place that `allows` refuses.
 pub fn Net.after(self, move: Move) -> Net? {
   require @allows(move)
 
   knots = Knots(@knots_besides(move.from) + [move.to])
+
+  // This loop is for the prover. With `filter_map`, it fails to prove `Thread.between`'s claims.
   var moved = List<Piece>()
   for thread in @threads {
     invariant are_placed(moved, knots)
