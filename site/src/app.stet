@@ -52,7 +52,7 @@ task play {
       steps_due -= 1
       if world.step() is some(outcome) {
         // The rest of this frame's steps were due at a trial's speed, so they aren't taken.
-        trials.finish(outcome)
+        trials.finish(outcome, world.collector.net)
         (steps_due, next_reading) = (0.25, now)
       }
     }

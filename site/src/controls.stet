@@ -30,7 +30,7 @@ pub fn apply_to(edit world: World) {
 }
 
 task follow_the_net {
-  restart on @loom.net
+  restart on @loom.net.threads
 
   trials.follow(@loom.net)
 }

@@ -118,10 +118,10 @@ spec fn Loom.net_after_undo(self) -> Net {
 }
 
 // Ends a drag, without stringing its thread or moving its knot. Only a slash has changed the net by
-// then, and it can only have taken pieces away.
+// then.
 pub fn Loom.let_go(edit self) {
   drag = @drag.take() else return
-  if drag.before != @net { @history.record(drag.before) }
+  if not drag.before.is_same_as(@net) { @history.record(drag.before) }
 }
 
 pub fn Loom.leave(edit self) {

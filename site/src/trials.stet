@@ -45,11 +45,11 @@ pub fn apply_to(edit world: World, woven: Net) {
   }
 }
 
-pub fn finish(outcome: Outcome) {
+pub fn finish(outcome: Outcome, tried: Net) {
   @phase = :idle
-  entry = @board.enter(outcome.net, outcome.harvest, Pattern.matching(outcome.net)?.label)
+  entry = @board.enter(tried, outcome.harvest, Pattern.matching(tried)?.label)
   (@shown_result, @shows_board) = (Finish { outcome, entry }, true)
-  (@leaks, @leaky_net) = (outcome.places(), outcome.net)
+  (@leaks, @leaky_net) = (outcome.places(), tried)
 }
 
 // The marks go as soon as the net changes, and an undo doesn't bring them back.

@@ -87,7 +87,8 @@ pub fn World.stop_trial(edit self) { @trial = none }
 pub fn World.restring(edit self, net: Net) {
   claim if old @trial is not none { identical(self, old self) }
 
-  if @trial is not none or net == @collector.net { return }
+  // This doesn't ask `is_same_as`, since the order of the pieces decides where the fog lands.
+  if @trial is not none or net.threads == @collector.net.threads { return }
   @traces.restring(net)
   @collector.restring(net)
 }

@@ -2,7 +2,6 @@ import random
 import tasks
 import ./patterns { Pattern }
 import ./rules/helpers { Sketch, aim, full_net, line, net_from, net_of, point, scribble, uprights }
-import ./rules/thread { Thread }
 
 fn catch_in_a_minute(woven: Net, thickness: F32) -> Int {
   var world = World(woven)
@@ -254,19 +253,6 @@ test "a trial's fog brings more to a thread over the first jar than to one over 
   expect outcome.harvest == harvest and outcome.caught == caught
 }
 
-// All of an outcome, except which strokes its net's pieces came from.
-fn summary(outcome: Outcome) -> (List<Thread>, List<Int>, Map<Point, Int>) {
-  parts: List<Int> = [
-    outcome.caught,
-    outcome.harvest,
-    outcome.turned_away,
-    outcome.missed,
-    outcome.on_threads,
-    outcome.falling,
-  ]
-  (outcome.net.threads, parts, outcome.leaks)
-}
-
 // Its jars, its threads and the air are all wet, and a breath and a shake have yet to die away.
 fn busy_world(woven: Net, seconds: Int) -> World {
   var world = World(woven)
@@ -320,7 +306,9 @@ test "a net gets the same result however it was strung, and whatever is done bef
     world.step()
   }
 
-  expect world.step().map(summary) == summary(tried(woven).1)
+  (undisturbed, outcome) = tried(woven)
+  expect world.step() == outcome
+    and world.collector.net.threads == undisturbed.collector.net.threads
 }
 
 test "water in a trial goes just as it does in free play" {
@@ -357,8 +345,8 @@ test "a trial of a net at both limits takes under a millisecond a step, from sta
   set_time_limit(10m)
   woven = each(full_net(), uprights())
   marked = tasks.isolated(limits: tasks.Limits { cpu: :total(1ms * 3600) }, () => {
-    outcome = tried(woven).1
-    expect Pattern.matching(outcome.net) is none
+    (world, outcome) = tried(woven)
+    expect Pattern.matching(world.collector.net) is none
     (outcome.places().sum(place => place.droplets), outcome.missed)
   })
 

@@ -11,7 +11,11 @@ import ./tying { Piece, are_placed, is_knotted, joins_along, knot_together, meet
 pub const spool = 80 * meter
 const most_threads = 1500
 
-// `courses` has the straight line that each piece is part of, as that was strung or moved.
+// A net is its `threads`. `courses` is only a note from one tying to the next, of the straight line
+// that each piece was part of. A cut leaves it alone, as a piece that's gone is never looked up.
+//
+// Ask `is_same_as` whether two nets are the same. `==` also compares the order and that note, so
+// it's only for claims and tests that a net is exactly as it was.
 pub type Net { pub readonly threads: List<Thread>, courses: Map<Thread, Thread> = Map() }
   claim every i, a in @threads {
     every j, b in @threads { i == j or meet_only_at_a_knot(a, b) }
@@ -40,17 +44,20 @@ pub spec fn have_same_pieces(a: Net, b: Net) -> Bool {
   every thread: Thread { a.threads.has(thread) == b.threads.has(thread) }
 }
 
+// Whether they have the same pieces, in any order.
 pub fn Net.is_same_as(self, other: Net) -> Bool {
   claim result == have_same_pieces(self, other)
 
-  (mine, theirs) = (@in_order().threads, other.in_order().threads)
+  spec (mine, theirs) = (@in_order().threads, other.in_order().threads)
   prove if have_same_pieces(self, other) { mine == theirs } by {
     if have_same_pieces(self, other) {
       same_members_sorted(mine, theirs, (a, b) => ends_of(a) < ends_of(b))
     }
   }
 
-  mine == theirs
+  // Most calls are settled without sorting.
+  if @threads.size != other.threads.size { return false }
+  @threads == other.threads or @in_order().threads == other.in_order().threads
 }
 
 // Strings a thread, and knots it to all that it meets. If the net has no room for that, this
@@ -130,10 +137,7 @@ pub fn Net.cut(edit self, from: Point, to: Point, reach: Int) {
 
     thread = @threads[index]
     is_met = stroke is some(blade) and meeting(blade, thread) is not none
-    if is_met or thread.nearest_point(to).is_within(reach, to) {
-      @threads.remove(index)
-      _ = @courses.swap_remove(thread)
-    }
+    if is_met or thread.nearest_point(to).is_within(reach, to) { @threads.remove(index) }
   }
 }
 

@@ -1,7 +1,6 @@
 // A trial of a net, which keeps count of where its water comes down.
 import ./collector { Collector, Splash }
 import ./jars
-import ./net { Net }
 import ./thread { Point }
 
 pub const steps = 3600
@@ -48,7 +47,6 @@ fn Trial.count(edit self, splash: Splash) {
 
 // The result of a trial that has finished.
 pub type Outcome {
-  pub readonly net: Net,
   pub readonly caught: Int,
   pub readonly harvest: Int,
   pub readonly turned_away: Int,
@@ -62,13 +60,12 @@ pub type Outcome {
 
 pub fn Trial.outcome(self, collector: Collector) -> Outcome {
   proved require @landed() == collector.landed()
-  claim result.net == collector.net and result.caught == collector.caught
+  claim result.caught == collector.caught
   claim result.harvest == @harvest and result.leaks == @leaks
   claim result.turned_away == @turned_away and result.on_threads == collector.beads.water()
 
   ledger = collector.ledger()
   Outcome {
-    net: collector.net,
     caught: ledger.caught,
     harvest: @harvest,
     turned_away: @turned_away,
