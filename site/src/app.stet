@@ -65,7 +65,7 @@ task play {
 
     if @has_gpu == true {
       graphics.resize_to_display(canvas)
-      picture.draw(canvas, world, controls.loom, layout.fit)
+      picture.draw(canvas, world, controls.loom, layout.viewport.fit)
     }
   }
 }
@@ -73,9 +73,9 @@ task play {
 view Page() {
   <main
     class="dark"
-    class.shrunk={layout.fit.scale < 1}
-    style.--scale={layout.fit.scale}
-    style.--shift={layout.fit.shift}
+    class.shrunk={layout.viewport.fit.scale < 1}
+    style.--scale={layout.viewport.fit.scale}
+    style.--shift={layout.viewport.fit.shift}
     on.keydown={controls.press_key(event)}
   >
     <canvas

@@ -1,6 +1,5 @@
 // What the visitor can do: the pointer, the keys and the toolbar.
 import icons { Icon }
-import shading { vec2 }
 import widgets/menus
 import widgets/shortcuts { Command }
 import widgets/toasts
@@ -8,7 +7,7 @@ import ./layout
 import ./loom { Hand, Loom, Tool }
 import ./patterns { Pattern }
 import ./rules/net { Net }
-import ./stage
+import ./stage { Viewport }
 import ./trials
 import ./world { World }
 
@@ -56,12 +55,10 @@ fn toggle_board() {
 var pressed_by: Int? = none
 
 fn hand_for(event: PointerEvent) -> Hand {
-  window = vec2(F32(max(event.width, 1)), F32(max(event.height, 1)))
-  view = stage.camera_for(window, fit: layout.fit)
-  pixel = view.size.x / window.x
+  viewport = Viewport(event.width, event.height, fit: layout.viewport.fit)
   Hand {
-    at: stage.to_point(view.top_left + vec2(F32(event.x), F32(event.y)) * pixel),
-    reach: stage.units(pixel * (if event.touch { 14 } else { 10 })),
+    at: stage.to_point(viewport.place_at(event.x, event.y)),
+    reach: stage.units(viewport.in_spans(if event.touch { 14 } else { 10 })),
   }
 }
 

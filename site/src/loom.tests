@@ -1,5 +1,4 @@
 import random
-import shading { vec2 }
 import ./routes
 import ./rules/helpers { Sketch, Spot, line, net_from, net_of, point }
 import ./rules/jars
@@ -211,11 +210,10 @@ test "each move is one step to undo, back to exactly the net before it" (
 // ## With a mouse, in a window of 1920 by 1080
 
 fn mouse_at(x: Int, y: Int) -> Hand {
-  view = stage.camera_for(vec2(1920, 1080))
-  pixel = view.size.x / 1920
+  viewport = stage.Viewport(1920, 1080)
   Hand {
-    at: stage.to_point(view.top_left + vec2(F32(x), F32(y)) * pixel),
-    reach: stage.units(pixel * 10),
+    at: stage.to_point(viewport.place_at(F64(x), F64(y))),
+    reach: stage.units(viewport.in_spans(10)),
   }
 }
 

@@ -3,6 +3,7 @@ import ./layout
 import ./rules/collector { Ledger }
 import ./rules/frame
 import ./rules/net
+import ./stage
 import ./world { World }
 
 data JarReading { water: Int, rate: F64 }
@@ -48,8 +49,13 @@ pub view Figure(label: Str, value: Str) {
   <div><dt>{label}</dt><dd>{value}</dd></div>
 }
 
+// From one jar to the next, a rate such as "+123 a second" needs this many pixels to stand clear of
+// its neighbors.
+const room_for_long_rate = 78
+
 pub view JarLabels() {
-  live unit = if layout.jar_spacing < 78 { "/s" } else { " a second" }
+  live room = layout.viewport.in_pixels(stage.jar_spacing)
+  live unit = if @room < room_for_long_rate { "/s" } else { " a second" }
 
   <ol class="jars" aria-label="Droplets in each jar">
     for index, jar in @jar_readings key index {

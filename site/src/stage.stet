@@ -16,6 +16,13 @@ pub fn to_point(place: Vec2) -> Point { Point { x: units(place.x), y: units(plac
 pub const frame_size = vec2(spans(frame.width), spans(frame.height))
 pub const ground_y = spans(jars.ground_y)
 
+// The middle of each of the frame's posts is `post_offset` outside the net.
+pub const post_offset: F32 = 0.8
+pub const post_radius: F32 = 0.9
+const post_width = post_offset + post_radius
+
+pub const jar_spacing = spans(jars.spacing)
+
 pub fn jar_x(index: Int) -> F32 { spans(jars.center_x(index)) }
 pub fn jar_center(index: Int) -> Vec2 { vec2(jar_x(index), spans(jars.mouth_y + jars.base_y) / 2) }
 
@@ -33,23 +40,39 @@ pub fn camera_for(window: Vec2, fit: Fit = Fit {}) -> Camera2d {
   Camera2d { top_left: vec2(middle.x - fit.shift, middle.y / fit.scale) - size / 2, size }
 }
 
-// The frame's posts stand out this far to each side of the net.
-const post_width = 1.7
+// How the picture lies in a window. This is the one place that converts between the page's pixels
+// and spans.
+pub type Viewport { pub readonly fit: Fit, window: Vec2, camera: Camera2d }
+
+pub fn Viewport.new(width: F64, height: F64, fit: Fit = Fit {}) -> Viewport {
+  window = vec2(F32(max(width, 1)), F32(max(height, 1)))
+  Viewport { fit, window, camera: camera_for(window, fit: fit) }
+}
+
+pub fn Viewport.in_spans(self, pixels: F32) -> F32 { pixels * (@camera.size.x / @window.x) }
+pub fn Viewport.in_pixels(self, length: F32) -> F32 { length * @window.x / @camera.size.x }
+
+// The place in the picture that's at this pixel.
+pub fn Viewport.place_at(self, x: F64, y: F64) -> Vec2 {
+  @camera.top_left + vec2(@in_spans(F32(x)), @in_spans(F32(y)))
+}
+
+// The pixel that the frame's top left corner is at.
+pub fn Viewport.frame_corner(self) -> Vec2 {
+  vec2(@in_pixels(-@camera.top_left.x), @in_pixels(-@camera.top_left.y))
+}
 
 // A jar's two figures take this many pixels, with a little room above them.
 const figures_height = 27
 
-// The picture stays as it is if that's clear of the toolbar, whose top right corner is given. These
-// are in pixels.
-pub fn fit_for(window: Vec2, toolbar: Vec2) -> Fit {
-  view = camera_for(window)
-  pixel = view.size.x / window.x
-  corner = view.top_left + toolbar * pixel
+// The picture stays as it is if that's clear of the toolbar, whose right and top edges are given.
+pub fn fit_for(usual: Viewport, toolbar_right: F64, toolbar_top: F64) -> Fit {
+  corner = usual.place_at(toolbar_right, toolbar_top)
   if corner.x <= -post_width or corner.y >= spans(jars.base_y) { return Fit {} }
 
   // In a low window, the toolbar is beside the net.
   if corner.x < middle.x { return Fit { shift: corner.x + post_width + 1 } }
 
   // A window that's under 320 pixels high may have no room for a picture at all.
-  Fit { scale: max((corner.y - figures_height * pixel) / spans(jars.base_y), 0.4) }
+  Fit { scale: max((corner.y - usual.in_spans(figures_height)) / spans(jars.base_y), 0.4) }
 }

@@ -10,7 +10,7 @@ pub const full_y = 69_200
 pub const empty_y = 82_300
 pub const base_y = 83_000
 pub const ground_y = 87_000
-const spacing = 24_000
+pub const spacing = 24_000
 pub const gravity = 24
 
 pub fn center_x(index: Int) -> Int { spacing / 2 + index * spacing }

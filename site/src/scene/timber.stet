@@ -3,7 +3,7 @@ import gpu
 import graphics { RenderPass }
 import shading { Quad, Rgba, Vec2, fract, noise, rgb, saturate, sin, smoothstep, vec2 }
 import ../rules/jars
-import ../stage { frame_size, ground_y, jar_center }
+import ../stage { frame_size, ground_y, jar_center, post_offset, post_radius }
 import ./sky { Sky }
 
 data Pole { from: Vec2, to: Vec2, radius: F32, is_rope: Bool = false }
@@ -15,12 +15,12 @@ fn build_poles() -> List<Pole> {
   var built: List<Pole> = [
     Pole { from: vec2(-4.5, -0.6), to: vec2(right + 4.5, -0.6), radius: 0.7 },
   ]
-  for x in [-0.8, right + 0.8] {
-    built.push(Pole { from: vec2(x, -3.6), to: vec2(x, ground_y + 2), radius: 0.9 })
+  for x in [-post_offset, right + post_offset] {
+    built.push(Pole { from: vec2(x, -3.6), to: vec2(x, ground_y + 2), radius: post_radius })
     for y in [F32(-1.2), -0.6, 0] {
       built.push(Pole {
-        from: vec2(x - 0.9, y - 0.2),
-        to: vec2(x + 0.9, y + 0.2),
+        from: vec2(x - post_radius, y - 0.2),
+        to: vec2(x + post_radius, y + 0.2),
         radius: 0.26,
         is_rope: true,
       })
