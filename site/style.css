@@ -5,13 +5,7 @@
 
 html, body { height: 100%; margin: 0; overflow: hidden; background: #101c26; }
 
-/* A span is the world's unit. This is the size that stage.camera_for gives it, and where that puts the frame's corner. */
-main {
-  --full-span: min(100vw / 132, 100dvh / 116);
-  --span: calc(var(--full-span) * var(--scale));
-  --frame-left: calc(50% + (var(--shift) - 60) * var(--span));
-  --frame-top: calc(50% - 44 * var(--full-span));
-}
+/* layout.Main sets --span, which is the world's unit, and --jar-spacing and each --frame-*. */
 main { color: #f3f7fa; user-select: none; -webkit-user-select: none; }
 canvas { position: fixed; inset: 0; width: 100%; height: 100%; touch-action: none; cursor: crosshair; }
 
@@ -44,9 +38,9 @@ h1 { margin: 0; font: 400 clamp(1.1rem, 3.2vh, 2rem) / 1.15 Georgia, serif; }
 /* The bottom of the frame is only a mark on the picture. It has gaps, and the daylight doesn't change it. */
 .boundary {
   position: fixed;
-  top: calc(var(--frame-top) + 62 * var(--span));
+  top: calc(var(--frame-top) + var(--frame-height));
   left: var(--frame-left);
-  width: calc(120 * var(--span));
+  width: var(--frame-width);
   max-width: none;
   margin: 0;
   padding-top: calc(0.8 * var(--span));
@@ -64,9 +58,9 @@ h1 { margin: 0; font: 400 clamp(1.1rem, 3.2vh, 2rem) / 1.15 Georgia, serif; }
   position: fixed;
   top: var(--frame-top);
   left: var(--frame-left);
-  width: calc(120 * var(--span));
+  width: var(--frame-width);
   max-width: none;
-  height: calc(62 * var(--span));
+  height: var(--frame-height);
   overflow: visible;
   fill: var(--leak);
   stroke: #fff;
@@ -76,10 +70,13 @@ h1 { margin: 0; font: 400 clamp(1.1rem, 3.2vh, 2rem) / 1.15 Georgia, serif; }
 .leaks circle { vector-effect: non-scaling-stroke; }
 .leak-key::before { content: ""; display: inline-block; width: 0.8em; height: 0.8em; margin-right: 0.4em; border: 1px solid #fff; border-radius: 50%; background: var(--leak); vertical-align: -0.05em; }
 
-/* This is the grass below the jars. Where it's too shallow, the toolbar pushes their labels up. */
+/* This is the grass below the jars. Where it's too shallow, the toolbar pushes their labels up.
+   It stands on the bottom of the window, so that the toolbar can be measured before the picture is placed. */
 .foreground {
+  --margin: clamp(0.2rem, 0.9vh, 0.75rem);
   position: fixed;
-  inset: calc(var(--frame-top) + 88 * var(--span)) 0 clamp(0.2rem, 0.9vh, 0.75rem);
+  inset: auto 0 var(--margin);
+  height: calc(100% - var(--margin) - (var(--frame-top) + var(--frame-to-ground) + var(--span)));
   display: flex;
   flex-direction: column;
   align-items: center;
@@ -89,7 +86,7 @@ h1 { margin: 0; font: 400 clamp(1.1rem, 3.2vh, 2rem) / 1.15 Georgia, serif; }
 
 /* Each label is as wide as the gap between jars. */
 .jars { display: flex; margin: 0 auto auto var(--frame-left); padding: 0; }
-.jars li { display: grid; justify-content: center; justify-items: center; width: calc(24 * var(--span)); margin: 0; font-size: max(12px, 2.1 * var(--span)); line-height: 1.15; white-space: nowrap; font-variant-numeric: tabular-nums; text-shadow: 0 0 5px black; }
+.jars li { display: grid; justify-content: center; justify-items: center; width: var(--jar-spacing); margin: 0; font-size: max(12px, 2.1 * var(--span)); line-height: 1.15; white-space: nowrap; font-variant-numeric: tabular-nums; text-shadow: 0 0 5px black; }
 .jars b { font-weight: 500; }
 .jars small { color: #bccdc8; font-size: 0.78em; }
 

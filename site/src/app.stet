@@ -71,13 +71,7 @@ task play {
 }
 
 view Page() {
-  <main
-    class="dark"
-    class.shrunk={layout.viewport.fit.scale < 1}
-    style.--scale={layout.viewport.fit.scale}
-    style.--shift={layout.viewport.fit.shift}
-    on.keydown={controls.press_key(event)}
-  >
+  <layout.Main class="dark" on.keydown={controls.press_key(event)}>
     <canvas
       role="img"
       aria-label="A net on a misty ridge. Drops of fog run down its threads and fall into five jars."
@@ -116,5 +110,5 @@ view Page() {
     <toasts.ToastList/>
     // A tooltip would take the Escape that's meant to stop a trial.
     if not trials.is_running { <tooltips.Tooltips/> }
-  </main>
+  </layout.Main>
 }
