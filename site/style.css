@@ -5,9 +5,12 @@
 
 html, body { height: 100%; margin: 0; overflow: hidden; background: #101c26; }
 
-/* layout.Main sets --span, which is the world's unit, and --jar-spacing and each --frame-*. */
 main { color: #f3f7fa; user-select: none; -webkit-user-select: none; }
 canvas { position: fixed; inset: 0; width: 100%; height: 100%; touch-action: none; cursor: crosshair; }
+.notice { position: fixed; inset: 45% 0 auto; text-align: center; }
+.toasts { --toasts-inset: auto 1rem 6rem auto; }
+
+/* ## The masthead. It's one row where there's room, in smaller type in a small window, and a column in an upright one. */
 
 .masthead {
   position: fixed;
@@ -33,7 +36,25 @@ h1 { margin: 0; font: 400 clamp(1.1rem, 3.2vh, 2rem) / 1.15 Georgia, serif; }
 .account div + div dd::before { content: "+"; position: absolute; left: -0.85em; opacity: 0.7; }
 .account div:nth-child(2) dd::before { content: "="; }
 .score { justify-content: end; color: #ffe2b0; }
-.notice { position: fixed; inset: 45% 0 auto; text-align: center; }
+
+@media (min-aspect-ratio: 4 / 5) and (max-width: 1000px) {
+  .masthead { column-gap: 1rem; padding-inline: 0.75rem; font-size: 11px; }
+  .masthead hgroup { min-width: 8.5rem; }
+
+  /* Over a picture that's had to shrink, the score goes up beside the title, to cover less of the net. */
+  @media (max-width: 440px) {
+    .shrunk .masthead { gap: 0 0.25rem; }
+    .shrunk .score { column-gap: 0.5em; }
+    .shrunk .account { order: 1; width: 100%; justify-content: center; }
+  }
+}
+
+@media (max-aspect-ratio: 4 / 5) {
+  .masthead { flex-direction: column; align-items: center; padding-inline: 0.25rem; font-size: min(14px, 3.3vw); text-align: center; }
+  .masthead hgroup, .score { flex: none; }
+}
+
+/* ## What lies over the picture. layout.Main sets --span, which is the world's unit, --jar-spacing and each --frame-*. */
 
 /* The bottom of the frame is only a mark on the picture. It has gaps, and the daylight doesn't change it. */
 .boundary {
@@ -90,6 +111,8 @@ h1 { margin: 0; font: 400 clamp(1.1rem, 3.2vh, 2rem) / 1.15 Georgia, serif; }
 .jars b { font-weight: 500; }
 .jars small { color: #bccdc8; font-size: 0.78em; }
 
+/* ## The toolbar. It's under the jars, or else beside the net in a low window. */
+
 .toolbar {
   display: flex;
   flex-wrap: wrap;
@@ -107,7 +130,33 @@ h1 { margin: 0; font: 400 clamp(1.1rem, 3.2vh, 2rem) / 1.15 Georgia, serif; }
 .fog { display: flex; align-items: center; gap: 0.5rem; padding-inline: 0.6rem; }
 .fog input { width: 5.5rem; }
 .trial { min-width: 5.2em; }
-.toasts { --toasts-inset: auto 1rem 6rem auto; }
+
+/* In a narrow window or a low one, it gives up its icons before it takes another row from the picture. */
+@media (max-width: 920px), (max-height: 560px) and (min-aspect-ratio: 7 / 4) {
+  .toolbar { gap: 0.25rem 0.1rem; }
+  .toolbar > button:not(.icon) { min-width: 2.9rem; padding-inline: 0.3rem; }
+  .toolbar > button:not(.icon) svg, .toolbar .segmented svg { display: none; }
+  .toolbar .segmented button { padding-inline: 0.55rem; }
+  .toolbar > .icon { width: 2rem; min-width: 0; }
+  .fog { padding-inline: 0.3rem; }
+  .fog input { width: 3.2rem; }
+}
+
+/* A low window has no room under the jars, so the toolbar goes beside the net, and the rest make way. */
+@media (max-height: 560px) and (min-aspect-ratio: 7 / 4) {
+  main { --toolbar-width: 7rem; }
+  .toolbar { position: fixed; inset: auto auto 0.4rem 0.1rem; width: var(--toolbar-width); margin: 0; }
+  .toolbar .segmented { flex-wrap: wrap; width: 100%; height: auto; }
+  .toolbar .segmented button { flex: 1 0 40%; padding-inline: 0; }
+  .panels { margin-left: calc(var(--toolbar-width) + 0.3rem); }
+
+  /* With buttons for a finger, it reaches up over the line where these are. */
+  @media (max-height: 400px) and (pointer: coarse) {
+    .masthead :is([role="timer"], .leak-key) { margin-left: var(--toolbar-width); }
+  }
+}
+
+/* ## The result and the board. They're one above the other, or else side by side in a wide window. */
 
 /* The panels stand on the toolbar, however many rows it has. They're opaque, so that the daylight doesn't matter. */
 .dock { position: relative; display: flex; justify-content: center; width: 100%; }
@@ -154,45 +203,4 @@ h1 { margin: 0; font: 400 clamp(1.1rem, 3.2vh, 2rem) / 1.15 Georgia, serif; }
   .panels { left: 0.5rem; flex-direction: row; align-items: end; width: auto; height: 100dvh; overflow: visible; pointer-events: none; }
   .panels section { width: 19rem; max-height: 100%; overflow-y: auto; pointer-events: auto; }
   .panels .board { width: 21rem; margin-left: auto; }
-}
-
-@media (max-width: 1000px) and (min-aspect-ratio: 4 / 5) {
-  .masthead { column-gap: 1rem; padding-inline: 0.75rem; font-size: 11px; }
-  .masthead hgroup { min-width: 8.5rem; }
-}
-
-/* Over a picture that's had to shrink, the score goes up beside the title, to cover less of the net. */
-@media (max-width: 440px) and (min-aspect-ratio: 4 / 5) {
-  .shrunk .masthead { gap: 0 0.25rem; }
-  .shrunk .score { column-gap: 0.5em; }
-  .shrunk .account { order: 1; width: 100%; justify-content: center; }
-}
-
-@media (max-aspect-ratio: 4 / 5) {
-  .masthead { flex-direction: column; align-items: center; padding-inline: 0.25rem; font-size: min(14px, 3.3vw); text-align: center; }
-  .masthead hgroup, .score { flex: none; }
-}
-
-/* The toolbar gives up its icons before it takes another row from the picture. */
-@media (max-width: 920px), (max-height: 560px) and (min-aspect-ratio: 7 / 4) {
-  .toolbar { gap: 0.25rem 0.1rem; }
-  .toolbar > button:not(.icon) { min-width: 2.9rem; padding-inline: 0.3rem; }
-  .toolbar > button:not(.icon) svg, .toolbar .segmented svg { display: none; }
-  .toolbar .segmented button { padding-inline: 0.55rem; }
-  .toolbar > .icon { width: 2rem; min-width: 0; }
-  .fog { padding-inline: 0.3rem; }
-  .fog input { width: 3.2rem; }
-}
-
-/* A low window has no room under the jars, so the toolbar goes beside the net. */
-@media (max-height: 560px) and (min-aspect-ratio: 7 / 4) {
-  .toolbar { position: fixed; inset: auto auto 0.4rem 0.1rem; width: 7rem; margin: 0; }
-  .panels { margin-left: 7.3rem; }
-  .toolbar .segmented { flex-wrap: wrap; width: 100%; height: auto; }
-  .toolbar .segmented button { flex: 1 0 40%; padding-inline: 0; }
-}
-
-/* With buttons for a finger, that toolbar reaches up over the line where these are. */
-@media (max-height: 400px) and (min-aspect-ratio: 7 / 4) and (pointer: coarse) {
-  .masthead :is([role="timer"], .leak-key) { margin-left: 7rem; }
 }
